@@ -1,0 +1,82 @@
+// Points and segments on a grid of whole steps, so that every decision about what touches what is
+// exact. Floats appear only in lengths.
+
+// The grid has this many steps to one unit of the tracing.
+pub const steps_per_unit = 1_000_000
+
+// This is the largest round limit at which a product of three coordinates fits in an i128.
+pub const max_units = 1_000_000
+pub const max_steps = max_units * steps_per_unit
+
+pub type Coordinate = Int where -max_steps <= it <= max_steps
+pub type Span = Int where -2 * max_steps <= it <= 2 * max_steps
+
+pub data Point { x: Coordinate, y: Coordinate }
+pub data Offset { x: Span, y: Span }
+pub data Segment { from: Point, to: Point }
+
+pub Point is Ordered
+pub Segment is Ordered
+
+pub fn Point.offset_to(self, other: Point) -> Offset { Offset { x: other.x - @x, y: other.y - @y } }
+
+pub fn Offset.dot(self, other: Offset) -> i128 { i128(@x) * other.x + i128(@y) * other.y }
+
+// This is positive if `other` turns left from this offset, taking y to point up.
+pub fn Offset.cross(self, other: Offset) -> i128 { i128(@x) * other.y - i128(@y) * other.x }
+
+pub fn Segment.offset(self) -> Offset { @from.offset_to(@to) }
+
+// Returns the length in steps.
+pub fn Segment.length(self) -> F64 {
+  (x, y) = (F64(@to.x - @from.x), F64(@to.y - @from.y))
+  (x * x + y * y).sqrt()
+}
+
+// Returns the same segment, running from its smaller point to its larger one.
+pub fn Segment.undirected(self) -> Segment {
+  if @to < @from { Segment { from: @to, to: @from } } else { self }
+}
+
+// This is positive to the left of the segment's line, negative to the right, and zero on it.
+pub fn Segment.side(self, point: Point) -> i128 { @offset().cross(@from.offset_to(point)) }
+
+// Rounds to the nearest whole number. Halves go up, which `passes_through` relies on.
+fn divide_rounded(numerator: i128, denominator: i128) -> i128 {
+  require denominator > 0
+  claim -denominator < 2 * (result * denominator - numerator) <= denominator
+
+  (2 * numerator + denominator).floor_div(2 * denominator)
+}
+
+// Returns the grid point that's nearest to `part / whole` of the way along.
+fn Segment.point_at(self, part: i128, whole: i128) -> Point {
+  require 0 <= part <= whole, whole > 0
+
+  Point {
+    x: @from.x + Int(divide_rounded(part * (@to.x - @from.x), whole)),
+    y: @from.y + Int(divide_rounded(part * (@to.y - @from.y), whole)),
+  }
+}
+
+// Returns the grid point nearest to where two segments cross. It's none unless each has its ends
+// strictly on opposite sides of the other.
+pub fn Segment.crossing(self, other: Segment) -> Point? {
+  (start, end) = (other.side(@from), other.side(@to))
+  if start.sign() * end.sign() >= 0 { return none }
+  if @side(other.from).sign() * @side(other.to).sign() >= 0 { return none }
+  @point_at(start.abs(), start.abs() + end.abs())
+}
+
+fn Segment.box_has(self, point: Point) -> Bool {
+  min(@from.x, @to.x) <= point.x <= max(@from.x, @to.x)
+    and min(@from.y, @to.y) <= point.y <= max(@from.y, @to.y)
+}
+
+// Returns true if some point of the segment rounds to this grid point. Those that do form a square,
+// one step wide, and only the lower left of its corners belongs to it.
+pub fn Segment.passes_through(self, point: Point) -> Bool {
+  along = @offset()
+  side = 2 * @side(point)
+  @box_has(point) and (side.abs() < along.x.abs() + along.y.abs() or side == along.x - along.y)
+}

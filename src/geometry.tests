@@ -1,0 +1,48 @@
+import ./sketches { Small, SmallSegment, segment }
+
+expect segment(1, 1, 4, 5).length() == 5.0
+expect segment(4, 5, 1, 1).undirected() == segment(1, 1, 4, 5)
+
+test "a crossing is rounded to the nearest grid point, and halves go up" {
+  expect segment(0, 0, 4, 4).crossing(segment(0, 4, 4, 0)) == Point { x: 2, y: 2 }
+  expect segment(0, 0, 1, 1).crossing(segment(0, 1, 1, 0)) == Point { x: 1, y: 1 }
+  expect segment(0, 0, -1, -1).crossing(segment(0, -1, -1, 0)) == Point { x: 0, y: 0 }
+}
+
+test "segments that only touch or overlap don't cross" {
+  other = each(segment(2, 0, 2, 3), segment(4, 0, 5, 5), segment(1, 0, 9, 0), segment(0, 1, 4, 1))
+  expect segment(0, 0, 4, 0).crossing(other) is none
+}
+
+test "the longest segments cross without overflow" {
+  rising = segment(-max_steps, -max_steps, max_steps, max_steps)
+  falling = segment(-max_steps, max_steps, max_steps, -max_steps)
+  expect rising.crossing(falling) == Point { x: 0, y: 0 }
+}
+
+test "a crossing is the same from either segment, and both pass through it" (
+  a: Segment,
+  b: Segment,
+) {
+  expect a.crossing(b) == b.crossing(a)
+  if a.crossing(b) is some(point) { expect a.passes_through(point) and b.passes_through(point) }
+}
+
+test "a segment passes through the points that its own points round to" (
+  small: SmallSegment,
+  x: Small,
+  y: Small,
+) {
+  // These samples land on every border between squares, and between each two borders.
+  samples = 4 * max((small.x2 - small.x1).abs(), 1) * max((small.y2 - small.y1).abs(), 1)
+  var is_reached = false
+  for i in 0..=samples {
+    sample_x = F64(small.x1) + F64((small.x2 - small.x1) * i) / F64(samples)
+    sample_y = F64(small.y1) + F64((small.y2 - small.y1) * i) / F64(samples)
+    if (sample_x + 0.5).floor() == F64(x) and (sample_y + 0.5).floor() == F64(y) {
+      is_reached = true
+    }
+  }
+
+  expect small.segment().passes_through(Point { x, y }) == is_reached
+}
