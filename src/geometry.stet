@@ -25,6 +25,9 @@ pub fn Offset.dot(self, other: Offset) -> i128 { i128(@x) * other.x + i128(@y) *
 // This is positive if `other` turns left from this offset, taking y to point up.
 pub fn Offset.cross(self, other: Offset) -> i128 { i128(@x) * other.y - i128(@y) * other.x }
 
+// Returns a segment of no length.
+pub fn Segment.dot(point: Point) -> Segment { Segment { from: point, to: point } }
+
 pub fn Segment.offset(self) -> Offset { @from.offset_to(@to) }
 
 // Returns the length in steps.

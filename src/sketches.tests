@@ -1,5 +1,6 @@
 // Helpers for writing shapes in tests.
 import ./geometry { Point, Segment }
+import ./tracing { Traced, Tracing, to_steps }
 
 // Generated points are this close together, so that they often coincide, line up and round.
 pub type Small = Int where -6 <= it <= 6
@@ -10,4 +11,31 @@ pub fn SmallSegment.segment(self) -> Segment { segment(@x1, @y1, @x2, @y2) }
 // The coordinates are in steps.
 pub fn segment(x1: Int, y1: Int, x2: Int, y2: Int) -> Segment {
   Segment { from: Point { x: x1, y: y1 }, to: Point { x: x2, y: y2 } }
+}
+
+// The coordinates are in units.
+pub fn at(x: F64, y: F64) -> Point { Point { x: to_steps(x), y: to_steps(y) } }
+
+fn read_point(text: Str) -> Point {
+  (x, some(y)) = text.cut(',') else panic("a point is written x,y")
+  at(x.to_float() else panic("x is a number"), y.to_float() else panic("y is a number"))
+}
+
+// Reads strokes such as "a 0,0 5,0 5,5; b 1,1 2,2". Each has a label, and then its points in units.
+pub fn sketch(strokes: Str) -> Tracing {
+  var traced = List<Traced>()
+  for stroke in strokes.split(';') {
+    words = stroke.words().list()
+    for i in 2..words.size {
+      line = Segment { from: read_point(words[i - 1]), to: read_point(words[i]) }
+      traced.push(Traced { stroke: words[0], segment: line })
+    }
+  }
+
+  Tracing(traced)
+}
+
+// Makes each segment a stroke of its own.
+pub fn separate_strokes(segments: [Segment]) -> Tracing {
+  Tracing(List.filled_by(segments.size, i => Traced { stroke: "s{i}", segment: segments[i] }))
 }

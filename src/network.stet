@@ -1,0 +1,93 @@
+// The cracks as a plane graph, in which edges meet only at their nodes.
+//
+// It's built by snap rounding. Every end and every crossing becomes a node at the nearest grid
+// point, and each segment is routed through all the nodes that it passes within rounding of. That
+// moves nothing by more than half a step on each axis, and leaves no crossing without a node.
+import math
+import ./geometry { Point, Segment }
+import ./spatial { Index }
+import ./tracing { Tracing }
+
+// A stretch that was traced several times is one edge, which lists each of those strokes.
+pub data Edge { from: Size, to: Size, strokes: List<Text> }
+
+pub data Node { point: Point, edges: List<Size> }
+
+// The nodes are sorted by their points, and each edge runs from its smaller node to its larger.
+pub type Network { pub readonly nodes: List<Node>, pub readonly edges: List<Edge> }
+
+pub fn Edge.other_end(self, node: Size) -> Size {
+  if node == @from { @to } else { @from }
+}
+
+pub fn Network.new(tracing: Tracing) -> Network {
+  lines = tracing.segments.filter(traced => traced.segment.from != traced.segment.to)
+  points = ends_and_crossings(lines.map(traced => traced.segment))
+  index = Index(points.map(point => Segment.dot(point)))
+
+  var nodes = points.map(point => Node { point, edges: [] })
+  var edges = List<Edge>(), edge_ids = Map<(Size, Size), Size>()
+  for traced in lines {
+    stops = route(traced.segment, points, index)
+    for i in 1..stops.size {
+      (from, to) = (min(stops[i - 1], stops[i]), max(stops[i - 1], stops[i]))
+      id = edge_ids.get_or_insert((from, to), edges.size)
+      if id == edges.size {
+        edges.push(Edge { from, to, strokes: [] })
+        nodes[from].edges.push(id)
+        nodes[to].edges.push(id)
+      }
+
+      // A tracing is sorted by stroke, so a repeat can only be the last one.
+      if edges[id].strokes.last() != traced.stroke { edges[id].strokes.push(traced.stroke) }
+    }
+  }
+
+  Network { nodes, edges }
+}
+
+fn ends_and_crossings(take segments: List<Segment>) -> List<Point> {
+  segments.sort()
+  segments.dedup()
+  index = Index(segments)
+
+  var points = Set<Point>()
+  for id, segment in segments {
+    points.extend([segment.from, segment.to])
+    for other in index.near(segment) {
+      if other > id and segment.crossing(segments[other]) is some(point) { points.add(point) }
+    }
+  }
+
+  points.keys().sorted()
+}
+
+// Returns the positions of the points that the segment passes through, from its start to its end.
+fn route(segment: Segment, points: [Point], index: Index) -> List<Size> {
+  index.near(segment, margin: 1)
+    .filter(id => segment.passes_through(points[id]))
+    .sorted_by(id => segment.offset().dot(segment.from.offset_to(points[id])))
+}
+
+pub fn Network.point(self, node: Size) -> Point { @nodes[node].point }
+
+pub fn Network.segment(self, edge: Size) -> Segment {
+  Segment { from: @point(@edges[edge].from), to: @point(@edges[edge].to) }
+}
+
+pub fn Network.segments(self) -> List<Segment> {
+  List.filled_by(@edges.size, edge => @segment(edge))
+}
+
+// Returns the length of all the cracks, in steps.
+pub fn Network.length(self) -> F64 { math.exact_sum(@segments().map(segment => segment.length())) }
+
+pub fn Node.is_junction(self) -> Bool { @edges.size >= 3 }
+
+pub data Junction { point: Point, branches: Size }
+
+pub fn Network.junctions(self) -> List<Junction> {
+  @nodes
+    .filter(node => node.is_junction())
+    .map(node => Junction { point: node.point, branches: node.edges.size })
+}
