@@ -1,0 +1,48 @@
+// Writes the measurements as text. Lengths and areas are in millimeters. Places are in the
+// tracing's own units, so that they can be found in it.
+import ./geometry { Coordinate, Point, steps_per_unit }
+import ./measure { Measurements }
+import ./network { Junction }
+
+// Millimeters of painting to one unit of the tracing.
+pub type Scale = F64 where 0 < it <= 1_000_000, "must be above 0, and at most 1000000"
+
+type Units = Decimal(6)
+
+fn units_text(steps: Coordinate) -> Text { Units.units(steps).text().without_trailing_zeros() }
+
+fn place_text(point: Point) -> Text { "({units_text(point.x)}, {units_text(point.y)})" }
+
+fn length_text(steps: F64, scale: Scale) -> Text {
+  "{(steps / F64(steps_per_unit) * scale).to_fixed(3)} mm"
+}
+
+// Returns a text such as "3 (2 with 3 branches, 1 with 4 branches)".
+fn junction_summary(junctions: [Junction]) -> Text {
+  if junctions.is_empty() { return "0" }
+  var counts = Map<Int, Int>()
+  for branches in junctions.map(junction => junction.branches).sorted() {
+    counts.increment(branches)
+  }
+
+  kinds = counts.map((branches, count) => "{count} with {branches} branches")
+  "{junctions.size} ({kinds.join(", ")})"
+}
+
+// Returns nothing if there are no lines.
+fn section(title: Str, lines: [Text]) -> Text {
+  if lines.is_empty() { "" } else { "\n{title}\n  {lines.join("\n  ")}\n" }
+}
+
+fn junction_line(junction: Junction) -> Text {
+  "{place_text(junction.point)}: {junction.branches} branches"
+}
+
+pub fn text(found: Measurements, scale: Scale) -> Text {
+  summary = """
+    Crack length: {length_text(found.length, scale)}
+    Junctions: {junction_summary(found.junctions)}
+
+    """
+  summary + section("Junctions", found.junctions.map(junction_line))
+}
