@@ -36,9 +36,11 @@ pub fn Segment.length(self) -> F64 {
   (x * x + y * y).sqrt()
 }
 
+pub fn Segment.reversed(self) -> Segment { Segment { from: @to, to: @from } }
+
 // Returns the same segment, running from its smaller point to its larger one.
 pub fn Segment.undirected(self) -> Segment {
-  if @to < @from { Segment { from: @to, to: @from } } else { self }
+  if @to < @from { @reversed() } else { self }
 }
 
 // This is positive to the left of the segment's line, negative to the right, and zero on it.
