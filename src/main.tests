@@ -6,14 +6,18 @@ const header = "stroke,x1,y1,x2,y2\n"
 fn with_tool(scene: fn()) { scenarios.run(main, autostart: false, scene) }
 
 test "a file and standard input give the same report" with scenarios {
-  input = header + "a,0,0,4,0\nb,1.5,-1,1.5,1\nc,3,0,3,1\n"
+  input = header + "a,0,0,4,0\nb,1.5,-1,1.5,1\nc,3,0,3,1\nc,3,1,1.5,1\n"
   expected = """
-    Crack length: 3.500 mm
+    Crack length: 4.250 mm
     Junctions: 2 (1 with 3 branches, 1 with 4 branches)
+    Islands: 1 (0.375000 mm² in all)
 
     Junctions
       (1.5, 0): 4 branches
       (3, 0): 3 branches
+
+    Islands
+      (1.5, 0) to (3, 1): 0.375000 mm²
 
     """
   with_tool(() => {

@@ -1,6 +1,7 @@
 // Writes the measurements as text. Lengths and areas are in millimeters. Places are in the
 // tracing's own units, so that they can be found in it.
 import ./geometry { Coordinate, Point, steps_per_unit }
+import ./islands { Island }
 import ./measure { Measurements }
 import ./network { Junction }
 
@@ -15,6 +16,16 @@ fn place_text(point: Point) -> Text { "({units_text(point.x)}, {units_text(point
 
 fn length_text(steps: F64, scale: Scale) -> Text {
   "{(steps / F64(steps_per_unit) * scale).to_fixed(3)} mm"
+}
+
+fn area_text(twice_area: i128, scale: Scale) -> Text {
+  square_units = F64(twice_area) / (2.0 * F64(steps_per_unit * steps_per_unit))
+  "{(square_units * scale * scale).to_fixed(6)} mm²"
+}
+
+fn island_summary(islands: [Island], scale: Scale) -> Text {
+  if islands.is_empty() { return "0" }
+  "{islands.size} ({area_text(islands.sum(island => island.twice_area), scale)} in all)"
 }
 
 // Returns a text such as "3 (2 with 3 branches, 1 with 4 branches)".
@@ -38,11 +49,19 @@ fn junction_line(junction: Junction) -> Text {
   "{place_text(junction.point)}: {junction.branches} branches"
 }
 
+fn island_line(island: Island, scale: Scale) -> Text {
+  (low, high) = (place_text(island.bounds.low), place_text(island.bounds.high))
+  "{low} to {high}: {area_text(island.twice_area, scale)}"
+}
+
 pub fn text(found: Measurements, scale: Scale) -> Text {
   summary = """
     Crack length: {length_text(found.length, scale)}
     Junctions: {junction_summary(found.junctions)}
+    Islands: {island_summary(found.islands, scale)}
 
     """
-  summary + section("Junctions", found.junctions.map(junction_line))
+  summary
+    + section("Junctions", found.junctions.map(junction_line))
+    + section("Islands", found.islands.map(island => island_line(island, scale)))
 }
