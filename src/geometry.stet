@@ -85,3 +85,35 @@ pub fn Segment.passes_through(self, point: Point) -> Bool {
   side = 2 * @side(point)
   @box_has(point) and (side.abs() < along.x.abs() + along.y.abs() or side == along.x - along.y)
 }
+
+// A distance in steps.
+pub type Distance = Int where 0 <= it <= 2 * max_steps
+
+pub fn Point.squared_distance(self, other: Point) -> i128 {
+  @offset_to(other).dot(@offset_to(other))
+}
+
+pub fn Point.is_within(self, radius: Distance, other: Point) -> Bool {
+  @squared_distance(other) <= i128(radius) * radius
+}
+
+// Returns true if the two point the same way, to within a slope of 1 in 2, which is about 27°.
+pub fn Offset.is_aligned_with(self, other: Offset) -> Bool { 2 * @cross(other).abs() < @dot(other) }
+
+// Returns the last grid point of the segment that's inside a circle, in which it starts.
+pub fn Segment.last_point_within(self, radius: Distance, center: Point) -> Point {
+  require @from.is_within(radius, center), not @to.is_within(radius, center)
+
+  steps = max(@offset().x.abs(), @offset().y.abs())
+  var inside = 0, outside = steps
+  while outside - inside > 1 {
+    middle = (inside + outside) / 2
+    if @point_at(middle, steps).is_within(radius, center) {
+      inside = middle
+    } else {
+      outside = middle
+    }
+  }
+
+  @point_at(inside, steps)
+}

@@ -75,6 +75,11 @@ pub fn Network.segment(self, edge: Size) -> Segment {
   Segment { from: @point(@edges[edge].from), to: @point(@edges[edge].to) }
 }
 
+// Returns an edge as a segment that starts at one of its two nodes.
+pub fn Network.leaving(self, node: Size, edge: Size) -> Segment {
+  Segment { from: @point(node), to: @point(@edges[edge].other_end(node)) }
+}
+
 pub fn Network.segments(self) -> List<Segment> {
   List.filled_by(@edges.size, edge => @segment(edge))
 }

@@ -1,0 +1,48 @@
+import ./geometry { steps_per_unit }
+import ./sketches { at, sketch }
+
+// The snapping distance is 1 in all of these.
+fn ends_of(strokes: Str) -> List<End> { find(Network(sketch(strokes)), steps_per_unit) }
+
+fn tail_at(x: F64, y: F64, strokes: Str) -> Tail? {
+  end = ends_of(strokes).first_where(end => end.tip == at(x, y)) else panic("there's no such end")
+  end.tail
+}
+
+fn group_sizes(strokes: Str) -> List<Int> {
+  group(ends_of(strokes), steps_per_unit).map(members => members.size).sorted()
+}
+
+expect ends_of("a 0,0 5,0; b 5,0 5,5; c 2,0 2,3").map(end => end.tip)
+  == [at(0, 0), at(2, 3), at(5, 5)]
+
+test "a tail goes back by the snapping distance, however finely it was traced" {
+  expect tail_at(5, 0, each("a 0,0 5,0", "a 0,0 3.9,0 4.3,0 4.9,0 5,0"))?.cut == at(4, 0)
+}
+
+test "a tail follows its stroke across another crack, or across itself" {
+  strokes = each("a 0,0 5,0; b 4.5,-3 4.5,3", "a 4.5,-3 4.5,3 0,0 5,0")
+  tail = tail_at(5, 0, strokes) else panic("it has a tail")
+  expect tail.cut == at(4, 0) and tail.crossings.size == 1
+}
+
+test "a speck or a short spur has no tail" {
+  strokes = each("a 0,0 0,0.5", "a 0,0 0,0.5; b -3,0 3,0", "a 0,0 0,0.5; a -3,0 3,0")
+  expect tail_at(0, 0.5, strokes) is none
+}
+
+test "a tail that runs into a tiny loop stops" {
+  expect tail_at(0, 0, "a 0,0 0.2,0 0.6,0 0.6,0.2 0.1,0.01 0.2,0") is none
+}
+
+test "the two tails of a short crack don't overlap" {
+  expect tail_at(0, 0, "a 0,0 1.5,0")?.cut == at(0.5, 0)
+}
+
+expect group_sizes("a 0,0 5,0; b 6,0 9,0") == [1, 1, 2]
+expect group_sizes("a 0,0 5,0; b 6.000001,0 9,0") == [1, 1, 1, 1]
+expect group_sizes("a 0,0 0,5; b 0.9,0 3,5; c 1.8,0 6,5") == [1, 1, 1, 3]
+
+test "ends whose tails cross are neighbors, though their tips are farther apart" {
+  expect group_sizes("a 0,0 5.9,0; b 5,5 5,-0.9") == [1, 1, 2]
+}
