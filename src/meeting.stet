@@ -1,0 +1,45 @@
+// Decides whether a group of ends may meet, going only by the ends themselves.
+import ./ends { Tail }
+import ./geometry { Distance }
+
+// Why some ends were left open.
+pub table Reason | text: Str {
+  chain          | "a chain of near neighbors"
+  side_by_side   | "cracks run side by side"
+  several_cracks | "more than one crack or junction is in reach"
+  too_short      | "a crack is too short to show its direction"
+  out_of_reach   | "no meeting point is in reach of every end"
+  blocked        | "a join would run into another crack"
+  crowded        | "another join is too close"
+}
+
+// Ends that may all be drawn to one point.
+pub type Meeting { pub readonly tails: List<Tail>, pub readonly snap: Distance }
+
+fn do_cross(a: Tail, b: Tail) -> Bool { a.crossings.any(node => b.crossings.has(node)) }
+
+fn are_neighbors(a: Tail, b: Tail, snap: Distance) -> Bool {
+  a.tip.is_within(snap, b.tip) or do_cross(a, b)
+}
+
+// Joining two cracks that point the same way, or are drawing apart, would fence off a false island.
+fn are_side_by_side(a: Tail, b: Tail) -> Bool {
+  is_parting = a.cut.squared_distance(b.cut) < a.tip.squared_distance(b.tip) and not do_cross(a, b)
+  is_parting or a.heading().is_aligned_with(b.heading())
+}
+
+fn any_pair(tails: [Tail], is_wanted: fn(Tail, Tail) -> Bool) -> Bool {
+  for i in 0..tails.size {
+    for j in 0..i {
+      if is_wanted(tails[j], tails[i]) { return true }
+    }
+  }
+
+  false
+}
+
+pub fn Meeting.new(take tails: List<Tail>, snap: Distance) -> Meeting {
+  if any_pair(tails, (a, b) => not are_neighbors(a, b, snap)) { fail Reason.chain }
+  if any_pair(tails, are_side_by_side) { fail Reason.side_by_side }
+  Meeting { tails, snap }
+}
