@@ -117,3 +117,32 @@ pub fn Segment.last_point_within(self, radius: Distance, center: Point) -> Point
 
   @point_at(inside, steps)
 }
+
+// Returns the segment's nearest point to another, rounded to the grid.
+pub fn Segment.nearest_to(self, point: Point) -> Point {
+  (part, whole) = (@offset().dot(@from.offset_to(point)), @offset().dot(@offset()))
+  if part <= 0 { @from } else if part >= whole { @to } else { @point_at(part, whole) }
+}
+
+pub fn Segment.is_within(self, radius: Distance, point: Point) -> Bool {
+  @nearest_to(point).is_within(radius, point)
+}
+
+// A point that was worked out on a segment, and then rounded, is at most this far from it.
+pub const rounding_slack = 2
+
+// Returns true if two segments cross, or come so close that rounding might make them meet.
+pub fn Segment.touches(self, other: Segment) -> Bool {
+  @crossing(other) is not none
+    or [other.from, other.to].any(end => @is_within(rounding_slack, end))
+    or [@from, @to].any(end => other.is_within(rounding_slack, end))
+}
+
+pub fn average(points: [Point]) -> Point {
+  require not points.is_empty()
+
+  Point {
+    x: Int(divide_rounded(points.sum(point => i128(point.x)), points.size)),
+    y: Int(divide_rounded(points.sum(point => i128(point.y)), points.size)),
+  }
+}

@@ -46,3 +46,13 @@ test "a segment passes through the points that its own points round to" (
 
   expect small.segment().passes_through(Point { x, y }) == is_reached
 }
+
+expect segment(0, 0, 10, 10).nearest_to(Point { x: 0, y: 6 }) == Point { x: 3, y: 3 }
+expect segment(0, 0, 10, 10).nearest_to(Point { x: 20, y: 6 }) == Point { x: 10, y: 10 }
+expect segment(0, 0, 10, 0).touches(segment(5, 2, 5, 9))
+expect not segment(0, 0, 10, 0).touches(segment(5, 3, 5, 9))
+expect average([Point { x: 0, y: -4 }, Point { x: 3, y: 0 }]) == Point { x: 2, y: -2 }
+
+test "a segment passes through its nearest point to any other" (line: Segment, point: Point) {
+  expect line.passes_through(line.nearest_to(point))
+}

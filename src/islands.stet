@@ -6,7 +6,7 @@
 // out and back, so it adds no area.
 import ./geometry { Offset, Point, Segment, max_steps }
 import ./network { Network }
-import ./spatial { Bounds, Index }
+import ./spatial { Bounds }
 
 // The area is in square steps, and is doubled so that it's a whole number.
 pub data Island { twice_area: i128, bounds: Bounds }
@@ -83,14 +83,14 @@ fn is_nearer(a: Segment, b: Segment, point: Point) -> Bool {
 
 // Returns the first bank that's seen by looking left from a point. The line of sight is just above
 // the point, so it never meets a node. It starts short, since a long one crosses many edges.
-fn bank_to_the_left(network: Network, index: Index, point: Point) -> Bank? {
+fn bank_to_the_left(network: Network, point: Point) -> Bank? {
   var far = point, distance = 1 << 16
   while far.x > -max_steps {
     far.x = max(point.x - distance, -max_steps)
     distance *= 4
 
     var nearest: (Bank, Segment)? = none
-    for edge in index.near(Segment { from: far, to: point }) {
+    for edge in network.index.near(Segment { from: far, to: point }) {
       falling = if network.segment(edge).offset().y < 0 { 2 * edge } else { 2 * edge + 1 }
       rising = course(network, opposite(falling))
       is_seen =
@@ -109,7 +109,6 @@ fn bank_to_the_left(network: Network, index: Index, point: Point) -> Bank? {
 // Returns the islands, largest first. An island's area leaves out the islands inside it.
 pub fn find(network: Network) -> List<Island> {
   shores = trace_shores(network)
-  index = Index(network.segments())
   var areas = shores.all.map(shore => shore.twice_area)
 
   // For each shore, this is the outer shore of the island that it borders, or none in open paint.
@@ -122,7 +121,7 @@ pub fn find(network: Network) -> List<Island> {
 
     // The paint to the left is the same patch, and its shore came earlier.
     var owner: Size? = none
-    if bank_to_the_left(network, index, shore.leftmost) is some(bank) {
+    if bank_to_the_left(network, shore.leftmost) is some(bank) {
       owner = owners[shores.of_bank[bank] else panic("every bank is on a shore")]
     }
 

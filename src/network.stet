@@ -14,7 +14,11 @@ pub data Edge { from: Size, to: Size, strokes: List<Text> }
 pub data Node { point: Point, edges: List<Size> }
 
 // The nodes are sorted by their points, and each edge runs from its smaller node to its larger.
-pub type Network { pub readonly nodes: List<Node>, pub readonly edges: List<Edge> }
+pub type Network {
+  pub readonly nodes: List<Node>,
+  pub readonly edges: List<Edge>,
+  pub readonly index: Index,  // of the edges
+}
 
 pub fn Edge.other_end(self, node: Size) -> Size {
   if node == @from { @to } else { @from }
@@ -23,12 +27,12 @@ pub fn Edge.other_end(self, node: Size) -> Size {
 pub fn Network.new(tracing: Tracing) -> Network {
   lines = tracing.segments.filter(traced => traced.segment.from != traced.segment.to)
   points = ends_and_crossings(lines.map(traced => traced.segment))
-  index = Index(points.map(point => Segment.dot(point)))
+  point_index = Index(points.map(point => Segment.dot(point)))
 
   var nodes = points.map(point => Node { point, edges: [] })
   var edges = List<Edge>(), edge_ids = Map<(Size, Size), Size>()
   for traced in lines {
-    stops = route(traced.segment, points, index)
+    stops = route(traced.segment, points, point_index)
     for i in 1..stops.size {
       (from, to) = (min(stops[i - 1], stops[i]), max(stops[i - 1], stops[i]))
       id = edge_ids.get_or_insert((from, to), edges.size)
@@ -43,7 +47,8 @@ pub fn Network.new(tracing: Tracing) -> Network {
     }
   }
 
-  Network { nodes, edges }
+  segments = edges.map(edge => Segment { from: points[edge.from], to: points[edge.to] })
+  Network { nodes, edges, index: Index(segments) }
 }
 
 fn ends_and_crossings(take segments: List<Segment>) -> List<Point> {

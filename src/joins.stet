@@ -1,0 +1,139 @@
+// Closes gaps. A join erases the tails of some ends, and draws a straight spoke from where each was
+// cut to one point, the hub. This module checks that doing so disturbs nothing else.
+import ./ends { Tail }
+import ./geometry { Distance, Point, Segment, rounding_slack }
+import ./meeting { Meeting, Reason }
+import ./network { Network }
+import ./spatial { Index }
+import ./tracing { Traced, Tracing }
+
+// If the ends join a passing crack, `edge` is the edge of it that the point is on.
+pub data Hub { point: Point, edge: Size? = none }
+
+pub type Join { pub readonly meeting: Meeting, pub readonly hub: Hub }
+
+fn spoke(tail: Tail, hub: Hub) -> Segment { Segment { from: tail.cut, to: hub.point } }
+
+pub fn Join.new(network: Network, take meeting: Meeting, hub: Hub) -> Join {
+  if not meeting.tails.all(tail => can_reach(tail, hub, meeting.snap)) { fail Reason.out_of_reach }
+  if not is_clear(network, meeting.tails, hub) { fail Reason.blocked }
+  Join { meeting, hub }
+}
+
+// A spoke mustn't double back on its own crack.
+fn can_reach(tail: Tail, hub: Hub, snap: Distance) -> Bool {
+  tail.tip.is_within(snap, hub.point) and tail.heading().dot(spoke(tail, hub).offset()) >= 0
+}
+
+// What's left of the edges that some tails lie on. It's none for an edge that's erased completely.
+type Erasure { remains: Map<Size, Segment?> = Map() }
+
+fn Erasure.remainder(self, network: Network, edge: Size) -> Segment? {
+  if @remains.get(edge) is some(remains) { remains } else { network.segment(edge) }
+}
+
+fn Erasure.erase(edit self, network: Network, tail: Tail) {
+  last = tail.edges.size - 1
+  for edge in tail.edges[..last] { @remains[edge] = none }
+
+  // The tail of the crack's other end may have been cut from this edge already.
+  edge = tail.edges[last]
+  var rest = @remainder(network, edge) else panic("tails that overlap are never joined")
+  if network.edges[edge].from == tail.nodes[last] {
+    rest.from = tail.cut
+  } else {
+    rest.to = tail.cut
+  }
+
+  @remains[edge] = rest
+}
+
+// Returns true if each spoke touches the cracks only at its own two ends.
+fn is_clear(network: Network, tails: [Tail], hub: Hub) -> Bool {
+  var erasure = Erasure {}
+  for tail in tails {
+    if tail.edges.any(edge => erasure.remains.has(edge)) { return false }
+    erasure.erase(network, tail)
+  }
+
+  for tail in tails {
+    line = spoke(tail, hub)
+    for edge in network.index.near(line, margin: rounding_slack + 1) {
+      rest = erasure.remainder(network, edge) else continue
+      is_attached = [rest.from, rest.to].any(end => end == line.from or end == line.to)
+      if edge != hub.edge and not is_attached and rest.touches(line) { return false }
+    }
+  }
+
+  true
+}
+
+// Returns all that a join erases or draws.
+fn Join.footprint(self, network: Network) -> List<Segment> {
+  var segments = List<Segment>()
+  for tail in @meeting.tails {
+    points = tail.nodes.map(node => network.point(node)) + [tail.cut]
+    for i in 1..points.size {
+      segments.push(Segment { from: points[i - 1], to: points[i] })
+    }
+
+    segments.push(spoke(tail, @hub))
+  }
+
+  segments
+}
+
+// Each join was checked against the network as it was traced. This returns the positions of those
+// that would get in each other's way. Two joins may share a hub.
+pub fn find_conflicts(network: Network, joins: [Join]) -> Set<Size> {
+  var segments = List<Segment>(), owners = List<Size>()
+  for id, join in joins {
+    segments.append(join.footprint(network))
+    owners.grow_to(segments.size, id)
+  }
+
+  index = Index(segments)
+  var conflicts = Set<Size>()
+  for i, segment in segments {
+    for j in index.near(segment, margin: rounding_slack + 1) {
+      if owners[i] == owners[j] or not segment.touches(segments[j]) { continue }
+      hub = joins[owners[i]].hub.point
+      is_at_shared_hub = hub == joins[owners[j]].hub.point
+        and [segment, segments[j]].all(line => line.is_within(rounding_slack, hub))
+      if not is_at_shared_hub { conflicts.extend([owners[i], owners[j]]) }
+    }
+  }
+
+  conflicts
+}
+
+// Returns the tracing with these joins made. They mustn't conflict.
+pub fn apply(network: Network, joins: [Join]) -> Tracing {
+  var traced = List<Traced>(), erasure = Erasure {}, hubs = Map<Size, List<Point>>()
+  for join in joins {
+    if join.hub.edge is some(edge) { hubs.get_or_insert(edge, []).push(join.hub.point) }
+    for tail in join.meeting.tails {
+      erasure.erase(network, tail)
+      draw(edit traced, network.edges[tail.edges[0]].strokes, spoke(tail, join.hub))
+    }
+  }
+
+  // An edge is drawn through its hubs, since rounding its cut could make it miss them.
+  for id, edge in network.edges {
+    var rest = erasure.remainder(network, id) else continue
+    if hubs.get(id) is some(points) {
+      for point in points.sorted_by(point => point.squared_distance(rest.from)) {
+        draw(edit traced, edge.strokes, Segment { from: rest.from, to: point })
+        rest.from = point
+      }
+    }
+
+    draw(edit traced, edge.strokes, rest)
+  }
+
+  Tracing(traced)
+}
+
+fn draw(edit traced: List<Traced>, strokes: [Text], segment: Segment) {
+  for stroke in strokes { traced.push(Traced { stroke, segment }) }
+}
