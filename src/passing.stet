@@ -1,0 +1,114 @@
+// Finds the other cracks that pass near some loose ends, and how each end lies toward them.
+import ./ends { Tail }
+import ./geometry { Distance, Point, Segment }
+import ./joins { Hub }
+import ./network { Network }
+
+// Edges near the ends that are connected there. Two cracks that only meet farther off are two of
+// these, since an end between them could have been meant for either.
+pub data Crack { edges: List<Size> }
+
+// A neighborhood is everything within `radius` of any of its centers.
+data Neighborhood { centers: List<Point>, radius: Distance }
+
+fn Neighborhood.has(self, point: Point) -> Bool {
+  @centers.any(center => center.is_within(@radius, point))
+}
+
+// Returns the edges that are linked to `start` by nodes in the neighborhood, and adds them to
+// `seen`. It doesn't go along any that are already there.
+fn Neighborhood.flood(self, network: Network, start: Size, edit seen: Set<Size>) -> List<Size> {
+  var found: List<Size> = [start], done = 0
+  seen.add(start)
+  while done < found.size {
+    edge = network.edges[found[done]]
+    done += 1
+    for node in [edge.from, edge.to] {
+      if not @has(network.point(node)) { continue }
+      for other in network.nodes[node].edges {
+        if seen.has(other) { continue }
+        seen.add(other)
+        found.push(other)
+      }
+    }
+  }
+
+  found
+}
+
+// Returns the cracks within `snap` of any of the tips, apart from those that the tails lead into.
+pub fn find(network: Network, tips: [Point], tails: [Tail], snap: Distance) -> List<Crack> {
+  around = Neighborhood { centers: tips, radius: snap }
+  var seen = Set.of(tails.flat_map(tail => tail.edges))
+  for tail in tails {
+    last = tail.edges.size - 1
+    beyond = network.edges[tail.edges[last]].other_end(tail.nodes[last])
+    if not around.has(network.point(beyond)) { continue }
+    for edge in network.nodes[beyond].edges {
+      if not seen.has(edge) { _ = around.flood(network, edge, edit seen) }
+    }
+  }
+
+  var cracks = List<Crack>()
+  for tip in tips {
+    for edge in network.index.near(Segment.dot(tip), margin: snap + 1) {
+      if seen.has(edge) or not network.segment(edge).is_within(snap, tip) { continue }
+      cracks.push(Crack { edges: around.flood(network, edge, edit seen) })
+    }
+  }
+
+  cracks
+}
+
+fn Crack.nearest_edge(self, network: Network, point: Point) -> Size {
+  @edges.min_by(edge => network.segment(edge).nearest_to(point).squared_distance(point))
+    else panic("a crack has an edge")
+}
+
+fn Crack.nearest_point(self, network: Network, point: Point) -> Point {
+  network.segment(@nearest_edge(network, point)).nearest_to(point)
+}
+
+pub fn Crack.nearest_hub(self, network: Network, point: Point) -> Hub {
+  Hub { point: @nearest_point(network, point), edge: @nearest_edge(network, point) }
+}
+
+// Returns the crack's own junctions. A node where a tail merely crosses it isn't one.
+pub fn Crack.junctions(self, network: Network) -> List<Point> {
+  var branches = Map<Size, Int>()
+  for edge in @edges {
+    branches.increment(network.edges[edge].from)
+    branches.increment(network.edges[edge].to)
+  }
+
+  branches.filter_map((node, count) => if count >= 3 { network.point(node) } else { none })
+}
+
+pub fn Crack.is_crossed_by(self, network: Network, tail: Tail) -> Bool {
+  tail.crossings.any(node => network.nodes[node].edges.any(edge => @edges.has(edge)))
+}
+
+// Returns true if a branch of the crack runs back the way that the tail came. A branch's direction
+// is taken over the snapping distance, as a tail's is, so that a shaky hand doesn't decide it.
+fn Crack.runs_beside(self, network: Network, tail: Tail, snap: Distance) -> Bool {
+  foot = @nearest_point(network, tail.tip)
+  around = Neighborhood { centers: [foot], radius: snap }
+  var seen = Set.of(tail.edges)
+  around.flood(network, @nearest_edge(network, tail.tip), edit seen).any(edge => {
+    Segment { from, to } = network.segment(edge)
+    [from, to].any(
+      end => not around.has(end) and tail.heading().is_aligned_with(end.offset_to(foot))
+    )
+  })
+}
+
+pub type Bearing = toward | beside | away
+
+pub fn Crack.bearing(self, network: Network, tail: Tail, snap: Distance) -> Bearing {
+  if @runs_beside(network, tail, snap) { return :beside }
+  if @is_crossed_by(network, tail) { return :toward }
+
+  from_cut = @nearest_point(network, tail.cut).squared_distance(tail.cut)
+  from_tip = @nearest_point(network, tail.tip).squared_distance(tail.tip)
+  if from_cut < from_tip { :away } else { :toward }
+}
