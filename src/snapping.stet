@@ -1,0 +1,107 @@
+// Decides, for each group of loose ends, whether to join them and where. Every decision is made on
+// the network as it was traced, so that one join never leads to another.
+import ./ends { End, Tail }
+import ./geometry { Distance, Point, average }
+import ./joins { Hub, Join }
+import ./meeting { Meeting, Reason }
+import ./network { Network }
+import ./passing { Crack }
+
+// Ends that are near something, but weren't joined to it.
+pub data Opening { reason: Reason, ends: List<End> }
+
+pub data Plan { joins: List<Join>, openings: List<Opening> }
+
+// Returns the passing crack that all the ends are heading for, if there is one.
+fn find_target(network: Network, meeting: Meeting) -> Crack? {
+  (tails, snap) = (meeting.tails, meeting.snap)
+  var target: Crack? = none, is_beside_a_crack = false
+  for crack in passing.find(network, tails.map(tail => tail.tip), tails, snap) {
+    bearings = tails.map(tail => crack.bearing(network, tail, snap))
+    if bearings.has(:toward) {
+      if bearings.has(:beside) { fail Reason.side_by_side }
+      if bearings.has(:away) or target is not none { fail Reason.several_cracks }
+      target = crack
+    } else if bearings.has(:beside) {
+      is_beside_a_crack = true
+    }
+  }
+
+  if is_beside_a_crack and target is none and tails.size == 1 { fail Reason.side_by_side }
+  target
+}
+
+// Returns where an end seems to have been meant to stop. If it overshot a crack, that's on the
+// crack.
+fn aim(network: Network, tail: Tail) -> Point {
+  if tail.crossings.last() is some(node) { network.point(node) } else { tail.tip }
+}
+
+fn choose_hub(network: Network, tails: [Tail], target: Crack?) -> Hub {
+  center = average(tails.map(tail => aim(network, tail)))
+  crack = target else return Hub { point: center }
+  match crack.junctions(network) {
+    [] => crack.nearest_hub(network, center)
+    [junction] => Hub { point: junction }
+    else => fail Reason.several_cracks
+  }
+}
+
+// Erasing a tail must not cut off a crack that was traced up to it.
+fn cuts_off_a_crack(network: Network, tails: [Tail], target: Crack?) -> Bool {
+  var accounted_for = Set.of(tails.flat_map(tail => tail.edges))
+  if target is some(crack) { accounted_for.extend(crack.edges) }
+  tails.any(tail => {
+    tail.crossings.any(node => network.nodes[node].edges.any(edge => not accounted_for.has(edge)))
+  })
+}
+
+fn join_to(network: Network, take meeting: Meeting, target: Crack?) -> Join {
+  if cuts_off_a_crack(network, meeting.tails, target) { fail Reason.blocked }
+  hub = choose_hub(network, meeting.tails, target)
+  Join(network, meeting, hub)
+}
+
+// Returns true for the ends of a speck or a short spur that has nothing else near it.
+fn is_lone_fleck(network: Network, group: [End], snap: Distance) -> Bool {
+  group.size <= 2
+    and group.all(end => end.tail is none)
+    and passing.find(network, group.map(end => end.tip), [], snap).size == 1
+}
+
+// Returns none if there's nothing to join to, and fails if there is but the join is in doubt.
+fn decide(network: Network, group: [End], snap: Distance) -> Join? {
+  if is_lone_fleck(network, group, snap) { return none }
+  tails = group.filter_map(end => end.tail)
+  if tails.size < group.size { fail Reason.too_short }
+
+  meeting = Meeting(tails, snap)
+  target = find_target(network, meeting)
+  if target is none and group.size == 1 { return none }
+  join_to(network, meeting, target)
+}
+
+pub fn plan(network: Network, snap: Distance) -> Plan {
+  var proposed = List<Join>(), members = List<List<End>>(), openings = List<Opening>()
+  for group in ends.group(ends.find(network, snap), snap) {
+    decision = decide(network, group, snap) catch reason {
+      openings.push(Opening { reason, ends: group })
+      continue
+    }
+
+    proposed.push(decision else continue)
+    members.push(group)
+  }
+
+  conflicts = joins.find_conflicts(network, proposed)
+  var accepted = List<Join>()
+  for id, join in proposed {
+    if conflicts.has(id) {
+      openings.push(Opening { reason: :crowded, ends: members[id] })
+    } else {
+      accepted.push(join)
+    }
+  }
+
+  Plan { joins: accepted, openings: openings.sorted_by(opening => opening.ends[0].tip) }
+}

@@ -1,0 +1,71 @@
+import ./geometry { steps_per_unit }
+import ./sketches { at, sketch }
+
+// The snapping distance is 1 in all of these.
+fn plan_for(strokes: Str) -> Plan { plan(Network(sketch(strokes)), steps_per_unit) }
+
+// Returns the hub of each join, and expects that nothing was left open.
+fn hubs(strokes: Str) -> List<Point> {
+  expect plan_for(strokes).openings.map(opening => opening.reason).is_empty()
+  plan_for(strokes).joins.map(join => join.hub.point)
+}
+
+// Returns the reason for each opening, and expects that nothing was joined.
+fn reasons(strokes: Str) -> List<Reason> {
+  expect plan_for(strokes).joins.is_empty()
+  plan_for(strokes).openings.map(opening => opening.reason)
+}
+
+const upright = "u 0,-9 0,9"
+
+test "ends meet at their average" {
+  expect hubs("a -5,0 -0.2,0; b 5,0.2 0.4,0.2") == [at(0.1, 0.1)]
+  expect hubs("a -5,0 -0.4,0; b 5,5 0.2,0.2; c 5,-5 0.2,-0.2") == [at(0, 0)]
+}
+
+test "ends that overshoot a corner meet where they cross" {
+  expect hubs("a -5,0 0.9,0; b 0,5 0,-0.9") == [at(0, 0)]
+}
+
+test "an end that's short of a crack, or past it, joins it" {
+  expect hubs("{upright}; " + each("a -5,2 -1,2", "a -5,2 1,2", "a -4,-2 0.5,2.5")) == [at(0, 2)]
+}
+
+test "an end that's farther off is a dead end" {
+  expect hubs("{upright}; " + each("a -5,2 -1.000001,2", "a -5,2 1.000001,2")).is_empty()
+}
+
+test "ends on both sides of a crack join it at one point" {
+  expect hubs("{upright}; a -5,0.1 -0.3,0.1; " + each("b 5,0.3 0.3,0.3", "b 5,0.3 -0.2,0.3"))
+    == [at(0, 0.2)]
+}
+
+test "ends prefer a junction that's in reach" {
+  expect hubs("{upright}; a 0,0 5,0; b -5,0.4 -0.3,0.4") == [at(0, 0)]
+  expect hubs("{upright}; a 0,0 5,0; b -5,1.4 -0.3,1.4") == [at(0, 1.4)]
+  expect hubs("{upright}; a 5,0 -0.7,0; b -5,5.5 -0.1,0.9") == [at(0, 0), at(0, 0)]
+}
+
+test "a gap is closed while another crack runs past it" {
+  expect hubs("a -5,-3 -3,0 -0.2,0; b 0.2,0 3,0 5,-3; c -9,0.1 9,0.1") == [at(0, 0)]
+}
+
+test "a speck or a short spur is left alone" {
+  expect hubs(each("a 0,0 0.5,0", "{upright}; a 0,0 0.5,0", "{upright}; a 0,0 0.8,0.9")).is_empty()
+}
+
+test "neighboring cracks aren't joined" {
+  expect reasons("a 0,0 9,0; b 0,0.2 9,0.2") == [:side_by_side, :side_by_side]
+  expect reasons("a 0,0 9,0; b 3,0.2 6,0.2") == [:side_by_side, :side_by_side]
+  expect reasons("{upright}; a -5,0 0,0; b -9,0.3 -0.2,0.3") == [:side_by_side, :side_by_side]
+}
+
+test "each kind of doubt leaves the ends open" {
+  expect reasons("a -5,0 -0.8,0; b 0,5 0,0; c 5,0 0.8,0") == [:chain]
+  expect reasons("{upright}; v 0.4,-5 0.4,5; a -5,0 -0.3,0").has(:several_cracks)
+  expect reasons("{upright}; a 0,0.4 5,4; b 0,-0.4 5,-4; c -5,0 -0.3,0") == [:several_cracks]
+  expect reasons("a -5,0 -0.3,0; b -0.1,0 0.1,0; c 0.3,0 5,0") == [:too_short]
+  expect reasons("{upright}; a -5,-5 -1.2,0; b -5,5 -0.9,0.3") == [:out_of_reach]
+  expect reasons("a -5,-3 -3,0 -0.2,0; b 0.2,0.4 3,0.4 5,3; c -9,0.2 9,0.2") == [:blocked]
+  expect reasons("a -5,0 0,0; b 0.9,0 5,0; c -0.8,0.9 -0.8,5") == [:crowded, :crowded]
+}
