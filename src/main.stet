@@ -1,17 +1,23 @@
 import cli
 import io
 import system
+import ./geometry
 import ./measure
 import ./report
 import ./tracing
+
+type Snap = F64 where 0 <= it <= F64(geometry.max_units), "must be from 0 to 1000000"
 
 // Measures the cracks, junctions and paint islands in a tracing of craquelure.
 data Options {
   file: cli.FileOrDash,  // a CSV file with the header stroke,x1,y1,x2,y2, or - for standard input
   scale: report.Scale,   // millimeters of painting to one unit of the tracing
+  snap: Snap,            // how far a loose end may move to close a gap, in units of the tracing
 }
 
-Options is cli.Cli { file as "FILE", scale as "--scale MM" }
+Options is cli.Cli {
+  file as "FILE", scale as "--scale MM", snap as "--snap UNITS"
+}
 
 const bad_tracing: u8 = 1
 const unreadable: u8 = 2
@@ -29,7 +35,8 @@ fn main() -> u8 {
 
   text = bytes.utf8() else return complain(bad_tracing, "the tracing isn't UTF-8 text")
   traced = tracing.parse(text) catch e { return complain(bad_tracing, "{e}") }
-  output = report.text(measure.measure(traced), options.scale)
+  found = measure.measure(traced, tracing.to_steps(options.snap))
+  output = report.text(found, options.scale)
   io.with_stdout(add => add(output)) catch e {
     return complain(output_lost, "the report is incomplete: {e.text()}")
   }

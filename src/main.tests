@@ -8,9 +8,11 @@ fn with_tool(scene: fn()) { scenarios.run(main, autostart: false, scene) }
 test "a file and standard input give the same report" with scenarios {
   input = header + "a,0,0,4,0\nb,1.5,-1,1.5,1\nc,3,0,3,1\nc,3,1,1.5,1\n"
   expected = """
-    Crack length: 4.250 mm
+    Crack length: 4.250 mm (4.250 mm as traced)
     Junctions: 2 (1 with 3 branches, 1 with 4 branches)
     Islands: 1 (0.375000 mm² in all)
+    Joins made: 0
+    Places left open: 0
 
     Junctions
       (1.5, 0): 4 branches
@@ -22,25 +24,80 @@ test "a file and standard input give the same report" with scenarios {
     """
   with_tool(() => {
     write_file("in.csv", input)
-    expect run_command("in.csv --scale 0.5") == CommandResult { stdout: expected }
-    expect run_command("- --scale 0.5", input: input) == CommandResult { stdout: expected }
+    expect run_command("in.csv --scale 0.5 --snap 0") == CommandResult { stdout: expected }
+    expect run_command("- --scale 0.5 --snap 0", input: input) == CommandResult { stdout: expected }
+  })
+}
+
+test "the report says what was joined, and where ends were left open" with scenarios {
+  input = header + """
+    a,0,0,10,0
+    a,10,0,10,10
+    a,10,10,0,10
+    a,0,10,0,0.4
+    b,3,3,7,3
+    c,3,3.2,7,3.2
+
+    """
+  expected = """
+    Crack length: 95.640 mm (95.200 mm as traced)
+    Junctions: 0
+    Islands: 1 (399.600000 mm² in all)
+    Joins made: 1
+    Places left open: 2
+
+    Islands
+      (0, 0) to (10, 10): 399.600000 mm²
+
+    Left open
+      cracks run side by side:
+        (3, 3): end of b
+        (3, 3.2): end of c
+      cracks run side by side:
+        (7, 3): end of b
+        (7, 3.2): end of c
+
+    """
+  with_tool(() => {
+    expect run_command("- --scale 2 --snap 1", input: input) == CommandResult { stdout: expected }
+  })
+}
+
+test "a label can't break the report's lines or control the terminal" with scenarios {
+  input = header + "\"x\ny\u{1b}[2J\",0,0,9,0\nb,-9,0.2,19,0.2\n"
+  with_tool(() => {
+    report = run_command("- --scale 1 --snap 1", input: input).stdout
+    expect report.contains("(0, 0): end of x")
+    expect not report.contains("x\n") and not report.contains("\u{1b}")
+  })
+}
+
+test "an empty tracing measures nothing" with scenarios {
+  with_tool(() => {
+    expect run_command("- --scale 1 --snap 1", input: header).stdout.lines() == [
+      "Crack length: 0.000 mm (0.000 mm as traced)",
+      "Junctions: 0",
+      "Islands: 0",
+      "Joins made: 0",
+      "Places left open: 0",
+    ]
   })
 }
 
 test "a bad tracing exits with 1, and prints no report" with scenarios {
   with_tool(() => {
-    expect run_command("- --scale 1", input: header + "a,0,0,1,1\na,0,x,1,1\n")
+    expect run_command("- --scale 1 --snap 1", input: header + "a,0,0,1,1\na,0,x,1,1\n")
       == CommandResult { exit_code: 1, stderr: "craquelure: y1: must be a number, on line 3\n" }
 
     write_file("photo", [u8(0xff), 0xd8])
-    expect run_command("photo --scale 1")
+    expect run_command("photo --scale 1 --snap 1")
       == CommandResult { exit_code: 1, stderr: "craquelure: the tracing isn't UTF-8 text\n" }
   })
 }
 
 test "a missing file exits with 2" with scenarios {
   with_tool(() => {
-    expect run_command("x --scale 1")
+    expect run_command("x --scale 1 --snap 1")
       == CommandResult { exit_code: 2, stderr: "craquelure: \"x\": no such file or folder\n" }
   })
 }
@@ -48,7 +105,15 @@ test "a missing file exits with 2" with scenarios {
 test "a missing or impossible scale exits with 2" with scenarios {
   option = each("", "--scale 0", "--scale -1", "--scale nan", "--scale 1e7", "--scale big")
   with_tool(() => {
-    outcome = run_command("- {option}", input: header)
+    outcome = run_command("- --snap 1 {option}", input: header)
     expect outcome.exit_code == 2 and outcome.stdout == "" and outcome.stderr.contains("--scale")
+  })
+}
+
+test "a missing or impossible snapping distance exits with 2" with scenarios {
+  option = each("", "--snap -1", "--snap nan", "--snap 1000001")
+  with_tool(() => {
+    outcome = run_command("- --scale 1 {option}", input: header)
+    expect outcome.exit_code == 2 and outcome.stdout == "" and outcome.stderr.contains("--snap")
   })
 }
