@@ -17,7 +17,9 @@ pub data Tail {
 // An end has no tail if its crack is too short to show where it was heading.
 pub data End { tip: Point, strokes: List<Text>, tail: Tail? }
 
-pub fn Tail.heading(self) -> Offset { @cut.offset_to(@tip) }
+pub fn Tail.chord(self) -> Segment { Segment { from: @cut, to: @tip } }
+
+pub fn Tail.heading(self) -> Offset { @chord().offset() }
 
 pub fn find(network: Network, snap: Distance) -> List<End> {
   var ends = List<End>()

@@ -73,6 +73,17 @@ pub fn Segment.crossing(self, other: Segment) -> Point? {
   @point_at(start.abs(), start.abs() + end.abs())
 }
 
+// Returns the grid point nearest to where two segments would cross if they went on forever. It's
+// none if they're parallel, or if that's off the grid.
+pub fn Segment.extended_crossing(self, other: Segment) -> Point? {
+  (start, end) = (other.side(@from), other.side(@to))
+  if start == end { return none }
+  (part, whole) = (start * (start - end).sign(), (start - end).abs())
+  x = try Int.of(@from.x + divide_rounded(part * @offset().x, whole))
+  y = try Int.of(@from.y + divide_rounded(part * @offset().y, whole))
+  Point { x: try Coordinate.of(x), y: try Coordinate.of(y) }
+}
+
 fn Segment.box_has(self, point: Point) -> Bool {
   min(@from.x, @to.x) <= point.x <= max(@from.x, @to.x)
     and min(@from.y, @to.y) <= point.y <= max(@from.y, @to.y)

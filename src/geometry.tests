@@ -14,6 +14,13 @@ test "segments that only touch or overlap don't cross" {
   expect segment(0, 0, 4, 0).crossing(other) is none
 }
 
+test "segments are extended to where they'd cross, if that's on the grid" {
+  expect segment(0, 0, 1, 1).extended_crossing(segment(-5, 0, -5, 1)) == Point { x: -5, y: -5 }
+  expect segment(0, 0, 1, 1).extended_crossing(segment(0, 1, 1, 2)) is none
+  expect segment(0, 0, 1, 0).extended_crossing(segment(0, max_steps, max_steps, max_steps - 1))
+    is none
+}
+
 test "the longest segments cross without overflow" {
   rising = segment(-max_steps, -max_steps, max_steps, max_steps)
   falling = segment(-max_steps, max_steps, max_steps, -max_steps)
@@ -25,6 +32,7 @@ test "a crossing is the same from either segment, and both pass through it" (
   b: Segment,
 ) {
   expect a.crossing(b) == b.crossing(a)
+  expect a.extended_crossing(b) == b.extended_crossing(a)
   if a.crossing(b) is some(point) { expect a.passes_through(point) and b.passes_through(point) }
 }
 

@@ -15,14 +15,17 @@ pub type Join { pub readonly meeting: Meeting, pub readonly hub: Hub }
 fn spoke(tail: Tail, hub: Hub) -> Segment { Segment { from: tail.cut, to: hub.point } }
 
 pub fn Join.new(network: Network, take meeting: Meeting, hub: Hub) -> Join {
-  if not meeting.tails.all(tail => can_reach(tail, hub, meeting.snap)) { fail Reason.out_of_reach }
+  if not meeting.tails.all(tail => can_reach(tail, hub.point, meeting.snap)) {
+    fail Reason.out_of_reach
+  }
+
   if not is_clear(network, meeting.tails, hub) { fail Reason.blocked }
   Join { meeting, hub }
 }
 
 // A spoke mustn't double back on its own crack.
-fn can_reach(tail: Tail, hub: Hub, snap: Distance) -> Bool {
-  tail.tip.is_within(snap, hub.point) and tail.heading().dot(spoke(tail, hub).offset()) >= 0
+pub fn can_reach(tail: Tail, point: Point, snap: Distance) -> Bool {
+  tail.tip.is_within(snap, point) and tail.heading().dot(tail.cut.offset_to(point)) >= 0
 }
 
 // What's left of the edges that some tails lie on. It's none for an edge that's erased completely.

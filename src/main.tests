@@ -40,14 +40,14 @@ test "the report says what was joined, and where ends were left open" with scena
 
     """
   expected = """
-    Crack length: 95.640 mm (95.200 mm as traced)
+    Crack length: 96.000 mm (95.200 mm as traced)
     Junctions: 0
-    Islands: 1 (399.600000 mm² in all)
+    Islands: 1 (400.000000 mm² in all)
     Joins made: 1
     Places left open: 2
 
     Islands
-      (0, 0) to (10, 10): 399.600000 mm²
+      (0, 0) to (10, 10): 400.000000 mm²
 
     Left open
       cracks run side by side:

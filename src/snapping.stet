@@ -37,9 +37,20 @@ fn aim(network: Network, tail: Tail) -> Point {
   if tail.crossings.last() is some(node) { network.point(node) } else { tail.tip }
 }
 
-fn choose_hub(network: Network, tails: [Tail], target: Crack?) -> Hub {
-  center = average(tails.map(tail => aim(network, tail)))
-  crack = target else return Hub { point: center }
+// Returns the corner that two ends are heading for. To meet at their average would clip it, and so
+// make every such crack too short.
+fn corner(meeting: Meeting) -> Point? {
+  [a, b] = meeting.tails else return none
+  is_head_on = a.heading().is_aligned_with(b.chord().reversed().offset())
+  if is_head_on or not a.crossings.is_empty() { return none }
+
+  point = try a.chord().extended_crossing(b.chord())
+  if meeting.tails.all(tail => joins.can_reach(tail, point, meeting.snap)) { point } else { none }
+}
+
+fn choose_hub(network: Network, meeting: Meeting, target: Crack?) -> Hub {
+  center = average(meeting.tails.map(tail => aim(network, tail)))
+  crack = target else return Hub { point: corner(meeting) else center }
   match crack.junctions(network) {
     [] => crack.nearest_hub(network, center)
     [junction] => Hub { point: junction }
@@ -58,7 +69,7 @@ fn cuts_off_a_crack(network: Network, tails: [Tail], target: Crack?) -> Bool {
 
 fn join_to(network: Network, take meeting: Meeting, target: Crack?) -> Join {
   if cuts_off_a_crack(network, meeting.tails, target) { fail Reason.blocked }
-  hub = choose_hub(network, meeting.tails, target)
+  hub = choose_hub(network, meeting, target)
   Join(network, meeting, hub)
 }
 

@@ -23,6 +23,11 @@ test "ends meet at their average" {
   expect hubs("a -5,0 -0.4,0; b 5,5 0.2,0.2; c 5,-5 0.2,-0.2") == [at(0, 0)]
 }
 
+test "two ends at an angle meet at the corner that they're heading for, if it's in reach" {
+  expect hubs(each("a -5,0 -0.3,0", "a -5,0 0,0", "a -5,0 0.4,0") + "; b 0,5 0,0.5") == [at(0, 0)]
+  expect hubs("a -5,0 -1.2,0; b -5,3 -1.2,0.72") == [at(-1.2, 0.36)]
+}
+
 test "ends that overshoot a corner meet where they cross" {
   expect hubs("a -5,0 0.9,0; b 0,5 0,-0.9") == [at(0, 0)]
 }
