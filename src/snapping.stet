@@ -92,25 +92,49 @@ fn decide(network: Network, group: [End], snap: Distance) -> Join? {
   join_to(network, meeting, target)
 }
 
+data Proposal { join: Join, ends: List<End> }
+
+// Geometry can't settle this group, but its labels may settle part of it. Where just two ends of
+// one stroke are neighbors, that's a break in the stroke, and it's mended whatever else is near.
+fn mend_strokes(network: Network, group: [End], snap: Distance) -> List<Proposal> {
+  var by_stroke = Map<List<Text>, List<End>>(), mends = List<Proposal>()
+  for end in group { by_stroke.get_or_insert(end.strokes, []).push(end) }
+  for _, same_stroke in by_stroke {
+    for pair in ends.group(same_stroke, snap) {
+      tails = pair.filter_map(end => end.tail)
+      if pair.size != 2 or tails.size != 2 { continue }
+
+      // If this fails, the two are reported with the rest of their group.
+      join = join_to(network, Meeting(tails, snap), none) catch _ { continue }
+      mends.push(Proposal { join, ends: pair })
+    }
+  }
+
+  mends
+}
+
 pub fn plan(network: Network, snap: Distance) -> Plan {
-  var proposed = List<Join>(), members = List<List<End>>(), openings = List<Opening>()
+  var proposals = List<Proposal>(), openings = List<Opening>()
   for group in ends.group(ends.find(network, snap), snap) {
     decision = decide(network, group, snap) catch reason {
-      openings.push(Opening { reason, ends: group })
+      mends = mend_strokes(network, group, snap)
+      mended = Set.of(mends.flat_map(mend => mend.ends.map(end => end.tip)))
+      unmended = group.filter(end => not mended.has(end.tip))
+      if not unmended.is_empty() { openings.push(Opening { reason, ends: unmended }) }
+      proposals.append(mends)
       continue
     }
 
-    proposed.push(decision else continue)
-    members.push(group)
+    if decision is some(join) { proposals.push(Proposal { join, ends: group }) }
   }
 
-  conflicts = joins.find_conflicts(network, proposed)
+  conflicts = joins.find_conflicts(network, proposals.map(proposal => proposal.join))
   var accepted = List<Join>()
-  for id, join in proposed {
+  for id, proposal in proposals {
     if conflicts.has(id) {
-      openings.push(Opening { reason: :crowded, ends: members[id] })
+      openings.push(Opening { reason: :crowded, ends: proposal.ends })
     } else {
-      accepted.push(join)
+      accepted.push(proposal.join)
     }
   }
 

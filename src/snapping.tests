@@ -74,3 +74,19 @@ test "each kind of doubt leaves the ends open" {
   expect reasons("a -5,-3 -3,0 -0.2,0; b 0.2,0.4 3,0.4 5,3; c -9,0.2 9,0.2") == [:blocked]
   expect reasons("a -5,0 0,0; b 0.9,0 5,0; c -0.8,0.9 -0.8,5") == [:crowded, :crowded]
 }
+
+test "labels tell which halves of two broken, neighboring cracks belong together" {
+  lower = "a -5,-3 -3,0 -0.2,0; a 0.2,0 3,0 5,-3"
+  expect hubs("{lower}; b -5,3 -3,0.1 -0.2,0.1; b 0.2,0.1 3,0.1 5,3") == [at(0, 0), at(0, 0.1)]
+  expect reasons("{lower}; a -5,3 -3,0.1 -0.2,0.1; a 0.2,0.1 3,0.1 5,3") == [:side_by_side]
+}
+
+test "the ends that a mend leaves over are reported" {
+  found = plan_for("a -5,-3 -3,0 -0.2,0; a 0.2,0 5,0; b -5,3 -3,0.1 0,0.1")
+  expect found.joins.map(join => join.hub.point) == [at(0, 0)]
+  expect found.openings.map(opening => opening.ends.map(end => end.tip)) == [[at(0, 0.1)]]
+}
+
+test "the two ends of a hairpin stay apart, though they're one stroke" {
+  expect reasons("a 0,0 9,0 9,0.2 0,0.2") == [:side_by_side]
+}
