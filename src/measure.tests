@@ -1,0 +1,156 @@
+// These tests try the rules in NOTES.md on whole tracings.
+import random
+import ./geometry { Point, Segment, steps_per_unit }
+import ./sketches { SmallSegment, at, segment, sketch }
+import ./tracing { Traced }
+
+const snap = steps_per_unit
+
+fn areas(found: Measurements) -> List<F64> {
+  found.islands.map(island => F64(island.twice_area) / 2e12)
+}
+
+fn branches(found: Measurements) -> List<Int> {
+  found.junctions.map(junction => junction.branches).sorted()
+}
+
+test "a square is whole again, however its corners were missed" {
+  found = measure(sketch("a 0.3,0 10.4,0; b 10,-0.2 10,9.5; c 10,10 -0.3,10; d 0,9.8 0,0.4"), snap)
+  expect found.length == 40_000_000.0 and areas(found) == [100.0] and branches(found).is_empty()
+}
+
+test "a loop that runs past its own start is closed there" {
+  found = measure(sketch("a -0.5,0 10,0 10,10 0,10 0,-0.5"), snap)
+  expect areas(found) == [100.0] and branches(found).is_empty()
+}
+
+test "three ends that overshoot each other make one junction, and no island" {
+  tangle = sketch("a -9,0.1 0.4,0.1; b 5.1,9 -0.1,-0.35; c 5,-9 -0.25,0.35")
+  expect areas(measure(tangle, 0)).size == 1
+  expect areas(measure(tangle, snap)).is_empty() and branches(measure(tangle, snap)) == [3]
+}
+
+test "a dead end adds its length, and no island" {
+  found = measure(sketch("a 0,0 10,0 10,10 0,10 0,0; b 0,5 4,5; c 7,2 7,4; d 10,5 10.5,5"), snap)
+  expect found.length == 46_500_000.0 and areas(found) == [100.0]
+}
+
+test "a dashed line is closed gap by gap" {
+  found = measure(sketch("a 0,0 1.5,0; b 1.7,0 3.2,0; c 3.4,0 4.9,0"), snap)
+  expect found.length == 4_900_000.0 and found.join_count == 2
+}
+
+// These are so crowded that every kind of decision comes up.
+data Scribble { stroke: Bool, line: SmallSegment }
+
+fn Scribble.traced(self) -> Traced {
+  SmallSegment { x1, y1, x2, y2 } = @line
+  scale = snap / 2
+  Traced { stroke: "{@stroke}", segment: segment(x1 * scale, y1 * scale, x2 * scale, y2 * scale) }
+}
+
+test "shuffling and reversing change nothing" (scribbles: List<Scribble>, seed: u64) {
+  traced = scribbles.map(scribble => scribble.traced())
+  var rng = random.new(seed), mixed = copy traced
+  rng.shuffle(edit mixed)
+  for edit item in mixed {
+    if rng.below(2) == 0 { item.segment = item.segment.reversed() }
+  }
+
+  expect measure(Tracing(mixed), snap) == measure(Tracing(traced), snap)
+}
+
+test "any tracing can be measured, at any size" (
+  traced: List<Traced>,
+  distance: u32,
+  is_far: Bool,
+) {
+  found = measure(Tracing(traced), if is_far { geometry.max_steps } else { distance })
+  expect found.islands.all(island => island.twice_area > 0)
+}
+
+// Draws on a sheet that's turned to a random angle. The coordinates are in units.
+type Pen { rng: random.Rng, angle: F64, traced: List<Traced> = [] }
+
+fn Pen.new(seed: u64) -> Pen {
+  var rng = random.new(seed)
+  angle = rng.float() * 6.28
+  Pen { rng, angle }
+}
+
+fn Pen.between(edit self, low: F64, high: F64) -> F64 { low + (high - low) * @rng.float() }
+
+fn Pen.place(self, x: F64, y: F64) -> Point {
+  at(x * @angle.cos() - y * @angle.sin(), x * @angle.sin() + y * @angle.cos())
+}
+
+// Draws a straight line, in any number of pieces.
+fn Pen.line(edit self, stroke: Str, x1: F64, y1: F64, x2: F64, y2: F64) {
+  pieces = 1 + @rng.below(3) * @rng.below(15)
+  points = List.filled_by(pieces + 1, i => {
+    @place(x1 + (x2 - x1) * F64(i) / F64(pieces), y1 + (y2 - y1) * F64(i) / F64(pieces))
+  })
+
+  for i in 0..pieces {
+    @traced.push(Traced { stroke, segment: Segment { from: points[i], to: points[i + 1] } })
+  }
+}
+
+// Each end misses by up to a third of the snapping distance on each axis.
+fn Pen.shaky_line(edit self, x1: F64, y1: F64, x2: F64, y2: F64) {
+  misses = List.filled_by(4, _ => @between(-0.33, 0.33))
+  @line("s{@traced.size}", x1 + misses[0], y1 + misses[1], x2 + misses[2], y2 + misses[3])
+}
+
+test "a shakily traced grid has all its junctions and islands" (seed: u64) {
+  var pen = Pen(seed)
+  for across in 0..4 {
+    // A row is traced either in one stroke, or in a stroke for each cell.
+    is_one_stroke = pen.rng.below(2) == 0
+    line = 10.0 * F64(across)
+    if is_one_stroke { pen.shaky_line(0, line, 30, line) }
+    for start in [0.0, 10.0, 20.0] {
+      if not is_one_stroke { pen.shaky_line(start, line, start + 10.0, line) }
+      pen.shaky_line(line, start, line, start + 10.0)
+    }
+  }
+
+  found = measure(Tracing(pen.traced), snap)
+  expect found.openings.map(opening => opening.reason) == []
+  expect branches(found) == List.filled(8, 3) + List.filled(4, 4)
+  expect areas(found).size == 9 and areas(found).all(area => 86.0 < area < 114.0)
+}
+
+test "parallel cracks never touch, wherever they start, break or stop" (seed: u64) {
+  var pen = Pen(seed), y = 0.0
+  count = 2 + pen.rng.below(4)
+  for crack in 0..count {
+    y += pen.between(0.01, 1.2)
+    (start, gap) = (pen.between(0, 3), pen.between(9, 11))
+    pen.line("c{crack}", start, y, gap, y)
+    pen.line("c{crack}", gap + pen.between(0.01, 0.9), y, pen.between(18, 21), y)
+  }
+
+  traced = Network(Tracing(pen.traced))
+  plan = snapping.plan(traced, snap)
+  for join in plan.joins {
+    expect join.hub.edge is none
+    expect Set.of(join.meeting.tails.map(tail => traced.edges[tail.edges[0]].strokes)).size == 1
+  }
+
+  found = measure(Tracing(pen.traced), snap)
+  expect found.junctions.is_empty() and found.islands.is_empty()
+}
+
+test "a chain of ends is reported whole, and nothing moves" (seed: u64) {
+  var pen = Pen(seed), x = 0.0
+  count = 3 + pen.rng.below(20)
+  for i in 0..count {
+    x += pen.between(0.55, 0.99)
+    pen.line("s{i}", x, 0, 5.0 * x, if i % 2 == 0 { 90.0 } else { -90.0 })
+  }
+
+  found = measure(Tracing(pen.traced), snap)
+  expect found.join_count == 0 and found.length == found.traced_length
+  expect found.openings.map(opening => (opening.reason, opening.ends.size)) == [(:chain, count)]
+}
