@@ -63,7 +63,10 @@ fn is_clear(network: Network, tails: [Tail], hub: Hub) -> Bool {
     line = spoke(tail, hub)
     for edge in network.index.near(line, margin: rounding_slack + 1) {
       rest = erasure.remainder(network, edge) else continue
-      is_attached = [rest.from, rest.to].any(end => end == line.from or end == line.to)
+      is_attached = [rest.from, rest.to].any(end => {
+        end == hub.point or end.is_within(rounding_slack + 1, tail.cut)
+      })
+
       if edge != hub.edge and not is_attached and rest.touches(line) { return false }
     }
   }

@@ -154,3 +154,13 @@ test "a chain of ends is reported whole, and nothing moves" (seed: u64) {
   expect found.join_count == 0 and found.length == found.traced_length
   expect found.openings.map(opening => (opening.reason, opening.ends.size)) == [(:chain, count)]
 }
+
+test "a crack that stops exactly on another's tail is where they all meet" {
+  found = measure(sketch("a -9,0 0,0; b 0,-0.4 0,9; c -0.5,0.2 4,-9"), snap)
+  expect branches(found) == [3] and found.junctions[0].point == at(0, 0)
+}
+
+test "a crack doesn't block its own join when it has a point just past the cut" {
+  found = measure(sketch("a -5,0 -1.000001,0 0,0; b 0.5,0 5,0"), snap)
+  expect found.join_count == 1 and found.openings.is_empty()
+}

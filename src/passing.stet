@@ -73,15 +73,20 @@ pub fn Crack.nearest_hub(self, network: Network, point: Point) -> Hub {
   Hub { point: @nearest_point(network, point), edge: @nearest_edge(network, point) }
 }
 
-// Returns the crack's own junctions. A node where a tail merely crosses it isn't one.
-pub fn Crack.junctions(self, network: Network) -> List<Point> {
+// Returns the points that ends should join in preference to the nearest one. Those are the crack's
+// own junctions, and anywhere that it stops on a tail, since a join further along would leave a
+// stub.
+pub fn Crack.landmarks(self, network: Network, tails: [Tail]) -> List<Point> {
   var branches = Map<Size, Int>()
   for edge in @edges {
     branches.increment(network.edges[edge].from)
     branches.increment(network.edges[edge].to)
   }
 
-  branches.filter_map((node, count) => if count >= 3 { network.point(node) } else { none })
+  branches.filter_map((node, count) => {
+    stops_on_a_tail = count == 1 and tails.any(tail => tail.crossings.has(node))
+    if count >= 3 or stops_on_a_tail { network.point(node) } else { none }
+  })
 }
 
 pub fn Crack.is_crossed_by(self, network: Network, tail: Tail) -> Bool {

@@ -51,9 +51,9 @@ fn corner(meeting: Meeting) -> Point? {
 fn choose_hub(network: Network, meeting: Meeting, target: Crack?) -> Hub {
   center = average(meeting.tails.map(tail => aim(network, tail)))
   crack = target else return Hub { point: corner(meeting) else center }
-  match crack.junctions(network) {
+  match crack.landmarks(network, meeting.tails) {
     [] => crack.nearest_hub(network, center)
-    [junction] => Hub { point: junction }
+    [point] => Hub { point }
     else => fail Reason.several_cracks
   }
 }
