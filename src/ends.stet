@@ -2,7 +2,6 @@
 import graph
 import ./geometry { Distance, Offset, Point, Segment }
 import ./network { Network }
-import ./spatial { Index }
 
 // The last stretch of a crack, which is all that a join may redraw. It goes back from the tip as
 // far as the snapping distance, to the point `cut`.
@@ -100,19 +99,53 @@ fn tail_of(network: Network, node: Size, snap: Distance) -> Tail? {
   Tail { tip, cut, nodes, edges, crossings: nodes.filter(id => network.nodes[id].is_junction()) }
 }
 
+// The cells that may hold a tip's neighbors, in one direction and nearest first.
+const nearby_cells = [
+  (1, 0),
+  (0, 1),
+  (1, 1),
+  (1, -1),
+  (2, 0),
+  (0, 2),
+  (2, 1),
+  (2, -1),
+  (1, 2),
+  (1, -2),
+  (2, 2),
+  (2, -2),
+]
+
+// The tips are sorted into cells so small that all those in one cell are neighbors. Two cells are
+// compared only if they aren't linked yet, so a snapping distance that's far too large stays quick.
+fn link_near_tips(tips: [Point], snap: Distance) -> graph.UnionFind {
+  side = max(snap.ceil_div(2), 1)
+  var linked = graph.UnionFind.new(), cells = Map<(Int, Int), List<Size>>()
+  for id, tip in tips {
+    edit cell = cells.get_or_insert((tip.x.floor_div(side), tip.y.floor_div(side)), [])
+    cell.push(id)
+    _ = linked.union(cell[0], id)
+  }
+
+  for (right, up) in nearby_cells {
+    for (x, y), here in cells {
+      there = cells.get((x + right, y + up)) else continue
+      if linked.find(here[0]) == linked.find(there[0]) { continue }
+      if here.any(a => there.any(b => tips[a].is_within(snap, tips[b]))) {
+        _ = linked.union(here[0], there[0])
+      }
+    }
+  }
+
+  linked
+}
+
 // Two ends are neighbors if their tips are within the snapping distance, or their tails cross.
 // This returns the groups that are linked by neighbors, however long the chain.
 pub fn group(ends: [End], snap: Distance) -> List<List<End>> {
-  index = Index(ends.map(end => Segment.dot(end.tip)))
-  var linked = graph.UnionFind.new(), first_to_cross = Map<Size, Size>()
+  var linked = link_near_tips(ends.map(end => end.tip), snap), first_to_cross = Map<Size, Size>()
   for id, end in ends {
-    for other in index.near(Segment.dot(end.tip), margin: snap) {
-      if other < id and end.tip.is_within(snap, ends[other].tip) { _ = linked.union(id, other) }
-    }
-
-    if end.tail is some(tail) {
-      for node in tail.crossings { _ = linked.union(id, first_to_cross.get_or_insert(node, id)) }
-    }
+    tail = end.tail else continue
+    for node in tail.crossings { _ = linked.union(id, first_to_cross.get_or_insert(node, id)) }
   }
 
   var groups = Map<Size, List<End>>()
