@@ -81,9 +81,10 @@ fn is_nearer(a: Segment, b: Segment, point: Point) -> Bool {
   if to_a != to_b { to_a < to_b } else { a.offset().cross(b.offset()) > 0 }
 }
 
-// Returns the first bank that's seen by looking left from a point. The line of sight is just above
-// the point, so it never meets a node. It starts short, since a long one crosses many edges.
-fn bank_to_the_left(network: Network, point: Point) -> Bank? {
+// Returns the first bank that's seen by looking left from a point, past any edges that have the
+// same paint on both sides. The line of sight is just above the point, so it never meets a node. It
+// starts short, since a long one crosses many edges.
+fn bank_to_the_left(network: Network, shores: Shores, point: Point) -> Bank? {
   var far = point, distance = 1 << 16
   while far.x > -max_steps {
     far.x = max(point.x - distance, -max_steps)
@@ -92,6 +93,8 @@ fn bank_to_the_left(network: Network, point: Point) -> Bank? {
     var nearest: (Bank, Segment)? = none
     for edge in network.index.near(Segment { from: far, to: point }) {
       falling = if network.segment(edge).offset().y < 0 { 2 * edge } else { 2 * edge + 1 }
+      if shores.of_bank[falling] == shores.of_bank[opposite(falling)] { continue }
+
       rising = course(network, opposite(falling))
       is_seen =
         rising.from.y <= point.y < rising.to.y and rising.side(point) < 0 <= rising.side(far)
@@ -119,9 +122,10 @@ pub fn find(network: Network) -> List<Island> {
       continue
     }
 
-    // The paint to the left is the same patch, and its shore came earlier.
+    // The paint to the left is the same patch, and its shore came earlier. Cracks that enclose
+    // nothing are neither holes nor ever seen, so they need no owner.
     var owner: Size? = none
-    if bank_to_the_left(network, shore.leftmost) is some(bank) {
+    if shore.twice_area < 0 and bank_to_the_left(network, shores, shore.leftmost) is some(bank) {
       owner = owners[shores.of_bank[bank] else panic("every bank is on a shore")]
     }
 

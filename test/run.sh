@@ -1,0 +1,49 @@
+#!/bin/sh
+# Runs the built program on a large tracing, and on input that it has to refuse.
+set -e
+
+# A wall of 200 by 200 cells, each 10 units wide. The rows are traced whole. Each upright is traced
+# by itself, and its ends miss by up to 0.4. Every cell has a closed flake and a speck in it.
+awk 'BEGIN {
+  print "stroke,x1,y1,x2,y2"
+  for (row = 0; row <= 200; row++) {
+    y = 10 * row
+    print "row" row ",0," y ",2000," y
+    for (column = 0; row < 200 && column <= 200; column++) {
+      x = 10 * column
+      id = row "-" column
+      miss = ((row * 7 + column * 3) % 9 - 4) / 10
+      if (column == 0 || column == 200) miss = 0
+      print "up" id "," x "," y + miss "," x "," y + 10 + miss / 2
+      if (column == 200) continue
+      print "flake" id "," x + 2 "," y + 2 "," x + 6 "," y + 2
+      print "flake" id "," x + 6 "," y + 2 "," x + 2 "," y + 5
+      print "flake" id "," x + 2 "," y + 5 "," x + 2 "," y + 2
+      print "speck" id "," x + 7 "," y + 7 "," x + 7.5 "," y + 7
+    }
+  }
+}' > wall.csv
+
+"$PROGRAM" wall.csv --scale 0.1 --snap 1 > report
+grep -q '^Crack length: 130400.000 mm ' report
+grep -qx 'Junctions: 40397 (796 with 3 branches, 39601 with 4 branches)' report
+grep -qx 'Islands: 80000 (40000.000000 mm² in all)' report
+grep -qx 'Places left open: 0' report
+[ "$(grep -c ': 0.940000 mm²$' report)" = 40000 ]
+[ "$(grep -c ': 0.060000 mm²$' report)" = 40000 ]
+
+# The same segments, reversed and in another order, give the same report.
+{
+  echo 'stroke,x2,y2,x1,y1'
+  tail -n +2 wall.csv | sort -r
+} | "$PROGRAM" - --scale 0.1 --snap 1 | cmp - report
+
+# A snapping distance that's far too large joins nothing, and still finishes.
+"$PROGRAM" wall.csv --scale 0.1 --snap 100000 > report
+grep -qx 'Joins made: 0' report
+
+code=0
+printf 'stroke,x1,y1,x2,y2\na,0,0,1\n' | "$PROGRAM" - --scale 1 --snap 1 > report 2> error || code=$?
+[ "$code" = 1 ]
+[ ! -s report ]
+grep -q 'on line 2' error
