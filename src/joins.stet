@@ -2,7 +2,7 @@
 // cut to one point, the hub. This module checks that doing so disturbs nothing else.
 import ./ends { Tail }
 import ./geometry { Distance, Point, Segment, rounding_slack }
-import ./meeting { Meeting, Reason }
+import ./meeting { Meeting, Reason, is_close }
 import ./network { Network }
 import ./spatial { Index }
 import ./tracing { Traced, Tracing }
@@ -11,6 +11,8 @@ import ./tracing { Traced, Tracing }
 pub data Hub { point: Point, edge: Size? = none }
 
 pub type Join { pub readonly meeting: Meeting, pub readonly hub: Hub }
+  // No end is moved farther than the snapping distance.
+  claim every tail in @meeting.tails { is_close(tail.tip, @hub.point, @meeting.snap) }
 
 fn spoke(tail: Tail, hub: Hub) -> Segment { Segment { from: tail.cut, to: hub.point } }
 

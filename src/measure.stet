@@ -15,7 +15,7 @@ pub data Measurements {
   openings: List<Opening>,
 }
 
-pub fn measure(tracing: Tracing, snap: Distance) -> Measurements {
+pub fn measure(tracing: Tracing, snap: Distance) -> Measurements uses nothing {
   traced = Network(tracing)
   plan = snapping.plan(traced, snap)
   traced_length = traced.length()

@@ -1,6 +1,6 @@
 // Decides whether a group of ends may meet, going only by the ends themselves.
 import ./ends { Tail }
-import ./geometry { Distance }
+import ./geometry { Distance, Point }
 
 // Why some ends were left open.
 pub table Reason | text: Str {
@@ -15,6 +15,32 @@ pub table Reason | text: Str {
 
 // Ends that may all be drawn to one point.
 pub type Meeting { pub readonly tails: List<Tail>, pub readonly snap: Distance }
+  // A chain never meets: every two ends are neighbors themselves, and not just through a third.
+  claim every_pair(@tails, (a, b) => is_close(a.tip, b.tip, @snap) or share_a_node(a, b))
+  // No two ends that point the same way meet.
+  claim every_pair(@tails, (a, b) => not point_the_same_way(a, b))
+
+// These state the rules in exact arithmetic, and share nothing with the code that applies them.
+pub spec fn is_close(a: Point, b: Point, snap: Int) -> Bool {
+  (a.x - b.x) * (a.x - b.x) + (a.y - b.y) * (a.y - b.y) <= snap * snap
+}
+
+spec fn share_a_node(a: Tail, b: Tail) -> Bool {
+  any node in a.crossings { b.crossings.has(node) }
+}
+
+spec fn point_the_same_way(a: Tail, b: Tail) -> Bool {
+  (ax, ay) = (a.tip.x - a.cut.x, a.tip.y - a.cut.y)
+  (bx, by) = (b.tip.x - b.cut.x, b.tip.y - b.cut.y)
+  (along, across) = (ax * bx + ay * by, ax * by - ay * bx)
+  -along < 2 * across < along
+}
+
+spec fn every_pair(tails: [Tail], holds: fn(Tail, Tail) -> Bool) -> Bool {
+  every i in 0..tails.size {
+    every j in 0..i { holds(tails[j], tails[i]) }
+  }
+}
 
 fn do_cross(a: Tail, b: Tail) -> Bool { a.crossings.any(node => b.crossings.has(node)) }
 
@@ -39,6 +65,8 @@ fn any_pair(tails: [Tail], is_wanted: fn(Tail, Tail) -> Bool) -> Bool {
 }
 
 pub fn Meeting.new(take tails: List<Tail>, snap: Distance) -> Meeting {
+  claim if succeeds { result.tails == tails and result.snap == snap }
+
   if any_pair(tails, (a, b) => not are_neighbors(a, b, snap)) { fail Reason.chain }
   if any_pair(tails, are_side_by_side) { fail Reason.side_by_side }
   Meeting { tails, snap }

@@ -68,6 +68,8 @@ fn cuts_off_a_crack(network: Network, tails: [Tail], target: Crack?) -> Bool {
 }
 
 fn join_to(network: Network, take meeting: Meeting, target: Crack?) -> Join {
+  claim if succeeds { result.meeting.snap == (old meeting).snap }
+
   if cuts_off_a_crack(network, meeting.tails, target) { fail Reason.blocked }
   hub = choose_hub(network, meeting, target)
   Join(network, meeting, hub)
@@ -82,6 +84,8 @@ fn is_lone_fleck(network: Network, group: [End], snap: Distance) -> Bool {
 
 // Returns none if there's nothing to join to, and fails if there is but the join is in doubt.
 fn decide(network: Network, group: [End], snap: Distance) -> Join? {
+  claim if succeeds and result is some(join) { join.meeting.snap == snap }
+
   if is_lone_fleck(network, group, snap) { return none }
   tails = group.filter_map(end => end.tail)
   if tails.size < group.size { fail Reason.too_short }
@@ -97,10 +101,16 @@ data Proposal { join: Join, ends: List<End> }
 // Geometry can't settle this group, but its labels may settle part of it. Where just two ends of
 // one stroke are neighbors, that's a break in the stroke, and it's mended whatever else is near.
 fn mend_strokes(network: Network, group: [End], snap: Distance) -> List<Proposal> {
+  claim every mend in result { mend.join.meeting.snap == snap }
+
   var by_stroke = Map<List<Text>, List<End>>(), mends = List<Proposal>()
   for end in group { by_stroke.get_or_insert(end.strokes, []).push(end) }
   for _, same_stroke in by_stroke {
+    invariant every mend in mends { mend.join.meeting.snap == snap }
+
     for pair in ends.group(same_stroke, snap) {
+      invariant every mend in mends { mend.join.meeting.snap == snap }
+
       tails = pair.filter_map(end => end.tail)
       if pair.size != 2 or tails.size != 2 { continue }
 
@@ -114,8 +124,12 @@ fn mend_strokes(network: Network, group: [End], snap: Distance) -> List<Proposal
 }
 
 pub fn plan(network: Network, snap: Distance) -> Plan {
+  claim every join in result.joins { join.meeting.snap == snap }
+
   var proposals = List<Proposal>(), openings = List<Opening>()
   for group in ends.group(ends.find(network, snap), snap) {
+    invariant every proposal in proposals { proposal.join.meeting.snap == snap }
+
     decision = decide(network, group, snap) catch reason {
       mends = mend_strokes(network, group, snap)
       mended = Set.of(mends.flat_map(mend => mend.ends.map(end => end.tip)))
@@ -131,6 +145,8 @@ pub fn plan(network: Network, snap: Distance) -> Plan {
   conflicts = joins.find_conflicts(network, proposals.map(proposal => proposal.join))
   var accepted = List<Join>()
   for id, proposal in proposals {
+    invariant every join in accepted { join.meeting.snap == snap }
+
     if conflicts.has(id) {
       openings.push(Opening { reason: :crowded, ends: proposal.ends })
     } else {

@@ -15,6 +15,34 @@ pub fn Tracing.new(traced: [Traced]) -> Tracing {
   Tracing { segments: traced.map(item => item.undirected()).sorted() }
 }
 
+// Returns true if the two are one segment of one stroke, in either direction.
+spec fn is_same_line(a: Traced, b: Traced) -> Bool {
+  (p, q) = (a.segment, b.segment)
+  a.stroke == b.stroke
+    and ((p.from == q.from and p.to == q.to) or (p.from == q.to and p.to == q.from))
+}
+
+// Reversing any of the segments, and then shuffling them all, gives the very same tracing.
+pub proof fn order_is_forgotten(original: [Traced], reversed: [Traced], shuffled: [Traced]) {
+  require reversed.size == original.size
+  require every i in 0..original.size { is_same_line(original[i], reversed[i]) }
+  require is_permutation(shuffled, reversed)
+  claim identical(Tracing(shuffled), Tracing(original))
+
+  spec (a, b) = (shuffled.map(item => item.undirected()), original.map(item => item.undirected()))
+  prove every i in 0..original.size {
+    identical(original[i].undirected(), reversed[i].undirected())
+  }
+
+  prove identical(reversed.map(item => item.undirected()), b)
+  permutation_map(shuffled, reversed, item => item.undirected())
+  prove is_permutation(a, b)
+  prove is_permutation(Tracing(shuffled).segments, a)
+  prove is_permutation(Tracing(original).segments, b)
+  prove is_permutation(Tracing(shuffled).segments, Tracing(original).segments)
+  permutation_sorted(Tracing(shuffled).segments, Tracing(original).segments, (x, y) => x < y)
+}
+
 type Units = F64 where -F64(max_units) <= it <= F64(max_units), "must be from -1000000 to 1000000"
 type Label = Text where not it.is_empty(), "can't be blank"
 
