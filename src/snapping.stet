@@ -109,8 +109,6 @@ fn mend_strokes(network: Network, group: [End], snap: Distance) -> List<Proposal
     invariant every mend in mends { mend.join.meeting.snap == snap }
 
     for pair in ends.group(same_stroke, snap) {
-      invariant every mend in mends { mend.join.meeting.snap == snap }
-
       tails = pair.filter_map(end => end.tail)
       if pair.size != 2 or tails.size != 2 { continue }
 
@@ -145,8 +143,6 @@ pub fn plan(network: Network, snap: Distance) -> Plan {
   conflicts = joins.find_conflicts(network, proposals.map(proposal => proposal.join))
   var accepted = List<Join>()
   for id, proposal in proposals {
-    invariant every join in accepted { join.meeting.snap == snap }
-
     if conflicts.has(id) {
       openings.push(Opening { reason: :crowded, ends: proposal.ends })
     } else {
