@@ -4,6 +4,10 @@
 - The spec doesn't say how to tell a gap from two cracks that lie close together. The program goes
   by direction: cracks within about 27° of each other are side by side. So a crack that really does
   merge at a shallower angle is left open and reported, and has to be traced up to the other one.
+- Two ends that come from opposite directions and pass each other within the snapping distance are
+  taken for one crack, and joined. They could also be two cracks that overlap at their tips.
+- The edge of the painting isn't a crack, so a patch that lies against it is an island only if the
+  edge was traced, and then the edge adds to the length.
 
 ## Rules that must always hold
 1. Shuffling or reversing the segments never changes the report.
@@ -13,3 +17,19 @@
 5. A join that's ambiguous is left open, and the report says where it is.
 6. A dead-end crack adds length, and never an island.
 7. No paint is counted twice, even where one island lies inside another.
+
+## Other rules
+- A junction has three or more branches. Two cracks that meet end to end make a bend, which isn't listed.
+- A distance that equals the snapping distance is within it.
+- Every join is decided on the tracing as it was drawn, so one join never makes another possible.
+- An end that already touches a crack isn't loose, so two traced junctions are never merged.
+- An overshoot is trimmed only where its stroke goes on through the junction. A short spur with a
+  label of its own is a dead end.
+- A crack that lies wholly within the snapping distance of its own end has no direction, and is never
+  joined. It's reported if another crack or end is in reach.
+- On a crack up to twice the snapping distance, with both ends loose, each tail is a third of it.
+- Ends that are left open stay as they were traced, so an overshoot there counts as a branch.
+- A segment of no length is ignored.
+- Junctions and open places are listed by x and then y, and islands from the largest down.
+- Lengths are printed to 3 decimal places and areas to 6. The scale and the snapping distance are at
+  most 1,000,000.

@@ -3,7 +3,17 @@ import server/scenarios { CommandResult, run_command, write_file }
 
 const header = "stroke,x1,y1,x2,y2\n"
 
+const panel: Str = embed "../examples/panel.csv"
+const panel_report: Str = embed "../examples/panel.txt"
+
 fn with_tool(scene: fn()) { scenarios.run(main, autostart: false, scene) }
+
+test "the example in the README" with scenarios {
+  with_tool(() => {
+    expect run_command("- --scale 0.5 --snap 1", input: panel)
+      == CommandResult { stdout: panel_report }
+  })
+}
 
 test "a file and standard input give the same report" with scenarios {
   input = header + "a,0,0,4,0\nb,1.5,-1,1.5,1\nc,3,0,3,1\nc,3,1,1.5,1\n"
