@@ -63,9 +63,10 @@ gives its direction. A join redraws the tail straight to the meeting point, and 
 2. Ends that point the same way, to within about 27°, or that are drawing apart, are side by side,
    and are left open. So is an end that only runs along another crack.
 3. Ends that stop short of another crack, or overshoot it, join it: at its junction if one is in
-   reach, and otherwise at its nearest point. If two cracks or junctions compete, they're left open.
-4. With no crack in the way, two ends at an angle meet at the corner that they're heading for, if
-   it's in reach. Any others meet at their average.
+   reach, and otherwise at its nearest point to their average. If two cracks or junctions compete,
+   they're left open. In an average, an end that overshoots counts as being where it crossed.
+4. With no crack to join, two ends at an angle meet at the corner that they're heading for, if it's
+   in reach. Any others meet at their average.
 5. A join is left open if it would move an end farther than the snapping distance, or run into
    another crack or another join.
 6. In a group that's left open, two neighboring ends with the same stroke label are still joined to
