@@ -6,6 +6,9 @@
   merge at a shallower angle is left open and reported, and has to be traced up to the other one.
 - Two ends that come from opposite directions and pass each other within the snapping distance are
   taken for one crack, and joined. They could also be two cracks that overlap at their tips.
+- Two ends that stop short of a crack on opposite sides, and pick the very same point of it, are a
+  chain if they're out of each other's reach. They're left open and reported, though they may be one
+  crack that crosses. If they pick different points, each is joined.
 - The edge of the painting isn't a crack, so a patch that lies against it is an island only if the
   edge was traced, and then the edge adds to the length.
 

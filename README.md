@@ -59,7 +59,9 @@ Only loose ends move. An end's *tail* is its last stretch, as long as the snappi
 gives its direction. A join redraws the tail straight to the meeting point, and changes nothing else.
 
 1. Ends are *neighbors* if they're within the snapping distance, or their tails cross. A group meets
-   only if every two of its ends are neighbors. Otherwise it's a chain, and is left open.
+   only if every two of its ends are neighbors. Otherwise it's a chain, and is left open. This rule
+   and the next also cover separate groups that pick the same meeting point, though an end that has
+   overshot that point is there already, and needn't be a neighbor.
 2. Ends that point the same way, to within about 27°, or that are drawing apart, are side by side,
    and are left open. So is an end that only runs along another crack.
 3. Ends that stop short of another crack, or overshoot it, join it: at its junction if one is in

@@ -8,6 +8,7 @@ import ./network { Network }
 pub data Tail {
   tip: Point,
   cut: Point,
+  aim: Point,             // where it seems meant to stop: its tip, or where it overshot a crack
   nodes: List<Size>,      // from the tip back, up to the cut
   edges: List<Size>,      // the edge behind each of those nodes, so the cut is on the last one
   crossings: List<Size>,  // those of the nodes where other cracks touch the tail
@@ -96,7 +97,9 @@ fn tail_of(network: Network, node: Size, snap: Distance) -> Tail? {
   cut = network.leaving(nodes[last], edges[last]).last_point_within(reach, tip)
   if cut == tip { return none }
 
-  Tail { tip, cut, nodes, edges, crossings: nodes.filter(id => network.nodes[id].is_junction()) }
+  crossings = nodes.filter(id => network.nodes[id].is_junction())
+  aim = if crossings.last() is some(id) { network.point(id) } else { tip }
+  Tail { tip, cut, aim, nodes, edges, crossings }
 }
 
 // The cells that may hold a tip's neighbors, in one direction and nearest first.

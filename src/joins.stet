@@ -91,6 +91,17 @@ fn Join.footprint(self, network: Network) -> List<Segment> {
   segments
 }
 
+// Returns the hubs that several joins have picked although their ends may not all meet, and why.
+pub fn find_refused_hubs(joins: [Join], snap: Distance) -> Map<Point, Reason> {
+  var refused = Map<Point, Reason>()
+  for point, sharing in joins.group_by(join => join.hub.point) {
+    tails = sharing.flat_map(join => join.meeting.tails)
+    if meeting.objection_to_sharing(tails, point, snap) is some(reason) { refused[point] = reason }
+  }
+
+  refused
+}
+
 // Each join was checked against the network as it was traced. This returns the positions of those
 // that would get in each other's way. Two joins may share a hub.
 pub fn find_conflicts(network: Network, joins: [Join]) -> Set<Size> {

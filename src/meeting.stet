@@ -71,3 +71,12 @@ pub fn Meeting.new(take tails: List<Tail>, snap: Distance) -> Meeting {
   if any_pair(tails, are_side_by_side) { fail Reason.side_by_side }
   Meeting { tails, snap }
 }
+
+// Separate joins may pick the same point, and then all their ends meet there. This returns why they
+// mustn't, if so. An end that has overshot the point is there already, so it's no link in a chain.
+pub fn objection_to_sharing(tails: [Tail], point: Point, snap: Distance) -> Reason? {
+  if any_pair(tails, are_side_by_side) { return :side_by_side }
+  is_chain =
+    any_pair(tails, (a, b) => not are_neighbors(a, b, snap) and a.aim != point and b.aim != point)
+  if is_chain { :chain } else { none }
+}

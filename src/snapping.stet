@@ -31,12 +31,6 @@ fn find_target(network: Network, meeting: Meeting) -> Crack? {
   target
 }
 
-// Returns where an end seems to have been meant to stop. If it overshot a crack, that's on the
-// crack.
-fn aim(network: Network, tail: Tail) -> Point {
-  if tail.crossings.last() is some(node) { network.point(node) } else { tail.tip }
-}
-
 // Returns the corner that two ends are heading for. To meet at their average would clip it, and so
 // make every such crack too short.
 fn corner(meeting: Meeting) -> Point? {
@@ -49,7 +43,7 @@ fn corner(meeting: Meeting) -> Point? {
 }
 
 fn choose_hub(network: Network, meeting: Meeting, target: Crack?) -> Hub {
-  center = average(meeting.tails.map(tail => aim(network, tail)))
+  center = average(meeting.tails.map(tail => tail.aim))
   crack = target else return Hub { point: corner(meeting) else center }
   match crack.landmarks(network, meeting.tails) {
     [] => crack.nearest_hub(network, center)
@@ -140,15 +134,21 @@ pub fn plan(network: Network, snap: Distance) -> Plan {
     if decision is some(join) { proposals.push(Proposal { join, ends: group }) }
   }
 
-  conflicts = joins.find_conflicts(network, proposals.map(proposal => proposal.join))
-  var accepted = List<Join>()
+  proposed = proposals.map(proposal => proposal.join)
+  refused_hubs = joins.find_refused_hubs(proposed, snap)
+  conflicts = joins.find_conflicts(network, proposed)
+  var accepted = List<Join>(), at_refused_hubs = Map<Point, Opening>()
   for id, proposal in proposals {
-    if conflicts.has(id) {
+    hub = proposal.join.hub.point
+    if refused_hubs.get(hub) is some(reason) {
+      at_refused_hubs.get_or_insert(hub, Opening { reason, ends: [] }).ends.extend(proposal.ends)
+    } else if conflicts.has(id) {
       openings.push(Opening { reason: :crowded, ends: proposal.ends })
     } else {
       accepted.push(proposal.join)
     }
   }
 
+  openings.append(at_refused_hubs.values())
   Plan { joins: accepted, openings: openings.sorted_by(opening => opening.ends[0].tip) }
 }

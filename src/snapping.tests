@@ -1,5 +1,7 @@
+import ./crowds { as_sketch, crowds }
 import ./geometry { steps_per_unit }
 import ./sketches { at, sketch }
+import ./tracing { Tracing }
 
 // The snapping distance is 1 in all of these.
 fn plan_for(strokes: Str) -> Plan { plan(Network(sketch(strokes)), steps_per_unit) }
@@ -89,4 +91,46 @@ test "the ends that a mend leaves over are reported" {
 
 test "the two ends of a hairpin stay apart, though they're one stroke" {
   expect reasons("a 0,0 9,0 9,0.2 0,0.2") == [:side_by_side]
+}
+
+test "ends that aren't neighbors don't meet by way of one junction" {
+  stem = each("j 0,0 0,-9", "j 0,-0.01 0,-9")
+  strokes = "u -9,0 9,0; {stem}; a -0.9,0.2 -9,9; c 0.9,0.2 9,9"
+  expect reasons(strokes) == [:chain]
+  tips = plan_for(strokes).openings[0].ends.map(end => end.tip)
+  expect tips.has(at(-0.9, 0.2)) and tips.has(at(0.9, 0.2))
+}
+
+test "nor do they by way of one point of a crack" {
+  expect reasons("{upright}; a -9,0 -0.9,0; b 9,0 0.9,0") == [:chain]
+}
+
+test "parallel cracks don't meet by way of one junction" {
+  expect reasons("{upright}; j 0,0 9,0; a -9,0.6 -0.3,0.6; b -9,-0.6 -0.3,-0.6") == [:side_by_side]
+}
+
+// Returns the tracing if two ends are drawn to one point although they're out of each other's reach
+// or point the same way. It goes by the joins' hubs, and not by which join an end is in.
+fn with_a_bad_meeting(tracing: Tracing) -> Text? {
+  network = Network(tracing)
+  drawn = plan(network, steps_per_unit).joins
+    .flat_map(join => join.meeting.tails.map(tail => (tail, join.hub.point)))
+  for i, (a, hub) in drawn {
+    for (b, _) in drawn[..i].filter(((_, other)) => other == hub) {
+      are_neighbors =
+        a.tip.is_within(steps_per_unit, b.tip) or a.nodes.any(node => b.nodes.has(node))
+      was_there = (a.nodes + b.nodes).any(node => network.point(node) == hub)
+      (u, v) = (a.heading(), b.heading())
+      turn = F64(u.cross(v)).atan2(F64(u.dot(v))).abs()
+      if not (are_neighbors or was_there) or turn < F64(26.5).to_radians() {
+        return as_sketch(tracing)
+      }
+    }
+  }
+
+  none
+}
+
+test "in a crowd, no chain and no parallel ends are drawn to one point" (seed: u64) {
+  expect crowds(seed).filter_map(with_a_bad_meeting) == []
 }
