@@ -4,6 +4,8 @@
 - The spec doesn't say how to tell a gap from two cracks that lie close together. The program goes
   by direction: cracks within about 27° of each other are side by side. So a crack that really does
   merge at a shallower angle is left open and reported, and has to be traced up to the other one.
+  So is one that runs alongside and turns in only for its last stretch, if that's shorter than
+  about 1.3 times the snapping distance. The tracing can't tell that from a shaky hand.
 - Two ends that come from opposite directions and pass each other within the snapping distance are
   taken for one crack, and joined. They could also be two cracks that overlap at their tips.
 - Two ends that stop short of a crack on opposite sides, and pick the very same point of it, are a
@@ -17,7 +19,8 @@
 2. Ends that were meant to meet are joined, and no end is moved farther than the snapping distance.
 3. Two cracks that run close beside each other stay separate.
 4. A chain of near neighbors never collapses into one point.
-5. A join that's ambiguous is left open, and the report says where it is.
+5. A join that's ambiguous is left open, and the report says where it is. Every loose end with another
+   crack or end in reach is joined or reported, unless it's a spur.
 6. A dead-end crack adds length, and never an island.
 7. No paint is counted twice, even where one island lies inside another.
 
@@ -26,10 +29,13 @@
 - A distance that equals the snapping distance is within it.
 - Every join is decided on the tracing as it was drawn, so one join never makes another possible.
 - An end that already touches a crack isn't loose, so two traced junctions are never merged.
-- An overshoot is trimmed only where its stroke goes on through the junction. A short spur with a
-  label of its own is a dead end.
+- An overshoot is trimmed only where its stroke goes on through the junction, and only by the
+  snapping distance. A longer one is reported if its tip is still in reach of the crack.
+- A spur is a crack whose stroke starts on another. Its end is a dead end, and isn't reported, if all
+  that's in reach is connected to its root, and it's heading away from that or has no direction.
+- Any other end that's heading away from the cracks in its reach is reported.
 - A crack that lies wholly within the snapping distance of its own end has no direction, and is never
-  joined. It's reported if another crack or end is in reach.
+  joined. It's reported if another crack or end is in reach, unless it's a spur.
 - On a crack up to twice the snapping distance, with both ends loose, each tail is a third of it.
 - Ends that are left open stay as they were traced, so an overshoot there counts as a branch.
 - A segment of no length is ignored.

@@ -56,14 +56,16 @@ goes through it. From there, what touches what is worked out exactly, in whole n
 
 ## The snapping rule
 Only loose ends move. An end's *tail* is its last stretch, as long as the snapping distance, and
-gives its direction. A join redraws the tail straight to the meeting point, and changes nothing else.
+gives its direction. Its *course* is its direction over three times that distance. A join redraws the tail straight to the meeting point, and changes nothing else.
 
 1. Ends are *neighbors* if they're within the snapping distance, or their tails cross. A group meets
    only if every two of its ends are neighbors. Otherwise it's a chain, and is left open. This rule
    and the next also cover separate groups that pick the same meeting point, though an end that has
    overshot that point is there already, and needn't be a neighbor.
 2. Ends that point the same way, to within about 27°, or that are drawing apart, are side by side,
-   and are left open. So is an end that only runs along another crack.
+   and are left open. So is an end that only runs along another crack, or is heading away from it,
+   unless it's a spur that starts on that crack. Either the tails or the courses can show that two
+   cracks are side by side, so a hook of a pixel or two doesn't join them.
 3. Ends that stop short of another crack, or overshoot it, join it: at its junction if one is in
    reach, and otherwise at its nearest point to their average. If two cracks or junctions compete,
    they're left open. In an average, an end that overshoots counts as being where it crossed.
@@ -73,6 +75,13 @@ gives its direction. A join redraws the tail straight to the meeting point, and 
    another crack or another join.
 6. In a group that's left open, two neighboring ends with the same stroke label are still joined to
    each other, if rules 2 and 5 allow it and no third end of that stroke competes.
+
+**Shaky and pixel tracings.** Two parallel cracks stay apart if they run side by side for three times
+the snapping distance, don't touch as traced, and each strays less than a third of that distance
+from a straight line. Rounding to whole pixels strays by up to 0.7, so for a tracing in pixels, with
+a shake of 0.4, that takes `--snap 4`. Below that, a shake can look just like a crack that turns to
+meet its neighbor, and may be joined without a report. It's rare: of 8,000 such pairs, 2.6 pixels
+apart, none met at `--snap 2.5` or `3`, and one did at `--snap 2`.
 
 ## What's proved, and what's tested
 Proved, for every input:

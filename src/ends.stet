@@ -8,6 +8,7 @@ import ./network { Network }
 pub data Tail {
   tip: Point,
   cut: Point,
+  origin: Point,          // where the crack was farther back, which a shaky hand sways less
   aim: Point,             // where it seems meant to stop: its tip, or where it overshot a crack
   nodes: List<Size>,      // from the tip back, up to the cut
   edges: List<Size>,      // the edge behind each of those nodes, so the cut is on the last one
@@ -15,18 +16,21 @@ pub data Tail {
 }
 
 // An end has no tail if its crack is too short to show where it was heading.
-pub data End { tip: Point, strokes: List<Text>, tail: Tail? }
+pub data End { node: Size, tip: Point, strokes: List<Text>, tail: Tail? }
 
 pub fn Tail.chord(self) -> Segment { Segment { from: @cut, to: @tip } }
 
 pub fn Tail.heading(self) -> Offset { @chord().offset() }
+
+// Returns the crack's direction over a longer stretch than the tail.
+pub fn Tail.course(self) -> Offset { @origin.offset_to(@tip) }
 
 pub fn find(network: Network, snap: Distance) -> List<End> {
   var ends = List<End>()
   for id, node in network.nodes {
     if node.edges is [edge] {
       strokes = network.edges[edge].strokes
-      ends.push(End { tip: node.point, strokes, tail: tail_of(network, id, snap) })
+      ends.push(End { node: id, tip: node.point, strokes, tail: tail_of(network, id, snap) })
     }
   }
 
@@ -57,20 +61,52 @@ fn next_edge(network: Network, edge: Size, node: Size) -> Size? {
 // If the walk left its circle, it did so along its last edge.
 data Walk { nodes: List<Size>, edges: List<Size>, has_left: Bool }
 
-// Follows a crack back from its tip, for as long as it stays within `radius` of it.
-fn walk_back(network: Network, tip: Size, radius: Distance) -> Walk {
-  var walk = Walk { nodes: [tip], edges: [], has_left: false }
-  var node = tip, edge = network.nodes[tip].edges[0], junctions = Set<Size>()
+// Follows a crack from a node, along `first`, for as long as it stays within `radius` of `center`.
+fn follow(network: Network, start: Size, first: Size, center: Point, radius: Distance) -> Walk {
+  var walk = Walk { nodes: [start], edges: [], has_left: false }
+  var node = start, edge = first, junctions = Set<Size>()
   loop {
     walk.edges.push(edge)
     node = network.edges[edge].other_end(node)
-    walk.has_left = not network.point(node).is_within(radius, network.point(tip))
-    if walk.has_left or junctions.has(node) { return walk }
+    walk.has_left = not network.point(node).is_within(radius, center)
+    if walk.has_left or node == start or junctions.has(node) { return walk }
 
     if network.nodes[node].is_junction() { junctions.add(node) }
     walk.nodes.push(node)
     edge = next_edge(network, edge, node) else return walk
   }
+}
+
+fn walk_back(network: Network, tip: Size, radius: Distance) -> Walk {
+  follow(network, tip, network.nodes[tip].edges[0], network.point(tip), radius)
+}
+
+// A crack is followed this many times the snapping distance, to see its course.
+const look_back = 3
+
+// A stretch of a crack, and the farthest that it gets from where it was seen.
+pub data Stretch { edges: List<Size>, farthest: Point }
+
+// Follows a crack far enough from `center` to see its course. The center is on or near `first`,
+// which is taken in the direction that leads away from `start`.
+pub fn stretch(
+  network: Network,
+  start: Size,
+  first: Size,
+  center: Point,
+  snap: Distance,
+) -> Stretch {
+  radius = look_back * snap
+  Walk { nodes, edges, has_left } = follow(network, start, first, center, radius)
+  passed = [center] + nodes[1..].map(node => network.point(node))
+  if not has_left {
+    farthest = passed.max_by(point => point.squared_distance(center)) else center
+    return Stretch { edges, farthest }
+  }
+
+  last = nodes.size - 1
+  exit = Segment { from: passed[last], to: network.leaving(nodes[last], edges[last]).to }
+  Stretch { edges, farthest: exit.last_point_within(radius, center) }
 }
 
 // Returns how far back a tail goes. That's less on a crack so short that the tails of its two ends
@@ -99,7 +135,30 @@ fn tail_of(network: Network, node: Size, snap: Distance) -> Tail? {
 
   crossings = nodes.filter(id => network.nodes[id].is_junction())
   aim = if crossings.last() is some(id) { network.point(id) } else { tip }
-  Tail { tip, cut, aim, nodes, edges, crossings }
+  origin = stretch(network, node, edges[0], tip, snap).farthest
+  Tail { tip, cut, origin, aim, nodes, edges, crossings }
+}
+
+// The stretch from a tip back to its first junction. That's its root, if the stroke starts there.
+pub data Stem { edges: List<Size>, root: Size? }
+
+pub fn stem(network: Network, tip: Size, snap: Distance) -> Stem {
+  Walk { nodes, edges, .. } = walk_back(network, tip, look_back * snap)
+  at = nodes.find_where(node => network.nodes[node].is_junction())
+    else return Stem { edges, root: none }
+  Stem { edges: edges[..at], root: if at == edges.size { nodes[at] } else { none } }
+}
+
+// Returns the edges that a tail's own crack comes along, for as long as each leads farther from the
+// tip. Where it has turned back, as in a hairpin, it counts as any other crack would.
+pub fn Tail.approach(self, network: Network, snap: Distance) -> List<Size> {
+  Walk { nodes, edges, .. } = walk_back(network, @nodes[0], look_back * snap)
+  for i, edge in edges {
+    Segment { from, to } = network.leaving(nodes[i], edge)
+    if i >= @edges.size and from.offset_to(to).dot(@tip.offset_to(from)) < 0 { return edges[..i] }
+  }
+
+  edges
 }
 
 // The cells that may hold a tip's neighbors, in one direction and nearest first.

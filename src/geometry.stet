@@ -97,8 +97,8 @@ pub fn Segment.passes_through(self, point: Point) -> Bool {
   @box_has(point) and (side.abs() < along.x.abs() + along.y.abs() or side == along.x - along.y)
 }
 
-// A distance in steps.
-pub type Distance = Int where 0 <= it <= 2 * max_steps
+// A distance in steps. It has room for a few times the largest snapping distance.
+pub type Distance = Int where 0 <= it <= 5 * max_steps
 
 pub fn Point.squared_distance(self, other: Point) -> i128 {
   @offset_to(other).dot(@offset_to(other))

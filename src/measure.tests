@@ -91,8 +91,12 @@ fn Pen.line(edit self, stroke: Str, x1: F64, y1: F64, x2: F64, y2: F64) {
     @place(x1 + (x2 - x1) * F64(i) / F64(pieces), y1 + (y2 - y1) * F64(i) / F64(pieces))
   })
 
-  for i in 0..pieces {
-    @traced.push(Traced { stroke, segment: Segment { from: points[i], to: points[i + 1] } })
+  @polyline(stroke, points)
+}
+
+fn Pen.polyline(edit self, stroke: Str, points: [Point]) {
+  for i in 1..points.size {
+    @traced.push(Traced { stroke, segment: Segment { from: points[i - 1], to: points[i] } })
   }
 }
 
@@ -140,6 +144,79 @@ test "parallel cracks never touch, wherever they start, break or stop" (seed: u6
 
   found = measure(Tracing(pen.traced), snap)
   expect found.junctions.is_empty() and found.islands.is_empty()
+}
+
+// Draws a line along y, in whole pixels. Before rounding, each point misses by up to 0.4 each way.
+fn Pen.pixel_line(edit self, stroke: Str, x1: F64, x2: F64, y: F64) {
+  spacing = @between(1, 4)
+  var points = List<Point>(), x = x1
+  while x < x2 {
+    point = @place(x + @between(-0.4, 0.4), y + @between(-0.4, 0.4))
+    points.push(at((F64(point.x) / 1e6).round(), (F64(point.y) / 1e6).round()))
+    x += spacing
+  }
+
+  @polyline(stroke, points)
+}
+
+// Draws a line along y that strays as badly as README.md allows at a snapping distance of 1.
+fn Pen.jagged_line(edit self, stroke: Str, x1: F64, x2: F64, y: F64) {
+  var points = List<Point>(), x = x1
+  while x < x2 {
+    points.push(@place(x, y + if @rng.chance(0.5) { 0.33 } else { -0.33 }))
+    x += @between(0.3, 1.5)
+  }
+
+  @polyline(stroke, points)
+}
+
+// Returns true if closing the gaps made two different strokes touch.
+fn do_strokes_meet(traced: [Traced], distance: Distance) -> Bool {
+  network = Network(Tracing(traced))
+  closed = Network(joins.apply(network, snapping.plan(network, distance).joins))
+  closed.nodes.any(node => Set.of(node.edges.flat_map(edge => closed.edges[edge].strokes)).size > 1)
+}
+
+test "a hook of one pixel doesn't join a crack to the one that it runs beside" {
+  found = measure(sketch("u 0,0 100,0; a 20,2 21,3 69,3 70,2"), 2 * snap)
+  expect found.islands.is_empty() and found.join_count == 0
+  expect found.openings.map(opening => opening.reason) == [:side_by_side, :side_by_side]
+}
+
+test "nor do hooks join the ends of two such cracks" {
+  found = measure(sketch("a 20,1 21,0 69,0 70,1; b 20,2 21,3 69,3 70,2"), 2 * snap)
+  expect found.islands.is_empty() and found.join_count == 0
+  expect found.openings.map(opening => opening.reason) == [:side_by_side, :side_by_side]
+}
+
+test "400 pairs of parallel cracks in whole pixels stay apart" {
+  distance = each(2, 3, 4, 6) * steps_per_unit
+  for seed in 0..400 {
+    var pen = Pen(u64(seed))
+    inset = if seed % 2 == 0 { pen.between(-2, 2) } else { pen.between(5, 10) }
+    pen.pixel_line("u", 0, 50, 0)
+    pen.pixel_line("a", inset, 50.0 - inset, 2.6)
+    expect not do_strokes_meet(pen.traced, distance)
+  }
+}
+
+test "parallel cracks stay apart if they stray less than a third of the snapping distance" (
+  seed: u64,
+) {
+  var pen = Pen(seed)
+  pen.jagged_line("u", 0, 14, 0)
+  pen.jagged_line("a", pen.between(-2, 3), pen.between(11, 16), pen.between(0.67, 1.7))
+  expect not do_strokes_meet(pen.traced, snap)
+  expect measure(Tracing(pen.traced), snap).islands.is_empty()
+}
+
+test "a crack that runs beside another and then turns squarely into it is joined" {
+  found = measure(sketch("u -9,0 9,0; a -9,2 0,2 0,0.5"), snap)
+  expect found.junctions.map(junction => junction.point) == [at(0, 0)]
+}
+
+test "a crack isn't its own neighbor where it closes a small loop" {
+  expect areas(measure(sketch("a -9,0 1.5,0 1.5,1.2 -0.5,1.2 0,0.5"), snap)).size == 1
 }
 
 test "a chain of ends is reported whole, and nothing moves" (seed: u64) {

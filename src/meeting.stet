@@ -7,6 +7,7 @@ pub table Reason | text: Str {
   chain          | "a chain of near neighbors"
   side_by_side   | "cracks run side by side"
   several_cracks | "more than one crack or junction is in reach"
+  heading_away   | "an end is near a crack, but heading away from it"
   too_short      | "a crack is too short to show its direction"
   out_of_reach   | "no meeting point is in reach of every end"
   blocked        | "a join would run into another crack"
@@ -51,7 +52,7 @@ fn are_neighbors(a: Tail, b: Tail, snap: Distance) -> Bool {
 // Joining two cracks that point the same way, or are drawing apart, would fence off a false island.
 fn are_side_by_side(a: Tail, b: Tail) -> Bool {
   is_parting = a.cut.squared_distance(b.cut) < a.tip.squared_distance(b.tip) and not do_cross(a, b)
-  is_parting or a.heading().is_aligned_with(b.heading())
+  is_parting or a.heading().is_aligned_with(b.heading()) or a.course().is_aligned_with(b.course())
 }
 
 fn any_pair(tails: [Tail], is_wanted: fn(Tail, Tail) -> Bool) -> Bool {

@@ -36,6 +36,17 @@ fn Neighborhood.flood(self, network: Network, start: Size, edit seen: Set<Size>)
   found
 }
 
+// Returns the edges that are linked to `start` by nodes within `radius` of a point.
+pub fn linked_within(network: Network, start: Size, center: Point, radius: Distance) -> List<Size> {
+  var seen = Set<Size>()
+  Neighborhood { centers: [center], radius }.flood(network, start, edit seen)
+}
+
+pub fn edges_in_reach(network: Network, tip: Point, snap: Distance) -> List<Size> {
+  network.index.near(Segment.dot(tip), margin: snap + 1)
+    .filter(edge => network.segment(edge).is_within(snap, tip))
+}
+
 // Returns the cracks within `snap` of any of the tips, apart from those that the tails lead into.
 pub fn find(network: Network, tips: [Point], tails: [Tail], snap: Distance) -> List<Crack> {
   around = Neighborhood { centers: tips, radius: snap }
@@ -51,8 +62,8 @@ pub fn find(network: Network, tips: [Point], tails: [Tail], snap: Distance) -> L
 
   var cracks = List<Crack>()
   for tip in tips {
-    for edge in network.index.near(Segment.dot(tip), margin: snap + 1) {
-      if seen.has(edge) or not network.segment(edge).is_within(snap, tip) { continue }
+    for edge in edges_in_reach(network, tip, snap) {
+      if seen.has(edge) { continue }
       cracks.push(Crack { edges: around.flood(network, edge, edit seen) })
     }
   }
@@ -93,18 +104,28 @@ pub fn Crack.is_crossed_by(self, network: Network, tail: Tail) -> Bool {
   tail.crossings.any(node => network.nodes[node].edges.any(edge => @edges.has(edge)))
 }
 
-// Returns true if a branch of the crack runs back the way that the tail came. A branch's direction
-// is taken over the snapping distance, as a tail's is, so that a shaky hand doesn't decide it.
+// Returns true if a branch of the crack runs back the way that the tail came. Their directions are
+// compared over the snapping distance, and then over a longer stretch, where a last pixel's hook
+// counts for little.
 fn Crack.runs_beside(self, network: Network, tail: Tail, snap: Distance) -> Bool {
   foot = @nearest_point(network, tail.tip)
   around = Neighborhood { centers: [foot], radius: snap }
-  var seen = Set.of(tail.edges)
-  around.flood(network, @nearest_edge(network, tail.tip), edit seen).any(edge => {
-    Segment { from, to } = network.segment(edge)
-    [from, to].any(
-      end => not around.has(end) and tail.heading().is_aligned_with(end.offset_to(foot))
-    )
-  })
+  var seen = Set.of(tail.approach(network, snap))
+  own = Set.of(ends.stretch(network, tail.nodes[0], tail.edges[0], tail.tip, snap).edges)
+  for edge in around.flood(network, @nearest_edge(network, tail.tip), edit seen) {
+    for start in [network.edges[edge].from, network.edges[edge].to] {
+      end = network.leaving(start, edge).to
+      if around.has(end) { continue }
+      if tail.heading().is_aligned_with(end.offset_to(foot)) { return true }
+
+      // A branch that leads into the tail's own crack is a small loop, and not a neighbor.
+      branch = ends.stretch(network, start, edge, foot, snap)
+      if branch.edges.any(step => own.has(step)) { continue }
+      if tail.course().is_aligned_with(branch.farthest.offset_to(foot)) { return true }
+    }
+  }
+
+  false
 }
 
 pub type Bearing = toward | beside | away

@@ -1,5 +1,6 @@
 // Decides, for each group of loose ends, whether to join them and where. Every decision is made on
 // the network as it was traced, so that one join never leads to another.
+import ./dead_ends { has_nothing_to_meet }
 import ./ends { End, Tail }
 import ./geometry { Distance, Point, average }
 import ./joins { Hub, Join }
@@ -69,24 +70,23 @@ fn join_to(network: Network, take meeting: Meeting, target: Crack?) -> Join {
   Join(network, meeting, hub)
 }
 
-// Returns true for the ends of a speck or a short spur that has nothing else near it.
-fn is_lone_fleck(network: Network, group: [End], snap: Distance) -> Bool {
-  group.size <= 2
-    and group.all(end => end.tail is none)
-    and passing.find(network, group.map(end => end.tip), [], snap).size == 1
-}
-
 // Returns none if there's nothing to join to, and fails if there is but the join is in doubt.
 fn decide(network: Network, group: [End], snap: Distance) -> Join? {
   claim if succeeds and result is some(join) { join.meeting.snap == snap }
 
-  if is_lone_fleck(network, group, snap) { return none }
   tails = group.filter_map(end => end.tail)
-  if tails.size < group.size { fail Reason.too_short }
+  if tails.size < group.size {
+    if has_nothing_to_meet(network, group, snap) { return none }
+    fail Reason.too_short
+  }
 
   meeting = Meeting(tails, snap)
   target = find_target(network, meeting)
-  if target is none and group.size == 1 { return none }
+  if target is none and group.size == 1 {
+    if has_nothing_to_meet(network, group, snap) { return none }
+    fail Reason.heading_away
+  }
+
   join_to(network, meeting, target)
 }
 

@@ -134,3 +134,23 @@ fn with_a_bad_meeting(tracing: Tracing) -> Text? {
 test "in a crowd, no chain and no parallel ends are drawn to one point" (seed: u64) {
   expect crowds(seed).filter_map(with_a_bad_meeting) == []
 }
+
+test "an end that has crossed a crack too far back to trim is reported, if it's still in reach" {
+  overshoot = each("a -6,-4 1.2,0.8", "a -4,-4 0.9,0.9", "a -4,-4 -0.5,-0.5 0.1,0.1 0.9,0.9")
+  expect reasons("u -9,0 9,0; {overshoot}") == [:heading_away]
+}
+
+test "so is an end that has turned away from a crack, or a short crack that lies across one" {
+  expect reasons("u -9,0 9,0; a -5,5 -0.8,0.1 0,0.9") == [:heading_away]
+  expect reasons("u -9,0 9,0; a 0,-0.8 0,0.7") == [:heading_away, :heading_away]
+  expect reasons("u -9,0 9,0; a 0,-0.3 0,0.3") == [:too_short]
+}
+
+test "a slanted spur is a dead end, however finely it and its crack were traced" {
+  crack = each("u -9,0 9,0", "u -9,0 0.1,0 0.2,0 0.9,0 1.5,0 9,0")
+  expect hubs("{crack}; " + each("a 0,0 1.5,0.9", "a 0,0 0.1,0.06 0.5,0.3 1.5,0.9")).is_empty()
+}
+
+test "two short spurs in reach of each other are reported" {
+  expect reasons("u -9,0 9,0; a 0,0 0,0.5; b 0.3,0 0.3,0.5") == [:too_short]
+}
