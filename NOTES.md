@@ -28,6 +28,7 @@
 - A junction has three or more branches. Two cracks that meet end to end make a bend, which isn't listed.
 - A distance that equals the snapping distance is within it.
 - Every join is decided on the tracing as it was drawn, so one join never makes another possible.
+- A crack that wobbles out of an end's reach and back, but keeps its course, is one crack and not two.
 - An end that already touches a crack isn't loose, so two traced junctions are never merged.
 - An overshoot is trimmed only where its stroke goes on through the junction, and only by the
   snapping distance. A longer one is reported if its tip is still in reach of the crack.

@@ -210,6 +210,16 @@ test "parallel cracks stay apart if they stray less than a third of the snapping
   expect measure(Tracing(pen.traced), snap).islands.is_empty()
 }
 
+test "400 cracks in whole pixels still join the crack that they stop short of" {
+  for seed in 0..400 {
+    var pen = Pen(u64(seed))
+    pen.pixel_line("u", -30, 30, 0)
+    pen.angle += pen.between(60, 120).to_radians()
+    pen.pixel_line("a", 2.5, 30, 0)
+    expect branches(measure(Tracing(pen.traced), 5 * snap)) == [3]
+  }
+}
+
 test "a crack that runs beside another and then turns squarely into it is joined" {
   found = measure(sketch("u -9,0 9,0; a -9,2 0,2 0,0.5"), snap)
   expect found.junctions.map(junction => junction.point) == [at(0, 0)]

@@ -15,16 +15,35 @@ fn Neighborhood.has(self, point: Point) -> Bool {
   @centers.any(center => center.is_within(@radius, point))
 }
 
-// Returns the edges that are linked to `start` by nodes in the neighborhood, and adds them to
-// `seen`. It doesn't go along any that are already there.
-fn Neighborhood.flood(self, network: Network, start: Size, edit seen: Set<Size>) -> List<Size> {
+// Returns true if the edges at a node belong to one crack. That's so in the neighborhood. It's also
+// so at a bend just outside, if the crack keeps its course there, since a shaky crack can wobble
+// out of reach and back.
+fn Neighborhood.links_at(self, network: Network, node: Size) -> Bool {
+  point = network.point(node)
+  if @has(point) { return true }
+  [back, ahead] = network.nodes[node].edges else return false
+  if not @centers.any(center => center.is_within(@radius + @radius / 2, point)) { return false }
+
+  from = ends.stretch(network, node, back, point, @radius).farthest
+  to = ends.stretch(network, node, ahead, point, @radius).farthest
+  from.offset_to(point).is_aligned_with(point.offset_to(to))
+}
+
+// Returns the edges that are linked to `start` by the nodes that `is_link` accepts, and adds them
+// to `seen`. It doesn't go along any that are already there.
+fn flood(
+  network: Network,
+  start: Size,
+  edit seen: Set<Size>,
+  is_link: fn(Size) -> Bool,
+) -> List<Size> {
   var found: List<Size> = [start], done = 0
   seen.add(start)
   while done < found.size {
     edge = network.edges[found[done]]
     done += 1
     for node in [edge.from, edge.to] {
-      if not @has(network.point(node)) { continue }
+      if network.nodes[node].edges.all(other => seen.has(other)) or not is_link(node) { continue }
       for other in network.nodes[node].edges {
         if seen.has(other) { continue }
         seen.add(other)
@@ -39,7 +58,7 @@ fn Neighborhood.flood(self, network: Network, start: Size, edit seen: Set<Size>)
 // Returns the edges that are linked to `start` by nodes within `radius` of a point.
 pub fn linked_within(network: Network, start: Size, center: Point, radius: Distance) -> List<Size> {
   var seen = Set<Size>()
-  Neighborhood { centers: [center], radius }.flood(network, start, edit seen)
+  flood(network, start, edit seen, node => network.point(node).is_within(radius, center))
 }
 
 pub fn edges_in_reach(network: Network, tip: Point, snap: Distance) -> List<Size> {
@@ -54,9 +73,11 @@ pub fn find(network: Network, tips: [Point], tails: [Tail], snap: Distance) -> L
   for tail in tails {
     last = tail.edges.size - 1
     beyond = network.edges[tail.edges[last]].other_end(tail.nodes[last])
-    if not around.has(network.point(beyond)) { continue }
+    if not around.links_at(network, beyond) { continue }
     for edge in network.nodes[beyond].edges {
-      if not seen.has(edge) { _ = around.flood(network, edge, edit seen) }
+      if not seen.has(edge) {
+        _ = flood(network, edge, edit seen, node => around.links_at(network, node))
+      }
     }
   }
 
@@ -64,7 +85,8 @@ pub fn find(network: Network, tips: [Point], tails: [Tail], snap: Distance) -> L
   for tip in tips {
     for edge in edges_in_reach(network, tip, snap) {
       if seen.has(edge) { continue }
-      cracks.push(Crack { edges: around.flood(network, edge, edit seen) })
+      edges = flood(network, edge, edit seen, node => around.links_at(network, node))
+      cracks.push(Crack { edges })
     }
   }
 
@@ -109,13 +131,18 @@ pub fn Crack.is_crossed_by(self, network: Network, tail: Tail) -> Bool {
 // counts for little.
 fn Crack.runs_beside(self, network: Network, tail: Tail, snap: Distance) -> Bool {
   foot = @nearest_point(network, tail.tip)
-  around = Neighborhood { centers: [foot], radius: snap }
   var seen = Set.of(tail.approach(network, snap))
   own = Set.of(ends.stretch(network, tail.nodes[0], tail.edges[0], tail.tip, snap).edges)
-  for edge in around.flood(network, @nearest_edge(network, tail.tip), edit seen) {
+  nearest = @nearest_edge(network, tail.tip)
+  for edge in flood(
+    network,
+    nearest,
+    edit seen,
+    node => network.point(node).is_within(snap, foot),
+  ) {
     for start in [network.edges[edge].from, network.edges[edge].to] {
       end = network.leaving(start, edge).to
-      if around.has(end) { continue }
+      if end.is_within(snap, foot) { continue }
       if tail.heading().is_aligned_with(end.offset_to(foot)) { return true }
 
       // A branch that leads into the tail's own crack is a small loop, and not a neighbor.
