@@ -23,6 +23,8 @@
    crack or end in reach is joined or reported, unless it's a spur.
 6. A dead-end crack adds length, and never an island.
 7. No paint is counted twice, even where one island lies inside another.
+8. Closing the gaps changes only the tails of the joined ends. It cuts off no crack, leaves no new
+   loose end, and makes no junction or island other than by those joins.
 
 ## Other rules
 - A junction has three or more branches. Two cracks that meet end to end make a bend, which isn't listed.

@@ -52,7 +52,8 @@ connected there, and a stretch that's traced twice counts once.
 
 **Rounding.** Coordinates run from -1,000,000 to 1,000,000. They, and the points where cracks cross,
 are rounded to a millionth of a unit, and a crack that passes within that rounding of such a point
-goes through it. From there, what touches what is worked out exactly, in whole numbers.
+goes through it. From there, what touches what is worked out exactly, in whole numbers. The tracing
+is rounded once more after the joins are drawn, so cracks that were a millionth apart may then touch.
 
 ## The snapping rule
 Only loose ends move. An end's *tail* is its last stretch, as long as the snapping distance, and
@@ -71,7 +72,7 @@ gives its direction. Its *course* is its direction over three times that distanc
    they're left open. In an average, an end that overshoots counts as being where it crossed.
 4. With no crack to join, two ends at an angle meet at the corner that they're heading for, if it's
    in reach. Any others meet at their average.
-5. A join is left open if it would move an end farther than the snapping distance, or run into
+5. A join is left open if it would move an end farther than the snapping distance, or run into or along
    another crack or another join.
 6. In a group that's left open, two neighboring ends with the same stroke label are still joined to
    each other, if rules 2 and 5 allow it and no third end of that stroke competes.

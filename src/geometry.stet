@@ -149,6 +149,13 @@ pub fn Segment.touches(self, other: Segment) -> Bool {
     or [@from, @to].any(end => other.is_within(rounding_slack, end))
 }
 
+// Returns true if two segments share a stretch, and not just a point and its rounding.
+pub fn Segment.runs_along(self, other: Segment) -> Bool {
+  shared = [@from, @to].filter(end => other.is_within(rounding_slack, end))
+    + [other.from, other.to].filter(end => @is_within(rounding_slack, end))
+  shared.any(a => shared.any(b => not a.is_within(3 * rounding_slack, b)))
+}
+
 pub fn average(points: [Point]) -> Point {
   require not points.is_empty()
 

@@ -59,6 +59,9 @@ expect segment(0, 0, 10, 10).nearest_to(Point { x: 0, y: 6 }) == Point { x: 3, y
 expect segment(0, 0, 10, 10).nearest_to(Point { x: 20, y: 6 }) == Point { x: 10, y: 10 }
 expect segment(0, 0, 10, 0).touches(segment(5, 2, 5, 9))
 expect not segment(0, 0, 10, 0).touches(segment(5, 3, 5, 9))
+expect segment(0, 0, 90, 0).runs_along(segment(50, 1, 200, 0))
+expect not segment(0, 0, 90, 0).runs_along(segment(89, 0, 200, 0))
+expect not segment(0, 0, 90, 0).runs_along(segment(0, 0, 90, 9))
 expect average([Point { x: 0, y: -4 }, Point { x: 3, y: 0 }]) == Point { x: 2, y: -2 }
 
 test "a segment passes through its nearest point to any other" (line: Segment, point: Point) {

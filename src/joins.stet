@@ -7,8 +7,10 @@ import ./network { Network }
 import ./spatial { Index }
 import ./tracing { Traced, Tracing }
 
-// If the ends join a passing crack, `edge` is the edge of it that the point is on.
-pub data Hub { point: Point, edge: Size? = none }
+// If the ends join a passing crack, the point is either a node of it, or on its edge `edge`.
+pub data Hub { point: Point, is_node: Bool = false, edge: Size? = none }
+
+pub fn Hub.is_on_a_crack(self) -> Bool { @is_node or @edge is not none }
 
 pub type Join { pub readonly meeting: Meeting, pub readonly hub: Hub }
   // No end is moved farther than the snapping distance.
@@ -53,7 +55,21 @@ fn Erasure.erase(edit self, network: Network, tail: Tail) {
   @remains[edge] = rest
 }
 
-// Returns true if each spoke touches the cracks only at its own two ends.
+// Returns true if a segment is meant to touch a tail's spoke, at one end of it or the other. A hub
+// that was worked out for open paint mustn't land on a crack by chance.
+fn is_attached(segment: Segment, tail: Tail, hub: Hub) -> Bool {
+  tips = [segment.from, segment.to]
+  if tips.has(tail.cut) or (tips.has(hub.point) and hub.is_on_a_crack()) { return true }
+
+  // The crack may have a node just past the cut. Its edges are harmless if they miss the spoke.
+  line = spoke(tail, hub)
+  tips.any(tip => tip.is_within(rounding_slack + 1, tail.cut))
+    and segment.crossing(line) is none
+    and not segment.passes_through(tail.cut)
+    and not tips.any(tip => line.passes_through(tip))
+}
+
+// Returns true if each spoke touches the cracks, and the other spokes, only at its own two ends.
 fn is_clear(network: Network, tails: [Tail], hub: Hub) -> Bool {
   var erasure = Erasure {}
   for tail in tails {
@@ -61,15 +77,14 @@ fn is_clear(network: Network, tails: [Tail], hub: Hub) -> Bool {
     erasure.erase(network, tail)
   }
 
-  for tail in tails {
+  for i, tail in tails {
     line = spoke(tail, hub)
+    if tails[..i].any(other => line.runs_along(spoke(other, hub))) { return false }
     for edge in network.index.near(line, margin: rounding_slack + 1) {
       rest = erasure.remainder(network, edge) else continue
-      is_attached = [rest.from, rest.to].any(end => {
-        end == hub.point or end.is_within(rounding_slack + 1, tail.cut)
-      })
-
-      if edge != hub.edge and not is_attached and rest.touches(line) { return false }
+      if not rest.touches(line) { continue }
+      if rest.runs_along(line) { return false }
+      if edge != hub.edge and not is_attached(rest, tail, hub) { return false }
     }
   }
 
@@ -119,6 +134,7 @@ pub fn find_conflicts(network: Network, joins: [Join]) -> Set<Size> {
       hub = joins[owners[i]].hub.point
       is_at_shared_hub = hub == joins[owners[j]].hub.point
         and [segment, segments[j]].all(line => line.is_within(rounding_slack, hub))
+        and not segment.runs_along(segments[j])
       if not is_at_shared_hub { conflicts.extend([owners[i], owners[j]]) }
     }
   }

@@ -48,18 +48,21 @@ fn choose_hub(network: Network, meeting: Meeting, target: Crack?) -> Hub {
   crack = target else return Hub { point: corner(meeting) else center }
   match crack.landmarks(network, meeting.tails) {
     [] => crack.nearest_hub(network, center)
-    [point] => Hub { point }
+    [point] => Hub { point, is_node: true }
     else => fail Reason.several_cracks
   }
 }
 
 // Erasing a tail must not cut off a crack that was traced up to it.
 fn cuts_off_a_crack(network: Network, tails: [Tail], target: Crack?) -> Bool {
-  var accounted_for = Set.of(tails.flat_map(tail => tail.edges))
-  if target is some(crack) { accounted_for.extend(crack.edges) }
-  tails.any(tail => {
-    tail.crossings.any(node => network.nodes[node].edges.any(edge => not accounted_for.has(edge)))
-  })
+  for node in tails.flat_map(tail => tail.crossings) {
+    // Another tail's last edge is erased only at one end, and would be left as a stub at the other.
+    var accounted_for = tails.filter(tail => tail.crossings.has(node)).flat_map(tail => tail.edges)
+    if target is some(crack) { accounted_for.extend(crack.edges) }
+    if network.nodes[node].edges.any(edge => not accounted_for.has(edge)) { return true }
+  }
+
+  false
 }
 
 fn join_to(network: Network, take meeting: Meeting, target: Crack?) -> Join {
