@@ -2,7 +2,7 @@
 // cut to one point, the hub. This module checks that doing so disturbs nothing else.
 import ./ends { Tail }
 import ./geometry { Distance, Point, Segment, rounding_slack }
-import ./meeting { Meeting, Reason, is_close }
+import ./meeting { Meeting, Reason, is_close, may_meet_at }
 import ./network { Network }
 import ./spatial { Index }
 import ./tracing { Traced, Tracing }
@@ -106,12 +106,46 @@ fn Join.footprint(self, network: Network) -> List<Segment> {
   segments
 }
 
+// Wherever these two joins share a hub, all their ends may meet there. They may be the same join.
+pub spec fn may_share_a_hub(first: Join, second: Join, snap: Int) -> Bool {
+  first.hub.point != second.hub.point or every a in first.meeting.tails {
+    every b in second.meeting.tails { a == b or may_meet_at(first.hub.point, a, b, snap) }
+  }
+}
+
+// Returns why some joins can't all have this point for their hub, if they can't.
+fn objection_to_hub(sharing: [Join], point: Point, snap: Distance) -> Reason? {
+  claim if result is none {
+    every first in sharing {
+      first.hub.point != point or every second in sharing { may_share_a_hub(first, second, snap) }
+    }
+  }
+
+  tails = sharing.flat_map(join => join.meeting.tails)
+  prove every join in sharing {
+    every tail in join.meeting.tails { tails.has(tail) }
+  }
+
+  meeting.objection_to_sharing(tails, point, snap)
+}
+
 // Returns the hubs that several joins have picked although their ends may not all meet, and why.
 pub fn find_refused_hubs(joins: [Join], snap: Distance) -> Map<Point, Reason> {
+  claim every first in joins {
+    result.has(first.hub.point) or every second in joins { may_share_a_hub(first, second, snap) }
+  }
+
   var refused = Map<Point, Reason>()
-  for point, sharing in joins.group_by(join => join.hub.point) {
-    tails = sharing.flat_map(join => join.meeting.tails)
-    if meeting.objection_to_sharing(tails, point, snap) is some(reason) { refused[point] = reason }
+  by_hub = joins.group_by(join => join.hub.point)
+  for point, sharing in by_hub {
+    invariant every first in joins {
+      _rest.has(first.hub.point)
+        or refused.has(first.hub.point)
+        or every second in joins { may_share_a_hub(first, second, snap) }
+    }
+
+    prove every join in joins { join.hub.point != point or sharing.has(join) }
+    if objection_to_hub(sharing, point, snap) is some(reason) { refused[point] = reason }
   }
 
   refused

@@ -2,6 +2,7 @@
 import ./geometry { Distance }
 import ./islands { Island }
 import ./joins
+import ./meeting { is_close }
 import ./network { Junction, Network }
 import ./snapping { Opening }
 import ./tracing { Tracing }
@@ -16,6 +17,20 @@ pub data Measurements {
 }
 
 pub fn measure(tracing: Tracing, snap: Distance) -> Measurements uses nothing {
+  // No end is moved too far, and no chain and no parallel ends are drawn to one point, whether by
+  // one join or by several.
+  claim before joins.apply(_, made) {
+    every join in made {
+      every tail in join.meeting.tails { is_close(tail.tip, join.hub.point, snap) }
+    }
+  }
+
+  claim before joins.apply(_, made) {
+    every first in made {
+      every second in made { joins.may_share_a_hub(first, second, snap) }
+    }
+  }
+
   traced = Network(tracing)
   plan = snapping.plan(traced, snap)
   traced_length = traced.length()

@@ -30,11 +30,22 @@ spec fn share_a_node(a: Tail, b: Tail) -> Bool {
   any node in a.crossings { b.crossings.has(node) }
 }
 
-spec fn point_the_same_way(a: Tail, b: Tail) -> Bool {
-  (ax, ay) = (a.tip.x - a.cut.x, a.tip.y - a.cut.y)
-  (bx, by) = (b.tip.x - b.cut.x, b.tip.y - b.cut.y)
+spec fn are_within_27_degrees(a_from: Point, a_to: Point, b_from: Point, b_to: Point) -> Bool {
+  (ax, ay) = (a_to.x - a_from.x, a_to.y - a_from.y)
+  (bx, by) = (b_to.x - b_from.x, b_to.y - b_from.y)
   (along, across) = (ax * bx + ay * by, ax * by - ay * bx)
   -along < 2 * across < along
+}
+
+spec fn point_the_same_way(a: Tail, b: Tail) -> Bool {
+  are_within_27_degrees(a.cut, a.tip, b.cut, b.tip)
+    or are_within_27_degrees(a.origin, a.tip, b.origin, b.tip)
+}
+
+// Two ends may be drawn to one point only if they're no chain, and aren't parallel.
+pub spec fn may_meet_at(point: Point, a: Tail, b: Tail, snap: Int) -> Bool {
+  (is_close(a.tip, b.tip, snap) or share_a_node(a, b) or a.aim == point or b.aim == point)
+    and not point_the_same_way(a, b)
 }
 
 spec fn every_pair(tails: [Tail], holds: fn(Tail, Tail) -> Bool) -> Bool {
@@ -43,14 +54,22 @@ spec fn every_pair(tails: [Tail], holds: fn(Tail, Tail) -> Bool) -> Bool {
   }
 }
 
-fn do_cross(a: Tail, b: Tail) -> Bool { a.crossings.any(node => b.crossings.has(node)) }
+fn do_cross(a: Tail, b: Tail) -> Bool {
+  claim result == share_a_node(a, b)
+
+  a.crossings.any(node => b.crossings.has(node))
+}
 
 fn are_neighbors(a: Tail, b: Tail, snap: Distance) -> Bool {
+  claim result == (is_close(a.tip, b.tip, snap) or share_a_node(a, b))
+
   a.tip.is_within(snap, b.tip) or do_cross(a, b)
 }
 
 // Joining two cracks that point the same way, or are drawing apart, would fence off a false island.
 fn are_side_by_side(a: Tail, b: Tail) -> Bool {
+  claim if point_the_same_way(a, b) { result }
+
   is_parting = a.cut.squared_distance(b.cut) < a.tip.squared_distance(b.tip) and not do_cross(a, b)
   is_parting or a.heading().is_aligned_with(b.heading()) or a.course().is_aligned_with(b.course())
 }
@@ -76,8 +95,13 @@ pub fn Meeting.new(take tails: List<Tail>, snap: Distance) -> Meeting {
 // Separate joins may pick the same point, and then all their ends meet there. This returns why they
 // mustn't, if so. An end that has overshot the point is there already, so it's no link in a chain.
 pub fn objection_to_sharing(tails: [Tail], point: Point, snap: Distance) -> Reason? {
-  if any_pair(tails, are_side_by_side) { return :side_by_side }
-  is_chain =
-    any_pair(tails, (a, b) => not are_neighbors(a, b, snap) and a.aim != point and b.aim != point)
-  if is_chain { :chain } else { none }
+  claim if result is none {
+    every a in tails {
+      every b in tails { a == b or may_meet_at(point, a, b, snap) }
+    }
+  }
+
+  if tails.any(a => tails.any(b => a != b and are_side_by_side(a, b))) { return :side_by_side }
+  away = tails.filter(tail => tail.aim != point)
+  if away.all(a => away.all(b => are_neighbors(a, b, snap))) { none } else { :chain }
 }

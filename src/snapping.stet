@@ -118,8 +118,47 @@ fn mend_strokes(network: Network, group: [End], snap: Distance) -> List<Proposal
   mends
 }
 
+// Leaves open the joins that are fine alone, but not together.
+fn settle(
+  network: Network,
+  proposals: [Proposal],
+  take openings: List<Opening>,
+  snap: Distance,
+) -> Plan {
+  claim every join in result.joins {
+    any proposal in proposals { proposal.join == join }
+  }
+
+  claim every first in result.joins {
+    every second in result.joins { joins.may_share_a_hub(first, second, snap) }
+  }
+
+  proposed = proposals.map(proposal => proposal.join)
+  refused_hubs = joins.find_refused_hubs(proposed, snap)
+  conflicts = joins.find_conflicts(network, proposed)
+  var accepted = List<Join>(), at_refused_hubs = Map<Point, Opening>()
+  for id, proposal in proposals {
+    invariant every join in accepted { proposed.has(join) and not refused_hubs.has(join.hub.point) }
+
+    hub = proposal.join.hub.point
+    if refused_hubs.get(hub) is some(reason) {
+      at_refused_hubs.get_or_insert(hub, Opening { reason, ends: [] }).ends.extend(proposal.ends)
+    } else if conflicts.has(id) {
+      openings.push(Opening { reason: :crowded, ends: proposal.ends })
+    } else {
+      accepted.push(proposal.join)
+    }
+  }
+
+  openings.append(at_refused_hubs.values())
+  Plan { joins: accepted, openings: openings.sorted_by(opening => opening.ends[0].tip) }
+}
+
 pub fn plan(network: Network, snap: Distance) -> Plan {
   claim every join in result.joins { join.meeting.snap == snap }
+  claim every first in result.joins {
+    every second in result.joins { joins.may_share_a_hub(first, second, snap) }
+  }
 
   var proposals = List<Proposal>(), openings = List<Opening>()
   for group in ends.group(ends.find(network, snap), snap) {
@@ -137,21 +176,5 @@ pub fn plan(network: Network, snap: Distance) -> Plan {
     if decision is some(join) { proposals.push(Proposal { join, ends: group }) }
   }
 
-  proposed = proposals.map(proposal => proposal.join)
-  refused_hubs = joins.find_refused_hubs(proposed, snap)
-  conflicts = joins.find_conflicts(network, proposed)
-  var accepted = List<Join>(), at_refused_hubs = Map<Point, Opening>()
-  for id, proposal in proposals {
-    hub = proposal.join.hub.point
-    if refused_hubs.get(hub) is some(reason) {
-      at_refused_hubs.get_or_insert(hub, Opening { reason, ends: [] }).ends.extend(proposal.ends)
-    } else if conflicts.has(id) {
-      openings.push(Opening { reason: :crowded, ends: proposal.ends })
-    } else {
-      accepted.push(proposal.join)
-    }
-  }
-
-  openings.append(at_refused_hubs.values())
-  Plan { joins: accepted, openings: openings.sorted_by(opening => opening.ends[0].tip) }
+  settle(network, proposals, openings, snap)
 }
