@@ -5,16 +5,16 @@ import ./network { Network }
 import ./passing
 
 // Returns true if all that's in reach of an end is its own crack, and the one that it's a spur of.
-fn is_alone(network: Network, end: End, snap: Distance) -> Bool {
-  stem = ends.stem(network, end.node, snap)
+pub fn is_alone(network: Network, node: Size, snap: Distance) -> Bool {
+  (tip, stem) = (network.point(node), ends.stem(network, node, snap))
   var own = Set.of(stem.edges)
   if stem.root is some(root) {
-    to_root = Segment { from: end.tip, to: network.point(root) }.length().ceil()
+    to_root = Segment { from: tip, to: network.point(root) }.length().ceil()
     radius = max(snap, to_root.to_int() else panic("a length is finite"))
-    own.extend(passing.linked_within(network, network.nodes[root].edges[0], end.tip, radius))
+    own.extend(passing.linked_within(network, network.nodes[root].edges[0], tip, radius))
   }
 
-  passing.edges_in_reach(network, end.tip, snap).all(edge => own.has(edge))
+  passing.edges_in_reach(network, tip, snap).all(edge => own.has(edge))
 }
 
 // Returns true for the two ends of a crack that's too short to have tails, and touches nothing.
@@ -24,6 +24,10 @@ fn is_speck(network: Network, a: End, b: End, snap: Distance) -> Bool {
 
 // Returns true if a group of ends has nothing in reach that it could have been meant to meet.
 pub fn has_nothing_to_meet(network: Network, group: [End], snap: Distance) -> Bool {
+  claim if result {
+    every end in group { is_alone(network, end.node, snap) }
+  }
+
   is_one_crack = group.size == 1 or (group is [a, b] and is_speck(network, a, b, snap))
-  is_one_crack and group.all(end => is_alone(network, end, snap))
+  is_one_crack and group.all(end => is_alone(network, end.node, snap))
 }

@@ -16,7 +16,13 @@ pub data Tail {
 }
 
 // An end has no tail if its crack is too short to show where it was heading.
-pub data End { node: Size, tip: Point, strokes: List<Text>, tail: Tail? }
+pub type End {
+  pub readonly node: Size,
+  pub readonly tip: Point,
+  pub readonly strokes: List<Text>,
+  pub readonly tail: Tail?,
+}
+  claim if @tail is some(tail) { tail.tip == @tip }
 
 pub fn Tail.chord(self) -> Segment { Segment { from: @cut, to: @tip } }
 
@@ -26,8 +32,18 @@ pub fn Tail.heading(self) -> Offset { @chord().offset() }
 pub fn Tail.course(self) -> Offset { @origin.offset_to(@tip) }
 
 pub fn find(network: Network, snap: Distance) -> List<End> {
+  // Each node that has just one edge is found.
+  claim every id, node in network.nodes {
+    node.edges.size != 1 or any end in result { end.node == id and end.tip == node.point }
+  }
+
   var ends = List<End>()
   for id, node in network.nodes {
+    invariant every i in 0..id {
+      network.nodes[i].edges.size != 1
+        or any end in ends { end.node == i and end.tip == network.nodes[i].point }
+    }
+
     if node.edges is [edge] {
       strokes = network.edges[edge].strokes
       ends.push(End { node: id, tip: node.point, strokes, tail: tail_of(network, id, snap) })
@@ -124,6 +140,8 @@ fn tail_reach(network: Network, tip: Size, snap: Distance) -> Distance {
 }
 
 fn tail_of(network: Network, node: Size, snap: Distance) -> Tail? {
+  claim if result is some(tail) { tail.tip == network.point(node) }
+
   if not walk_back(network, node, snap).has_left { return none }
 
   tip = network.point(node)
@@ -204,6 +222,10 @@ fn link_near_tips(tips: [Point], snap: Distance) -> graph.UnionFind {
 // Two ends are neighbors if their tips are within the snapping distance, or their tails cross.
 // This returns the groups that are linked by neighbors, however long the chain.
 pub fn group(ends: [End], snap: Distance) -> List<List<End>> {
+  claim every end in ends {
+    any members in result { members.has(end) }
+  }
+
   var linked = link_near_tips(ends.map(end => end.tip), snap), first_to_cross = Map<Size, Size>()
   for id, end in ends {
     tail = end.tail else continue
@@ -211,6 +233,13 @@ pub fn group(ends: [End], snap: Distance) -> List<List<End>> {
   }
 
   var groups = Map<Size, List<End>>()
-  for id, end in ends { groups.get_or_insert(linked.find(id), []).push(end) }
+  for id, end in ends {
+    invariant every i in 0..id {
+      any _, members in groups { members.has(ends[i]) }
+    }
+
+    groups.get_or_insert(linked.find(id), []).push(end)
+  }
+
   groups.values()
 }

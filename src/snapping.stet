@@ -1,6 +1,6 @@
 // Decides, for each group of loose ends, whether to join them and where. Every decision is made on
 // the network as it was traced, so that one join never leads to another.
-import ./dead_ends { has_nothing_to_meet }
+import ./dead_ends { has_nothing_to_meet, is_alone }
 import ./ends { End, Tail }
 import ./geometry { Distance, Point, average }
 import ./joins { Hub, Join }
@@ -12,6 +12,22 @@ import ./passing { Crack }
 pub data Opening { reason: Reason, ends: List<End> }
 
 pub data Plan { joins: List<Join>, openings: List<Opening> }
+
+spec fn moves(join: Join, tip: Point) -> Bool {
+  any tail in join.meeting.tails { tail.tip == tip }
+}
+
+spec fn lists(ends: [End], tip: Point) -> Bool {
+  any end in ends { end.tip == tip }
+}
+
+pub spec fn is_reported(openings: [Opening], tip: Point) -> Bool {
+  any opening in openings { lists(opening.ends, tip) }
+}
+
+pub spec fn is_joined(made: [Join], tip: Point) -> Bool {
+  any join in made { moves(join, tip) }
+}
 
 // Returns the passing crack that all the ends are heading for, if there is one.
 fn find_target(network: Network, meeting: Meeting) -> Crack? {
@@ -67,6 +83,7 @@ fn cuts_off_a_crack(network: Network, tails: [Tail], target: Crack?) -> Bool {
 
 fn join_to(network: Network, take meeting: Meeting, target: Crack?) -> Join {
   claim if succeeds { result.meeting.snap == (old meeting).snap }
+  claim if succeeds { result.meeting.tails == (old meeting).tails }
 
   if cuts_off_a_crack(network, meeting.tails, target) { fail Reason.blocked }
   hub = choose_hub(network, meeting, target)
@@ -76,6 +93,13 @@ fn join_to(network: Network, take meeting: Meeting, target: Crack?) -> Join {
 // Returns none if there's nothing to join to, and fails if there is but the join is in doubt.
 fn decide(network: Network, group: [End], snap: Distance) -> Join? {
   claim if succeeds and result is some(join) { join.meeting.snap == snap }
+  claim if succeeds and result is some(join) {
+    every end in group { moves(join, end.tip) }
+  }
+
+  claim if succeeds and result is none {
+    every end in group { is_alone(network, end.node, snap) }
+  }
 
   tails = group.filter_map(end => end.tail)
   if tails.size < group.size {
@@ -93,7 +117,12 @@ fn decide(network: Network, group: [End], snap: Distance) -> Join? {
   join_to(network, meeting, target)
 }
 
-data Proposal { join: Join, ends: List<End> }
+type Proposal { join: Join, ends: List<End> }
+  claim every end in @ends { moves(@join, end.tip) }
+
+spec fn is_proposed(proposals: [Proposal], tip: Point) -> Bool {
+  any proposal in proposals { lists(proposal.ends, tip) }
+}
 
 // Geometry can't settle this group, but its labels may settle part of it. Where just two ends of
 // one stroke are neighbors, that's a break in the stroke, and it's mended whatever else is near.
@@ -118,6 +147,13 @@ fn mend_strokes(network: Network, group: [End], snap: Distance) -> List<Proposal
   mends
 }
 
+fn left_over(group: [End], mends: [Proposal]) -> List<End> {
+  claim every end in group { is_proposed(mends, end.tip) or result.has(end) }
+
+  mended = Set.of(mends.flat_map(mend => mend.ends.map(end => end.tip)))
+  group.filter(end => not mended.has(end.tip))
+}
+
 // Leaves open the joins that are fine alone, but not together.
 fn settle(
   network: Network,
@@ -125,6 +161,12 @@ fn settle(
   take openings: List<Opening>,
   snap: Distance,
 ) -> Plan {
+  claim every tip: Point {
+    if is_proposed(proposals, tip) or is_reported(old openings, tip) {
+      is_joined(result.joins, tip) or is_reported(result.openings, tip)
+    }
+  }
+
   claim every join in result.joins {
     any proposal in proposals { proposal.join == join }
   }
@@ -139,6 +181,13 @@ fn settle(
   var accepted = List<Join>(), at_refused_hubs = Map<Point, Opening>()
   for id, proposal in proposals {
     invariant every join in accepted { proposed.has(join) and not refused_hubs.has(join.hub.point) }
+    invariant every tip: Point {
+      if is_proposed(proposals[..id], tip) or is_reported(old openings, tip) {
+        is_joined(accepted, tip)
+          or is_reported(openings, tip)
+          or any _, opening in at_refused_hubs { lists(opening.ends, tip) }
+      }
+    }
 
     hub = proposal.join.hub.point
     if refused_hubs.get(hub) is some(reason) {
@@ -155,19 +204,35 @@ fn settle(
 }
 
 pub fn plan(network: Network, snap: Distance) -> Plan {
+  // No loose end is lost on the way.
+  claim every id, node in network.nodes {
+    node.edges.size != 1
+      or is_joined(result.joins, node.point)
+      or is_reported(result.openings, node.point)
+      or is_alone(network, id, snap)
+  }
+
   claim every join in result.joins { join.meeting.snap == snap }
   claim every first in result.joins {
     every second in result.joins { joins.may_share_a_hub(first, second, snap) }
   }
 
   var proposals = List<Proposal>(), openings = List<Opening>()
-  for group in ends.group(ends.find(network, snap), snap) {
+  groups = ends.group(ends.find(network, snap), snap)
+  for at, group in groups {
+    invariant every i in 0..at {
+      every end in groups[i] {
+        is_proposed(proposals, end.tip)
+          or is_reported(openings, end.tip)
+          or is_alone(network, end.node, snap)
+      }
+    }
+
     invariant every proposal in proposals { proposal.join.meeting.snap == snap }
 
     decision = decide(network, group, snap) catch reason {
       mends = mend_strokes(network, group, snap)
-      mended = Set.of(mends.flat_map(mend => mend.ends.map(end => end.tip)))
-      unmended = group.filter(end => not mended.has(end.tip))
+      unmended = left_over(group, mends)
       if not unmended.is_empty() { openings.push(Opening { reason, ends: unmended }) }
       proposals.append(mends)
       continue
