@@ -31,6 +31,10 @@ pub fn measure(tracing: Tracing, snap: Distance) -> Measurements uses nothing {
     }
   }
 
+  // What's reported, and what's carried out, is the plan for this tracing.
+  claim result.openings == snapping.plan(Network(tracing), snap).openings
+  claim before joins.apply(_, made) { made == snapping.plan(Network(tracing), snap).joins }
+
   traced = Network(tracing)
   plan = snapping.plan(traced, snap)
   traced_length = traced.length()

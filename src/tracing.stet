@@ -12,11 +12,20 @@ pub type Tracing { pub readonly segments: List<Traced> }
 fn Traced.undirected(self) -> Traced { Traced { stroke: @stroke, segment: @segment.undirected() } }
 
 pub fn Tracing.new(traced: [Traced]) -> Tracing {
+  // No segment is lost, and none is made up.
+  claim every given in traced {
+    any item in result.segments { is_same_line(item, given) }
+  }
+
+  claim every item in result.segments {
+    any given in traced { is_same_line(item, given) }
+  }
+
   Tracing { segments: traced.map(item => item.undirected()).sorted() }
 }
 
 // Returns true if the two are one segment of one stroke, in either direction.
-spec fn is_same_line(a: Traced, b: Traced) -> Bool {
+pub spec fn is_same_line(a: Traced, b: Traced) -> Bool {
   (p, q) = (a.segment, b.segment)
   a.stroke == b.stroke
     and ((p.from == q.from and p.to == q.to) or (p.from == q.to and p.to == q.from))
