@@ -30,7 +30,7 @@ fn remains(traced: Network, edge: Size, made: [Join]) -> Segment? {
   rest
 }
 
-fn spokes(made: [Join]) -> List<Segment> {
+fn planned_spokes(made: [Join]) -> List<Segment> {
   made.flat_map(join => join.meeting.tails.map(tail => Segment {
     from: tail.cut,
     to: join.hub.point,
@@ -38,7 +38,7 @@ fn spokes(made: [Join]) -> List<Segment> {
 }
 
 fn planned_links(traced: Network, made: [Join]) -> List<Segment> {
-  var links = spokes(made)
+  var links = planned_spokes(made)
   for edge in 0..traced.edges.size {
     rest = remains(traced, edge, made) else continue
     hubs = made.filter(join => join.hub.edge == edge).map(join => join.hub.point)
@@ -100,7 +100,7 @@ fn is_anything_cut_off(traced: Network, links: [Segment], tails: [Tail]) -> Bool
 // Returns true if a traced crack passes within rounding of a node that isn't on it. README.md lets
 // those two touch. That doesn't excuse a spoke.
 fn is_within_rounding(traced: Network, links: [Segment], made: [Join]) -> Bool {
-  drawn = spokes(made).map(spoke => spoke.undirected())
+  drawn = planned_spokes(made).map(spoke => spoke.undirected())
   links.filter(link => not drawn.has(link)).any(link => {
     traced.nodes.any(
       node => link.passes_through(node.point) and not [link.from, link.to].has(node.point)
@@ -137,7 +137,7 @@ fn fault(tracing: Tracing) -> Str? {
   if found.junctions != points_where(links, count => count >= 3) { return "other junctions" }
   if found.islands.size != Linked(links).loops { return "other islands" }
   if (found.length - links.sum(link => link.length())).abs() > 1.0 { return "another length" }
-  if Network(joins.apply(traced, made)).segments().sorted() != links { return "other edges" }
+  if Network(apply(traced, made)).segments().sorted() != links { return "other edges" }
   none
 }
 

@@ -1,3 +1,4 @@
+import ./closing { apply }
 import ./ends
 import ./geometry { steps_per_unit }
 import ./sketches { at, sketch }

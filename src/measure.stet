@@ -1,4 +1,5 @@
 // Measures a tracing. Everything here is in steps of the grid, and the report applies the scale.
+import ./closing
 import ./geometry { Distance }
 import ./islands { Island }
 import ./joins
@@ -19,13 +20,13 @@ pub data Measurements {
 pub fn measure(tracing: Tracing, snap: Distance) -> Measurements uses nothing {
   // No end is moved too far, and no chain and no parallel ends are drawn to one point, whether by
   // one join or by several.
-  claim before joins.apply(_, made) {
+  claim before closing.apply(_, made) {
     every join in made {
       every tail in join.meeting.tails { is_close(tail.tip, join.hub.point, snap) }
     }
   }
 
-  claim before joins.apply(_, made) {
+  claim before closing.apply(_, made) {
     every first in made {
       every second in made { joins.may_share_a_hub(first, second, snap) }
     }
@@ -33,12 +34,12 @@ pub fn measure(tracing: Tracing, snap: Distance) -> Measurements uses nothing {
 
   // What's reported, and what's carried out, is the plan for this tracing.
   claim result.openings == snapping.plan(Network(tracing), snap).openings
-  claim before joins.apply(_, made) { made == snapping.plan(Network(tracing), snap).joins }
+  claim before closing.apply(_, made) { made == snapping.plan(Network(tracing), snap).joins }
 
   traced = Network(tracing)
   plan = snapping.plan(traced, snap)
   traced_length = traced.length()
-  network = if plan.joins.is_empty() { traced } else { Network(joins.apply(traced, plan.joins)) }
+  network = if plan.joins.is_empty() { traced } else { Network(closing.apply(traced, plan.joins)) }
   Measurements {
     length: network.length(),
     traced_length,

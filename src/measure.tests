@@ -173,7 +173,7 @@ fn Pen.jagged_line(edit self, stroke: Str, x1: F64, x2: F64, y: F64) {
 // Returns true if closing the gaps made two different strokes touch.
 fn do_strokes_meet(traced: [Traced], distance: Distance) -> Bool {
   network = Network(Tracing(traced))
-  closed = Network(joins.apply(network, snapping.plan(network, distance).joins))
+  closed = Network(closing.apply(network, snapping.plan(network, distance).joins))
   closed.nodes.any(node => Set.of(node.edges.flat_map(edge => closed.edges[edge].strokes)).size > 1)
 }
 
