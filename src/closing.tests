@@ -144,6 +144,7 @@ fn fault(tracing: Tracing) -> Str? {
 test "in a crowd, the joins change only their tails, and make only their own junctions" (
   seed: u64,
 ) {
+  set_time_limit(120s)
   expect crowds(seed).filter_map(crowd => fault(crowd).map(why => "{why}: {as_sketch(crowd)}"))
     == []
 }

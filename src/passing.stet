@@ -24,6 +24,12 @@ fn Neighborhood.links_at(self, network: Network, node: Size) -> Bool {
   [back, ahead] = network.nodes[node].edges else return false
   if not @centers.any(center => center.is_within(@radius + @radius / 2, point)) { return false }
 
+  // The course is judged only where the crack leaves reach and comes back, since that's slow.
+  is_at_border = [back, ahead].any(
+    edge => @centers.any(center => network.segment(edge).is_within(@radius, center))
+  )
+  if not is_at_border { return true }
+
   from = ends.stretch(network, node, back, point, @radius).farthest
   to = ends.stretch(network, node, ahead, point, @radius).farthest
   from.offset_to(point).is_aligned_with(point.offset_to(to))

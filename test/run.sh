@@ -42,6 +42,16 @@ grep -qx 'Places left open: 0' report
 "$PROGRAM" wall.csv --scale 0.1 --snap 100000 > report
 grep -qx 'Joins made: 0' report
 
+# A crack with thousands of points in reach of one end is joined. Quadratic work would take minutes.
+awk 'BEGIN {
+  print "stroke,x1,y1,x2,y2"
+  for (x = 0; x < 300000; x++) print "long," x ",0," x + 1 ",0"
+  print "stem,150000,100,150000,200000"
+}' > dense.csv
+
+timeout 60 "$PROGRAM" dense.csv --scale 1 --snap 30000 > report
+grep -qx '  (150000, 0): 3 branches' report
+
 code=0
 printf 'stroke,x1,y1,x2,y2\na,0,0,1\n' | "$PROGRAM" - --scale 1 --snap 1 > report 2> error || code=$?
 [ "$code" = 1 ]
