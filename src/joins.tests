@@ -53,3 +53,8 @@ test "a join onto a tail conflicts with a join that redraws that tail" {
   ]
   expect find_conflicts(network, joins) == Set.of([Size(0), 1])
 }
+
+test "a spoke can't graze a crack that stops one step past the cut" {
+  network = Network(sketch("a -5,0 0,0; b -0.999999,0 -0.999999,5"))
+  expect join(network, [at(0, 0)], Hub { point: at(0.5, 0) }) fails :blocked
+}

@@ -73,6 +73,37 @@ test "the report says what was joined, and where ends were left open" with scena
   })
 }
 
+test "every open place is listed with all its ends, by x and then y" with scenarios {
+  input = header + """
+    a,45,0,40.8,0
+    b,40,5,40,0
+    c,35,0,39.2,0
+    u,-9,20,9,20
+    v,-4,16,0.9,20.9
+    w,-9,0,9,0
+    x,0.9,0.2,7,0.2
+
+    """
+  expected = """
+    Left open
+      cracks run side by side:
+        (0.9, 0.2): end of x
+      an end is near a crack, but heading away from it:
+        (0.9, 20.9): end of v
+      cracks run side by side:
+        (7, 0.2): end of x
+      a chain of near neighbors:
+        (39.2, 0): end of c
+        (40, 0): end of b
+        (40.8, 0): end of a
+
+    """
+  with_tool(() => {
+    report = run_command("- --scale 1 --snap 1", input: input).stdout
+    expect report.contains("Places left open: 4\n") and report.ends_with(expected)
+  })
+}
+
 test "a label can't break the report's lines or control the terminal" with scenarios {
   input = header + "\"x\ny\u{1b}[2J\",0,0,9,0\nb,-9,0.2,19,0.2\n"
   with_tool(() => {

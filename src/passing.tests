@@ -56,3 +56,11 @@ test "a crack that wobbles out of reach and back is one crack" {
 test "an end's own crack isn't another, where it wobbles back into reach" {
   expect bearings("a -5,0 -0.9,0.2 -1.05,0 0,0").is_empty()
 }
+
+test "an end is beside a crack if just its tail is, after a steep approach" {
+  expect bearings("a -3,4 -1.1,0 0,0; b -9,-0.3 9,-0.3") == [:beside]
+}
+
+test "an end is beside its own crack in a hairpin, however finely that was traced" {
+  expect bearings("a 9,0.5 0.3,0.5 -0.3,0.5 -2.5,0.5 -2.5,0 0,0") == [:beside]
+}

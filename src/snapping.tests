@@ -154,3 +154,25 @@ test "a slanted spur is a dead end, however finely it and its crack were traced"
 test "two short spurs in reach of each other are reported" {
   expect reasons("u -9,0 9,0; a 0,0 0,0.5; b 0.3,0 0.3,0.5") == [:too_short]
 }
+
+test "bent tails meet where they really cross, and not where their directions do" {
+  expect hubs("a -5,0 0,0 0.5,0.3; b 0,5 0,-0.5") == [at(0, 0)]
+}
+
+test "two ends are left open if one heads toward a crack, and the other away from it" {
+  expect reasons("u -9,0 9,0; a -5,5 -0.8,0.1 0,0.9; b 3,5 0.3,0.6") == [:several_cracks]
+}
+
+test "ends are left open if their tails overlap, or their spokes would" {
+  expect reasons("a 0,-1 0,0 2,0; b -0.5,0 0.5,0") == [:blocked]
+  expect reasons("a -1,0 -3,-0.5; b -1,-1 1,-1 2,-11; c 0,0 0,-5") == [:blocked]
+}
+
+test "a tiny hook is reported if only one of its ends has a direction" {
+  expect reasons("a 0,0 0,0.5 1,0") == [:too_short]
+}
+
+test "a place that's refused late, for its shared hub, is still listed in order" {
+  found = plan_for("{upright}; a -9,0 -0.9,0; b 9,0 0.9,0; c 20,0 29,0; d 20,0.2 29,0.2")
+  expect found.openings.map(opening => opening.ends[0].tip) == [at(-0.9, 0), at(20, 0), at(29, 0)]
+}
