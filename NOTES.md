@@ -20,7 +20,7 @@
 3. Two cracks that run close beside each other stay separate.
 4. A chain of near neighbors never collapses into one point.
 5. A join that's ambiguous is left open, and the report says where it is. Every loose end with another
-   crack or end in reach is joined or reported, unless it's a spur.
+   crack or end in reach is joined or reported, unless it's a spur or a lone speck.
 6. A dead-end crack adds length, and never an island.
 7. No paint is counted twice, even where one island lies inside another.
 8. Closing the gaps changes only the tails of the joined ends. It cuts off no crack, leaves no new
@@ -38,7 +38,8 @@
   that's in reach is connected to its root, and it's heading away from that or has no direction.
 - Any other end that's heading away from the cracks in its reach is reported.
 - A crack that lies wholly within the snapping distance of its own end has no direction, and is never
-  joined. It's reported if another crack or end is in reach, unless it's a spur.
+  joined. It's reported if another crack or end is in reach, unless it's a spur. A speck, whose two
+  ends are both like that, isn't reported just because they're in reach of each other.
 - On a crack up to twice the snapping distance, with both ends loose, each tail is a third of it.
 - Ends that are left open stay as they were traced, so an overshoot there counts as a branch.
 - A segment of no length is ignored.

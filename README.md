@@ -57,7 +57,8 @@ is rounded once more after the joins are drawn, so cracks that were a millionth 
 
 ## The snapping rule
 Only loose ends move. An end's *tail* is its last stretch, as long as the snapping distance, and
-gives its direction. Its *course* is its direction over three times that distance. A join redraws the tail straight to the meeting point, and changes nothing else.
+gives its direction. Its *course* is its direction over three times that distance. A join redraws the
+tail straight to the meeting point, and changes nothing else.
 
 1. Ends are *neighbors* if they're within the snapping distance, or their tails cross. A group meets
    only if every two of its ends are neighbors. Otherwise it's a chain, and is left open. This rule
@@ -72,8 +73,8 @@ gives its direction. Its *course* is its direction over three times that distanc
    they're left open. In an average, an end that overshoots counts as being where it crossed.
 4. With no crack to join, two ends at an angle meet at the corner that they're heading for, if it's
    in reach. Any others meet at their average.
-5. A join is left open if it would move an end farther than the snapping distance, or run into or along
-   another crack or another join.
+5. A join is left open if it would move an end farther than the snapping distance, or run into or
+   along another crack or another join.
 6. In a group that's left open, two neighboring ends with the same stroke label are still joined to
    each other, if rules 2 and 5 allow it and no third end of that stroke competes.
 
@@ -85,21 +86,44 @@ meet its neighbor, and may be joined without a report. It's rare: of 8,000 such 
 apart, none met at `--snap 2.5` or `3`, and one did at `--snap 2`.
 
 ## What's proved, and what's tested
-Proved, for every input:
-- Shuffling or reversing the segments gives the identical tracing once its rows are read, and the
-  measuring sees nothing but that tracing and the snapping distance.
-- In every join, the meeting point is within the snapping distance of each end, every two ends are
-  neighbors, and no two point the same way. These are checked on each join before it's made, and
-  the proof shows that no join can skip the checks. Finding the ends and their tails, and redrawing
-  them, is only tested.
+These are proved for every tracing and snapping distance. Each says where its proof stops.
+
+- **Order doesn't matter.** Shuffling or reversing the segments gives the identical tracing, with no
+  segment lost or made up, and the measuring sees nothing but that tracing and the snapping distance.
+  Reading the rows is only tested.
+- **No end moves too far.** Each joined end's meeting point is within the snapping distance of it.
+- **No chain collapses, and no parallel ends meet.** Take any two ends that are drawn to one point, by
+  one join or by two. They're neighbors, or one had overshot that point. Neither their tails nor their
+  courses point the same way. The program checks these rules and the one above on every run, and leaves
+  open a join that breaks one. The proof shows that no join can skip the checks. Finding each end's
+  tail, course and crossings is only tested, and so is keeping an end off a crack that it runs beside.
+- **No loose end is forgotten.** Each is joined, or is among the places left open, or was checked and
+  found to have nothing in reach but its own crack and the one that it's a spur of. That check itself
+  is only tested, and so are finding where cracks touch and printing the places.
+- **The joins leave the rest alone.** Take the straight pieces between the points where cracks bend,
+  meet or stop. Each that holds no part of a joined tail, and that no end joins, is kept as it was, with
+  its labels. Nothing is drawn but the lines from the joined tails to their meeting points, and parts
+  of the traced pieces. What's left of a piece that's cut or joined is only tested. So is the rule that
+  the new lines make no junction or island other than by their joins.
 - The division that puts a computed point on the grid rounds to the nearest step.
 
-Only tested:
-- That the joins that should be made are made, that an end isn't joined to a crack that it runs
-  along, and that what's left open is reported. Generated tests draw shaky grids, bundles of
-  parallel cracks and chains.
-- Lengths, junctions and areas. Islands are compared with a flood fill, and counted by Euler's formula.
-- Reading the file, and writing the report.
+A program that joined nothing, and reported every end, would keep all of those. So the tests matter:
 
-Overflow is checked at run time. A million short segments take about 15 seconds and under 1 GB. Thousands
-of long, slanted segments that lie close together are slower, since each is compared with the rest.
+- **Gaps are closed.** Shakily drawn grids get all their junctions and islands, and 400 cracks in whole
+  pixels each join the crack that they stop short of.
+- **Parallel cracks stay apart,** whether they're straight, in whole pixels, or as jagged as the limit
+  above allows. That limit is tested, and not proved.
+- **Crowded tracings** are drawn by the thousand, and compared with two plain models. By one, each loose
+  end with anything in reach is joined once, reported once, or a dead end by the rules in NOTES.md. By
+  the other, the joins change only their tails, cut off no crack and leave no new loose end, and the
+  length, junctions and number of islands are just what the joins call for. That last comparison is
+  skipped where two traced cracks pass within rounding of each other.
+- **Lengths, junctions and areas.** Islands are compared with a flood fill, and counted by Euler's
+  formula. That a dead end adds no island, and that no paint is counted twice, are only tested.
+- **Reading the file, and writing the report.** Every test tracing is made up, and none is from a painting.
+
+Overflow, indexes and a few assumptions, such as that two joined tails never overlap, are checked at run
+time. A failed check would stop the program with no report, and the proofs speak only of runs that finish.
+
+A million short segments take about 15 seconds and under 1 GB. Thousands of long, slanted segments that
+lie close together are slower, since each is compared with the rest.
