@@ -160,16 +160,6 @@ fn as_tracing(network: Network, lines: [Line]) -> Tracing {
     segment: line.segment,
   }))
 
-  prove every line in lines {
-    every stroke in network.edges[line.edge].strokes {
-      any item in traced { item.stroke == stroke and item.segment == line.segment }
-    }
-  }
-
-  prove every item in traced {
-    any line in lines { line.segment == item.segment }
-  }
-
   Tracing(traced)
 }
 

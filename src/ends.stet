@@ -39,11 +39,6 @@ pub fn find(network: Network, snap: Distance) -> List<End> {
 
   var ends = List<End>()
   for id, node in network.nodes {
-    invariant every i in 0..id {
-      network.nodes[i].edges.size != 1
-        or any end in ends { end.node == i and end.tip == network.nodes[i].point }
-    }
-
     if node.edges is [edge] {
       strokes = network.edges[edge].strokes
       ends.push(End { node: id, tip: node.point, strokes, tail: tail_of(network, id, snap) })

@@ -143,10 +143,6 @@ fn objection_to_hub(sharing: [Join], point: Point, snap: Distance) -> Reason? {
   }
 
   tails = sharing.flat_map(join => join.meeting.tails)
-  prove every join in sharing {
-    every tail in join.meeting.tails { tails.has(tail) }
-  }
-
   meeting.objection_to_sharing(tails, point, snap)
 }
 

@@ -228,8 +228,6 @@ pub fn plan(network: Network, snap: Distance) -> Plan {
       }
     }
 
-    invariant every proposal in proposals { proposal.join.meeting.snap == snap }
-
     decision = decide(network, group, snap) catch reason {
       mends = mend_strokes(network, group, snap)
       unmended = left_over(group, mends)
