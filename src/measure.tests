@@ -146,6 +146,21 @@ test "parallel cracks never touch, wherever they start, break or stop" (seed: u6
   expect found.junctions.is_empty() and found.islands.is_empty()
 }
 
+test "an end doesn't turn aside into a parallel crack that it overlaps only a little" {
+  found = measure(
+    sketch(
+      each(
+        "a -9,0 0,0; b -0.9,0.5 9,0.5; c -0.9,1.2 9,1.2",
+        "a -9,0 0,0; b 9,0.5 -0.9,0.5 -0.9,9",
+        "a -1.2,0 0,0; b -0.8,0.8 9,0.8",
+      )
+    ),
+    snap,
+  )
+  expect found.junctions.is_empty() and found.join_count == 0
+  expect found.openings.any(opening => opening.reason is :side_by_side and opening.ends.size == 1)
+}
+
 // Draws a line along y, in whole pixels. Before rounding, each point misses by up to 0.4 each way.
 fn Pen.pixel_line(edit self, stroke: Str, x1: F64, x2: F64, y: F64) {
   spacing = @between(1, 4)
