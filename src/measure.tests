@@ -1,5 +1,6 @@
 // These tests try the rules in NOTES.md on whole tracings.
 import random
+import ./crowds { as_sketch }
 import ./geometry { Point, Segment, steps_per_unit }
 import ./sketches { SmallSegment, at, segment, sketch }
 import ./tracing { Traced }
@@ -144,6 +145,34 @@ test "parallel cracks never touch, wherever they start, break or stop" (seed: u6
 
   found = measure(Tracing(pen.traced), snap)
   expect found.junctions.is_empty() and found.islands.is_empty()
+}
+
+// Draws a few straight, parallel cracks of any length, which overlap by any amount.
+fn staggered_cracks(seed: u64) -> Tracing {
+  var pen = Pen(seed), y = 0.0
+  for crack in 0..pen.rng.between(2, 5) {
+    y += pen.between(0.01, 1.1)
+    (start, length) =
+      (pen.between(-2, 2), pen.between(0.2, if pen.rng.chance(0.5) { 3 } else { 9 }))
+    pen.line(
+      "c{crack}",
+      start,
+      y,
+      if pen.rng.chance(0.5) { start + length } else { start - length },
+      y,
+    )
+  }
+
+  Tracing(pen.traced)
+}
+
+test "straight, parallel cracks make no junction or island, however they're staggered" (seed: u64) {
+  merged = List.filled_by(20, i => staggered_cracks(seed +% u64(i))).filter(tracing => {
+    found = measure(tracing, snap)
+    not found.junctions.is_empty() or not found.islands.is_empty()
+  })
+
+  expect merged.map(as_sketch) == []
 }
 
 test "an end doesn't turn aside into a parallel crack that it overlaps only a little" {
