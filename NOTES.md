@@ -31,6 +31,8 @@
 - A distance that equals the snapping distance is within it.
 - Every join is decided on the tracing as it was drawn, so one join never makes another possible.
 - A crack that wobbles out of an end's reach and back, but keeps its course, is one crack and not two.
+- An end that has gone past the tip or the corner of a parallel crack is side by side with it once that
+  tip or corner is out of its reach, however short the overlap.
 - An end that already touches a crack isn't loose, so two traced junctions are never merged.
 - An overshoot is trimmed only where its stroke goes on through the junction, and only by the
   snapping distance. A longer one is reported if its tip is still in reach of the crack.

@@ -133,8 +133,8 @@ pub fn Crack.is_crossed_by(self, network: Network, tail: Tail) -> Bool {
 }
 
 // Returns true if a branch of the crack runs back the way that the tail came. Their directions are
-// compared over the snapping distance, and then over a longer stretch, where a last pixel's hook
-// counts for little.
+// compared as soon as the branch is out of reach, and then over a longer stretch, where a last
+// pixel's hook counts for little.
 fn Crack.runs_beside(self, network: Network, tail: Tail, snap: Distance) -> Bool {
   foot = @nearest_point(network, tail.tip)
   var seen = Set.of(tail.approach(network, snap))
@@ -148,8 +148,9 @@ fn Crack.runs_beside(self, network: Network, tail: Tail, snap: Distance) -> Bool
   ) {
     for start in [network.edges[edge].from, network.edges[edge].to] {
       end = network.leaving(start, edge).to
-      if end.is_within(snap, foot) { continue }
+      if end.is_within(snap, foot) and end.is_within(snap, tail.tip) { continue }
       if tail.heading().is_aligned_with(end.offset_to(foot)) { return true }
+      if end.is_within(snap, foot) { continue }
 
       // A branch that leads into the tail's own crack is a small loop, and not a neighbor.
       branch = ends.stretch(network, start, edge, foot, snap)
