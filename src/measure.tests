@@ -254,6 +254,17 @@ test "parallel cracks stay apart if they stray less than a third of the snapping
   expect measure(Tracing(pen.traced), snap).islands.is_empty()
 }
 
+test "shaky, parallel cracks stay apart where a new stroke starts at a junction" {
+  strokes = each(
+    "u -9,0 -1.5,-0.3; v -1.5,-0.3 -0.5,0.3 9,0.3; w -1.5,-0.3 -1.5,-9; a -9,1.3 -1.5,1.6 -0.5,1",
+    "u -9,0 9,0; a -9,1 -1.1,1.3; b -1.1,1.3 0,0.7; w -1.1,1.3 -1.1,9",
+    "u -9,0 -1,-0.2 0,0.3; a -9,1.2 -1.1,1.5; b -1.1,1.5 0,0.9; w -1.1,1.5 -1.1,9",
+  )
+  found = measure(sketch(strokes), snap)
+  expect found.join_count == 0
+  expect found.openings.any(opening => opening.reason is :side_by_side)
+}
+
 test "400 cracks in whole pixels still join the crack that they stop short of" {
   for seed in 0..400 {
     var pen = Pen(u64(seed))
