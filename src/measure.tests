@@ -205,20 +205,45 @@ fn Pen.pixel_line(edit self, stroke: Str, x1: F64, x2: F64, y: F64) {
 
 // Draws a line along y that strays as badly as README.md allows at a snapping distance of 1.
 fn Pen.jagged_line(edit self, stroke: Str, x1: F64, x2: F64, y: F64) {
+  @polyline(stroke, @jagged_points(x1, x2, y))
+}
+
+fn Pen.jagged_points(edit self, x1: F64, x2: F64, y: F64) -> List<Point> {
   var points = List<Point>(), x = x1
   while x < x2 {
     points.push(@place(x, y + if @rng.chance(0.5) { 0.33 } else { -0.33 }))
     x += @between(0.3, 1.5)
   }
 
-  @polyline(stroke, points)
+  points
 }
 
-// Returns true if closing the gaps made two different strokes touch.
+// Draws such a line with branches, on the side that `side` gives the sign of. At each junction the
+// stroke may stop, go on, or turn into the branch. Every label starts with the crack's letter.
+fn Pen.branching_line(edit self, letter: Str, x1: F64, x2: F64, y: F64, side: F64) {
+  points = @jagged_points(x1, x2, y)
+  var stroke = "{letter}0"
+  for i in 1..points.size {
+    @polyline(stroke, points[i - 1..=i])
+    if not @rng.chance(0.3) { continue }
+
+    angle = @between(25, 155).to_radians()
+    branch = @place(9.0 * angle.cos(), side * 9.0 * angle.sin())
+    tip = Point { x: points[i].x + branch.x, y: points[i].y + branch.y }
+    @polyline("{letter}{@rng.below(3)}", [points[i], tip])
+    stroke = "{letter}{@rng.below(3)}"
+  }
+}
+
+// Returns true if closing the gaps made two strokes touch whose labels start with different
+// letters.
 fn do_strokes_meet(traced: [Traced], distance: Distance) -> Bool {
   network = Network(Tracing(traced))
   closed = Network(closing.apply(network, snapping.plan(network, distance).joins))
-  closed.nodes.any(node => Set.of(node.edges.flat_map(edge => closed.edges[edge].strokes)).size > 1)
+  closed.nodes.any(node => {
+    strokes = node.edges.flat_map(edge => closed.edges[edge].strokes)
+    Set.of(strokes.map(stroke => stroke[0])).size > 1
+  })
 }
 
 test "a hook of one pixel doesn't join a crack to the one that it runs beside" {
@@ -252,6 +277,15 @@ test "parallel cracks stay apart if they stray less than a third of the snapping
   pen.jagged_line("a", pen.between(-2, 3), pen.between(11, 16), pen.between(0.67, 1.7))
   expect not do_strokes_meet(pen.traced, snap)
   expect measure(Tracing(pen.traced), snap).islands.is_empty()
+}
+
+test "they stay apart whatever branches they have, and however those are labeled" (seed: u64) {
+  for i in 0..20 {
+    var pen = Pen(seed +% u64(i))
+    pen.branching_line("u", 0, 14, 0, -1)
+    pen.branching_line("a", pen.between(-2, 3), pen.between(11, 16), pen.between(0.67, 1.7), 1)
+    expect not do_strokes_meet(pen.traced, snap)
+  }
 }
 
 test "shaky, parallel cracks stay apart where a new stroke starts at a junction" {
