@@ -57,8 +57,9 @@ is rounded once more after the joins are drawn, so cracks that were a millionth 
 
 ## The snapping rule
 Only loose ends move. An end's *tail* is its last stretch, as long as the snapping distance, and
-gives its direction. Its *course* is its direction over three times that distance. A join redraws the
-tail straight to the meeting point, and changes nothing else.
+gives its direction. Its *course* is its direction over three times that distance. Past a junction,
+both its own stroke and any branch that goes straight on give it a course. A join redraws the tail
+straight to the meeting point, and changes nothing else.
 
 1. Ends are *neighbors* if they're within the snapping distance, or their tails cross. A group meets
    only if every two of its ends are neighbors. Otherwise it's a chain, and is left open. This rule
@@ -111,8 +112,8 @@ A program that joined nothing, and reported every end, would keep all of those. 
 
 - **Gaps are closed.** Shakily drawn grids get all their junctions and islands, and 400 cracks in whole
   pixels each join the crack that they stop short of.
-- **Parallel cracks stay apart,** whether they're straight, in whole pixels, or as jagged as the limit
-  above allows. That limit is tested, and not proved.
+- **Parallel cracks stay apart,** whether they're straight and staggered, in whole pixels, or as jagged
+  as the limit above allows, with any side branches and labels. That limit is tested, and not proved.
 - **Crowded tracings** are drawn by the thousand, and compared with two plain models. By one, each loose
   end with anything in reach is joined once, reported once, or a dead end by the rules in NOTES.md. By
   the other, the joins change only their tails, cut off no crack and leave no new loose end, and the

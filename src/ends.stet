@@ -1,6 +1,6 @@
 // Finds the loose ends of the cracks, and which of them are close enough to compete for a join.
 import graph
-import ./geometry { Distance, Offset, Point, Segment }
+import ./geometry { Distance, Offset, Point, Segment, rounding_slack }
 import ./network { Network }
 
 // The last stretch of a crack, which is all that a join may redraw. It goes back from the tip as
@@ -8,7 +8,7 @@ import ./network { Network }
 pub data Tail {
   tip: Point,
   cut: Point,
-  origin: Point,          // where the crack was farther back, which a shaky hand sways less
+  origins: List<Point>,   // where the crack may be farther back, which a shaky hand sways less
   aim: Point,             // where it seems meant to stop: its tip, or where it overshot a crack
   nodes: List<Size>,      // from the tip back, up to the cut
   edges: List<Size>,      // the edge behind each of those nodes, so the cut is on the last one
@@ -28,8 +28,10 @@ pub fn Tail.chord(self) -> Segment { Segment { from: @cut, to: @tip } }
 
 pub fn Tail.heading(self) -> Offset { @chord().offset() }
 
-// Returns the crack's direction over a longer stretch than the tail.
-pub fn Tail.course(self) -> Offset { @origin.offset_to(@tip) }
+// Returns true if the crack comes this way, over a longer stretch than the tail.
+pub fn Tail.has_course(self, direction: Offset) -> Bool {
+  @origins.any(origin => origin.offset_to(@tip).is_aligned_with(direction))
+}
 
 pub fn find(network: Network, snap: Distance) -> List<End> {
   // Each node that has just one edge is found.
@@ -96,7 +98,7 @@ fn walk_back(network: Network, tip: Size, radius: Distance) -> Walk {
 const look_back = 3
 
 // A stretch of a crack, and the farthest that it gets from where it was seen.
-pub data Stretch { edges: List<Size>, farthest: Point }
+pub data Stretch { nodes: List<Size>, edges: List<Size>, farthest: Point }
 
 // Follows a crack far enough from `center` to see its course. The center is on or near `first`,
 // which is taken in the direction that leads away from `start`.
@@ -112,12 +114,46 @@ pub fn stretch(
   passed = [center] + nodes[1..].map(node => network.point(node))
   if not has_left {
     farthest = passed.max_by(point => point.squared_distance(center)) else center
-    return Stretch { edges, farthest }
+    return Stretch { nodes, edges, farthest }
   }
 
   last = nodes.size - 1
   exit = Segment { from: passed[last], to: network.leaving(nodes[last], edges[last]).to }
-  Stretch { edges, farthest: exit.last_point_within(radius, center) }
+  Stretch { nodes, edges, farthest: exit.last_point_within(radius, center) }
+}
+
+// A stroke may stop at a junction, or turn off there, while its crack goes straight on. So this
+// looks as far as `stretch` does, but along every branch. It returns the places that the crack
+// heads straight for up to its first junction, give or take a shake.
+pub fn straight_on(
+  network: Network,
+  start: Size,
+  first: Size,
+  center: Point,
+  snap: Distance,
+) -> List<Point> {
+  radius = look_back * snap
+  var steps: List<(Size, Size)> = [(start, first)], seen = Set.of([start])
+  var lead = List<Point>(), has_forked = false, exits = List<Point>()
+  while steps.pop() is some((from, edge)) {
+    node = network.edges[edge].other_end(from)
+    point = network.point(node)
+    if not point.is_within(radius, center) {
+      inside = if from == start { center } else { network.point(from) }
+      exits.push(Segment { from: inside, to: point }.last_point_within(radius, center))
+    } else if not seen.has(node) {
+      seen.add(node)
+      if not has_forked { lead.push(point) }
+      has_forked = has_forked or network.nodes[node].is_junction()
+      for next in network.nodes[node].edges {
+        if next != edge { steps.push((node, next)) }
+      }
+    }
+  }
+
+  // A crack that strays a third of the snapping distance to each side is twice that from its chord.
+  shake = 2 * snap / 3 + rounding_slack
+  exits.filter(to => lead.all(point => Segment { from: center, to }.is_within(shake, point)))
 }
 
 // Returns how far back a tail goes. That's less on a crack so short that the tails of its two ends
@@ -148,8 +184,9 @@ fn tail_of(network: Network, node: Size, snap: Distance) -> Tail? {
 
   crossings = nodes.filter(id => network.nodes[id].is_junction())
   aim = if crossings.last() is some(id) { network.point(id) } else { tip }
-  origin = stretch(network, node, edges[0], tip, snap).farthest
-  Tail { tip, cut, origin, aim, nodes, edges, crossings }
+  var origins = straight_on(network, nodes[last], edges[last], tip, snap)
+  origins.push_unique(stretch(network, node, edges[0], tip, snap).farthest)
+  Tail { tip, cut, origins, aim, nodes, edges, crossings }
 }
 
 // The stretch from a tip back to its first junction. That's its root, if the stroke starts there.

@@ -38,8 +38,9 @@ spec fn are_within_27_degrees(a_from: Point, a_to: Point, b_from: Point, b_to: P
 }
 
 spec fn point_the_same_way(a: Tail, b: Tail) -> Bool {
-  are_within_27_degrees(a.cut, a.tip, b.cut, b.tip)
-    or are_within_27_degrees(a.origin, a.tip, b.origin, b.tip)
+  are_within_27_degrees(a.cut, a.tip, b.cut, b.tip) or any a_origin in a.origins {
+    any b_origin in b.origins { are_within_27_degrees(a_origin, a.tip, b_origin, b.tip) }
+  }
 }
 
 // Two ends may be drawn to one point only if they're no chain, and aren't parallel.
@@ -71,7 +72,9 @@ fn are_side_by_side(a: Tail, b: Tail) -> Bool {
   claim if point_the_same_way(a, b) { result }
 
   is_parting = a.cut.squared_distance(b.cut) < a.tip.squared_distance(b.tip) and not do_cross(a, b)
-  is_parting or a.heading().is_aligned_with(b.heading()) or a.course().is_aligned_with(b.course())
+  is_parting
+    or a.heading().is_aligned_with(b.heading())
+    or b.origins.any(origin => a.has_course(origin.offset_to(b.tip)))
 }
 
 fn any_pair(tails: [Tail], is_wanted: fn(Tail, Tail) -> Bool) -> Bool {

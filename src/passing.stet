@@ -138,7 +138,8 @@ pub fn Crack.is_crossed_by(self, network: Network, tail: Tail) -> Bool {
 fn Crack.runs_beside(self, network: Network, tail: Tail, snap: Distance) -> Bool {
   foot = @nearest_point(network, tail.tip)
   var seen = Set.of(tail.approach(network, snap))
-  own = Set.of(ends.stretch(network, tail.nodes[0], tail.edges[0], tail.tip, snap).edges)
+  own = ends.stretch(network, tail.nodes[0], tail.edges[0], tail.tip, snap)
+  (own_nodes, own_edges) = (Set.of(own.nodes), Set.of(own.edges))
   nearest = @nearest_edge(network, tail.tip)
   for edge in flood(
     network,
@@ -154,8 +155,17 @@ fn Crack.runs_beside(self, network: Network, tail: Tail, snap: Distance) -> Bool
 
       // A branch that leads into the tail's own crack is a small loop, and not a neighbor.
       branch = ends.stretch(network, start, edge, foot, snap)
-      if branch.edges.any(step => own.has(step)) { continue }
-      if tail.course().is_aligned_with(branch.farthest.offset_to(foot)) { return true }
+      if branch.edges.any(step => own_edges.has(step)) { continue }
+
+      // Where the two touch, each could go straight on along the other, so only strokes count.
+      is_parallel = if branch.nodes.any(node => own_nodes.has(node)) {
+        own.farthest.offset_to(tail.tip).is_aligned_with(branch.farthest.offset_to(foot))
+      } else {
+        origins = ends.straight_on(network, start, edge, foot, snap) + [branch.farthest]
+        origins.any(origin => tail.has_course(origin.offset_to(foot)))
+      }
+
+      if is_parallel { return true }
     }
   }
 
