@@ -25,6 +25,11 @@ test "a loop that runs past its own start is closed there" {
   expect areas(found) == [100.0] and branches(found).is_empty()
 }
 
+test "a small flake is closed, whether its stroke stops short or runs past its start" {
+  found = measure(sketch(each("a 0.1,0 2,0 2,2 0,2 0,0.1", "a -0.3,0 2,0 2,2 0,2 0,-0.3")), snap)
+  expect areas(found) == [4.0] and found.junctions.is_empty() and found.openings.is_empty()
+}
+
 test "three ends that overshoot each other make one junction, and no island" {
   tangle = sketch("a -9,0.1 0.4,0.1; b 5.1,9 -0.1,-0.35; c 5,-9 -0.25,0.35")
   expect areas(measure(tangle, 0)).size == 1
