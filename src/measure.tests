@@ -1,4 +1,5 @@
 // These tests try the rules in NOTES.md on whole tracings.
+import math { tau }
 import random
 import ./crowds { as_sketch }
 import ./geometry { Point, Segment, steps_per_unit }
@@ -129,6 +130,24 @@ test "a shakily traced grid has all its junctions and islands" (seed: u64) {
   expect found.openings.map(opening => opening.reason) == []
   expect branches(found) == List.filled(8, 3) + List.filled(4, 4)
   expect areas(found).size == 9 and areas(found).all(area => 86.0 < area < 114.0)
+}
+
+// Outlines a round flake in one stroke, which misses its start by `gap`, or runs past it.
+fn Pen.flake(edit self, width: F64, gap: F64) {
+  (sides, sweep) = (@rng.between(5, 20), tau - 2.0 * gap / width)
+  points = List.filled_by(sides + 1, i => {
+    angle = sweep * F64(i) / F64(sides)
+    @place(width / 2.0 * angle.cos(), width / 2.0 * angle.sin())
+  })
+
+  @polyline("flake", points)
+}
+
+test "a flake with a small gap is an island, at any width from 1.5 snapping distances" (seed: u64) {
+  var pen = Pen(seed)
+  pen.flake(pen.between(1.5, 7), pen.between(-0.2, 0.3))
+  found = measure(Tracing(pen.traced), snap)
+  expect found.islands.size == 1 and found.junctions.is_empty() and found.openings.is_empty()
 }
 
 test "parallel cracks never touch, wherever they start, break or stop" (seed: u64) {
