@@ -42,6 +42,8 @@
 - A crack that lies wholly within the snapping distance of its own end has no direction, and is never
   joined. It's reported if another crack or end is in reach, unless it's a spur. A speck, whose two
   ends are both like that, isn't reported just because they're in reach of each other.
+- A stroke that goes around a flake up to four snapping distances across, and stops in reach of its own
+  tip, gets no course from doing so. So its ends can meet, though both come from the flake's far side.
 - On a crack up to twice the snapping distance, with both ends loose, each tail is a third of it.
 - Ends that are left open stay as they were traced, so an overshoot there counts as a branch.
 - A segment of no length is ignored.

@@ -170,6 +170,14 @@ fn tail_reach(network: Network, tip: Size, snap: Distance) -> Distance {
   (extent / 3.0).to_int() else panic("a length is finite")
 }
 
+// Returns true if a stroke goes around a small flake, and stops in reach of its own tip. Both its
+// ends would then get their course from the flake's far side, and so seem to be parallel.
+fn comes_round(network: Network, tip: Size, snap: Distance) -> Bool {
+  Walk { nodes, edges, .. } = walk_back(network, tip, (look_back + 1) * snap)
+  last = edges.size - 1
+  network.leaving(nodes[last], edges[last]).to.is_within(snap, network.point(tip))
+}
+
 fn tail_of(network: Network, node: Size, snap: Distance) -> Tail? {
   claim if result is some(tail) { tail.tip == network.point(node) }
 
@@ -185,7 +193,10 @@ fn tail_of(network: Network, node: Size, snap: Distance) -> Tail? {
   crossings = nodes.filter(id => network.nodes[id].is_junction())
   aim = if crossings.last() is some(id) { network.point(id) } else { tip }
   var origins = straight_on(network, nodes[last], edges[last], tip, snap)
-  origins.push_unique(stretch(network, node, edges[0], tip, snap).farthest)
+  if not comes_round(network, node, snap) {
+    origins.push_unique(stretch(network, node, edges[0], tip, snap).farthest)
+  }
+
   Tail { tip, cut, origins, aim, nodes, edges, crossings }
 }
 

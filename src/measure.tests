@@ -282,6 +282,11 @@ test "nor do hooks join the ends of two such cracks" {
   expect found.openings.map(opening => opening.reason) == [:side_by_side, :side_by_side]
 }
 
+test "nor the ends of a hairpin, once it's long enough to show its course" {
+  found = measure(sketch("a 0,0.3 0.5,0 3.2,0 3.2,1 0.5,1 0,0.7"), snap)
+  expect found.openings.map(opening => opening.reason) == [:side_by_side]
+}
+
 test "400 pairs of parallel cracks in whole pixels stay apart" {
   distance = each(2, 3, 4, 6) * steps_per_unit
   for seed in 0..400 {
