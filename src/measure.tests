@@ -26,6 +26,11 @@ test "a loop that runs past its own start is closed there" {
   expect areas(found) == [100.0] and branches(found).is_empty()
 }
 
+test "so is one that runs past its start in nearly the same direction" {
+  found = measure(sketch("a -0.3,-0.03 9,0.9 9,9 -9,9 -9,0 0.3,0"), snap)
+  expect found.islands.size == 1 and found.junctions.is_empty() and found.openings.is_empty()
+}
+
 test "a small flake is closed, whether its stroke stops short or runs past its start" {
   found = measure(sketch(each("a 0.1,0 2,0 2,2 0,2 0,0.1", "a -0.3,0 2,0 2,2 0,2 0,-0.3")), snap)
   expect areas(found) == [4.0] and found.junctions.is_empty() and found.openings.is_empty()
