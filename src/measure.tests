@@ -155,6 +155,19 @@ test "a flake with a small gap is an island, at any width from 1.5 snapping dist
   expect found.islands.size == 1 and found.junctions.is_empty() and found.openings.is_empty()
 }
 
+test "two ends that cross and overshoot make a bend, whether they're one stroke or two" (
+  seed: u64,
+) {
+  var pen = Pen(seed)
+  (angle, past) = (pen.between(2, 150).to_radians(), pen.between(0.05, 0.9))
+  (x, y) = (angle.cos(), angle.sin())
+  pen.line("a", -9, 0, pen.between(0.05, 0.9), 0)
+  pen.line(each("a", "b"), 9.0 * x, 9.0 * y, -past * x, -past * y)
+  found = measure(Tracing(pen.traced), snap)
+  expect found.junctions.is_empty() and found.openings.is_empty()
+  expect (found.length - 18e6).abs() < 1000.0
+}
+
 test "parallel cracks never touch, wherever they start, break or stop" (seed: u64) {
   var pen = Pen(seed), y = 0.0
   count = 2 + pen.rng.below(4)
