@@ -36,6 +36,8 @@
 - An end that already touches a crack isn't loose, so two traced junctions are never merged.
 - An overshoot is trimmed only where its stroke goes on through the junction, and only by the
   snapping distance. A longer one is reported if its tip is still in reach of the crack.
+- Where a stroke crosses itself, it goes on by the straightest branch, if just one is straightest and
+  that's within about 27°.
 - A spur is a crack whose stroke starts on another. Its end is a dead end, and isn't reported, if all
   that's in reach is connected to its root, and it's heading away from that or has no direction.
 - Any other end that's heading away from the cracks in its reach is reported.

@@ -53,8 +53,8 @@ pub fn find(network: Network, snap: Distance) -> List<End> {
 fn share_a_stroke(a: [Text], b: [Text]) -> Bool { a.any(stroke => b.has(stroke)) }
 
 // Returns the edge by which a crack goes on, once it has come along `edge` to `node`. At a junction
-// that's the one from the same stroke. If the stroke crosses itself there, it's the one straight
-// on.
+// that's the one from the same stroke. If the stroke crosses itself there, it's the straightest
+// of those that go straight on.
 fn next_edge(network: Network, edge: Size, node: Size) -> Size? {
   var choices = network.nodes[node].edges.filter(other => other != edge)
   if choices.size > 1 {
@@ -66,6 +66,9 @@ fn next_edge(network: Network, edge: Size, node: Size) -> Size? {
   if choices.size > 1 {
     arriving = network.leaving(node, edge).reversed().offset()
     choices.retain(other => arriving.is_aligned_with(network.leaving(node, other).offset()))
+    turns = choices.map(other => (other, arriving.turn_to(network.leaving(node, other).offset())))
+    least = turns.map(((_, turn)) => turn).min()
+    choices = turns.filter_map(((other, turn)) => if turn == least { other } else { none })
   }
 
   if choices is [only] { only } else { none }

@@ -26,6 +26,10 @@ test "a tail follows its stroke across another crack, or across itself" {
   expect tail.cut == at(4, 0) and tail.crossings.size == 1
 }
 
+test "a tail doesn't choose between two ways on that are just as straight" {
+  expect tail_at(0, 0, "a 0,0 0.5,0 5,1; a 0.5,0 5,-1") is none
+}
+
 test "a speck or a short spur has no tail" {
   strokes = each("a 0,0 0,0.5", "a 0,0 0,0.5; b -3,0 3,0", "a 0,0 0,0.5; a -3,0 3,0")
   expect tail_at(0, 0.5, strokes) is none

@@ -1,5 +1,5 @@
 // Points and segments on a grid of whole steps, so that every decision about what touches what is
-// exact. Floats appear only in lengths.
+// exact. Floats appear only in lengths and slopes.
 
 // The grid has this many steps to one unit of the tracing.
 pub const steps_per_unit = 1_000_000
@@ -110,6 +110,9 @@ pub fn Point.is_within(self, radius: Distance, other: Point) -> Bool {
 
 // Returns true if the two point the same way, to within a slope of 1 in 2, which is about 27°.
 pub fn Offset.is_aligned_with(self, other: Offset) -> Bool { 2 * @cross(other).abs() < @dot(other) }
+
+// Returns the slope of the angle between two offsets that point the same way.
+pub fn Offset.turn_to(self, other: Offset) -> F64 { F64(@cross(other).abs()) / F64(@dot(other)) }
 
 // Returns the last grid point of the segment that's inside a circle, in which it starts.
 pub fn Segment.last_point_within(self, radius: Distance, center: Point) -> Point {
