@@ -36,6 +36,16 @@ test "a small flake is closed, whether its stroke stops short or runs past its s
   expect areas(found) == [4.0] and found.junctions.is_empty() and found.openings.is_empty()
 }
 
+test "a loop that's too small to close is reported" {
+  strokes = each(
+    "a 0.02,0 0.7,0 0.7,0.7 0,0.7 0,0.02",
+    "a -9,0 0.6,0 0.6,0.6 0,0.6 0,0.02",
+    "u -9,0 9,0; a 0.5,0 0.5,0.5 0,0.5 0,0.02",
+  )
+  found = measure(sketch(strokes), snap)
+  expect found.openings.any(opening => opening.ends.any(end => end.tip == at(0, 0.02)))
+}
+
 test "three ends that overshoot each other make one junction, and no island" {
   tangle = sketch("a -9,0.1 0.4,0.1; b 5.1,9 -0.1,-0.35; c 5,-9 -0.25,0.35")
   expect areas(measure(tangle, 0)).size == 1
