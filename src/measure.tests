@@ -165,6 +165,19 @@ test "a flake with a small gap is an island, at any width from 1.5 snapping dist
   expect found.islands.size == 1 and found.junctions.is_empty() and found.openings.is_empty()
 }
 
+test "an outline that's nearly closed is an island or is reported, however small" (seed: u64) {
+  var pen = Pen(seed)
+  width = pen.between(0.05, 2)
+  pen.flake(width, width * pen.between(0.01, 0.25))
+
+  // It may stand alone, be the curled end of a long crack, or be a spur of one.
+  start = width / 2.0
+  if each(false, true) { pen.line("flake", start, 0, start, -9) }
+  if each(false, true) { pen.line("u", start, 0, start + 9.0, 0) }
+  found = measure(Tracing(pen.traced), snap)
+  expect not found.islands.is_empty() or not found.openings.is_empty()
+}
+
 test "two ends that cross and overshoot make a bend, whether they're one stroke or two" (
   seed: u64,
 ) {
