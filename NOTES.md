@@ -20,7 +20,8 @@
 3. Two cracks that run close beside each other stay separate.
 4. A chain of near neighbors never collapses into one point.
 5. A join that's ambiguous is left open, and the report says where it is. Every loose end with another
-   crack or end in reach is joined or reported, unless it's a spur or a lone speck.
+   crack or end in reach is joined or reported, unless it's a spur or a lone speck. So is
+   every end that nearly closes a loop, however small.
 6. A dead-end crack adds length, and never an island.
 7. No paint is counted twice, even where one island lies inside another.
 8. Closing the gaps changes only the tails of the joined ends. It cuts off no crack, leaves no new
@@ -34,6 +35,7 @@
 - An end that has gone past the tip or the corner of a parallel crack is side by side with it once that
   tip or corner is out of its reach, however short the overlap.
 - An end that already touches a crack isn't loose, so two traced junctions are never merged.
+- Whatever a joined tail holds is taken for a slip of the hand and erased, even a curl or a closed loop.
 - An overshoot is trimmed only where its stroke goes on through the junction, and only by the
   snapping distance. A longer one is reported if its tip is still in reach of the crack.
 - Where a stroke crosses itself, it goes on by the straightest branch, if just one is straightest and
@@ -44,6 +46,9 @@
 - A crack that lies wholly within the snapping distance of its own end has no direction, and is never
   joined. It's reported if another crack or end is in reach, unless it's a spur. A speck, whose two
   ends are both like that, isn't reported just because they're in reach of each other.
+- An end nearly closes a loop if it's nearer to its own crack, or to the one that it's a spur of, than a
+  third of the loop's width. Such an end is reported even if it belongs to a spur or a speck. That
+  takes in a short, straight spur that lies within about 19° of its crack.
 - A stroke that goes around a flake up to four snapping distances across, and stops in reach of its own
   tip, gets no course from doing so. So its ends can meet, though both come from the flake's far side.
 - On a crack up to twice the snapping distance, with both ends loose, each tail is a third of it.

@@ -17,6 +17,27 @@ pub fn is_alone(network: Network, node: Size, snap: Distance) -> Bool {
   passing.edges_in_reach(network, tip, snap).all(edge => own.has(edge))
 }
 
+// An outline is nearly closed if it's more than this many times as wide as its gap.
+const width_to_gap = 3
+
+// Returns true if an end has curled back to its own crack, or to the one that it's a spur of.
+pub fn nearly_closes_a_loop(network: Network, node: Size, snap: Distance) -> Bool {
+  (tip, stem) = (network.point(node), ends.stem(network, node, snap))
+  own = Set.of(stem.edges)
+  others = passing.edges_in_reach(network, tip, snap).filter(edge => not own.has(edge))
+  var squared_width: i128 = 0
+  for edge in stem.edges + others {
+    line = network.segment(edge)
+    if width_to_gap * width_to_gap * line.squared_distance(tip) < squared_width { return true }
+    if own.has(edge) {
+      farthest = max(tip.squared_distance(line.from), tip.squared_distance(line.to))
+      squared_width = max(squared_width, farthest)
+    }
+  }
+
+  false
+}
+
 // Returns true for the two ends of a crack that's too short to have tails, and touches nothing.
 fn is_speck(network: Network, a: End, b: End, snap: Distance) -> Bool {
   a.tail is none and b.tail is none and ends.stem(network, a.node, snap).root is none

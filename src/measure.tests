@@ -172,10 +172,14 @@ test "an outline that's nearly closed is an island or is reported, however small
 
   // It may stand alone, be the curled end of a long crack, or be a spur of one.
   start = width / 2.0
-  if each(false, true) { pen.line("flake", start, 0, start, -9) }
-  if each(false, true) { pen.line("u", start, 0, start + 9.0, 0) }
+  (has_stem, has_crack) = (each(false, true), each(false, true))
+  if has_stem { pen.line("flake", start, 0, start, -9) }
+  if has_crack { pen.line("u", start, 0, start + 9.0, 0) }
   found = measure(Tracing(pen.traced), snap)
-  expect not found.islands.is_empty() or not found.openings.is_empty()
+
+  // With both, the stroke runs past the other crack, so its curl may be trimmed as an overshoot.
+  is_trimmed = has_stem and has_crack and found.join_count == 1 and found.junctions.is_empty()
+  expect is_trimmed or not found.islands.is_empty() or not found.openings.is_empty()
 }
 
 test "two ends that cross and overshoot make a bend, whether they're one stroke or two" (

@@ -9,6 +9,7 @@ pub table Reason | text: Str {
   several_cracks | "more than one crack or junction is in reach"
   heading_away   | "an end is near a crack, but heading away from it"
   too_short      | "a crack is too short to show its direction"
+  small_loop     | "a crack nearly closes a loop that's too small to judge"
   out_of_reach   | "no meeting point is in reach of every end"
   blocked        | "a join would run into another crack"
   crowded        | "another join is too close"

@@ -100,7 +100,7 @@ pub fn find(network: Network, tips: [Point], tails: [Tail], snap: Distance) -> L
 }
 
 fn Crack.nearest_edge(self, network: Network, point: Point) -> Size {
-  @edges.min_by(edge => network.segment(edge).nearest_to(point).squared_distance(point))
+  @edges.min_by(edge => network.segment(edge).squared_distance(point))
     else panic("a crack has an edge")
 }
 

@@ -1,6 +1,6 @@
 // Decides, for each group of loose ends, whether to join them and where. Every decision is made on
 // the network as it was traced, so that one join never leads to another.
-import ./dead_ends { has_nothing_to_meet, is_alone }
+import ./dead_ends { has_nothing_to_meet, is_alone, nearly_closes_a_loop }
 import ./ends { End, Tail }
 import ./geometry { Distance, Point, average }
 import ./joins { Hub, Join }
@@ -90,6 +90,12 @@ fn join_to(network: Network, take meeting: Meeting, target: Crack?) -> Join {
   Join(network, meeting, hub)
 }
 
+// Fails unless these ends, which can't be joined, are simply where a crack stops.
+fn check_dead_ends(network: Network, group: [End], snap: Distance, otherwise: Reason) {
+  if not has_nothing_to_meet(network, group, snap) { fail otherwise }
+  if group.any(end => nearly_closes_a_loop(network, end.node, snap)) { fail Reason.small_loop }
+}
+
 // Returns none if there's nothing to join to, and fails if there is but the join is in doubt.
 fn decide(network: Network, group: [End], snap: Distance) -> Join? {
   claim if succeeds and result is some(join) { join.meeting.snap == snap }
@@ -103,15 +109,15 @@ fn decide(network: Network, group: [End], snap: Distance) -> Join? {
 
   tails = group.filter_map(end => end.tail)
   if tails.size < group.size {
-    if has_nothing_to_meet(network, group, snap) { return none }
-    fail Reason.too_short
+    check_dead_ends(network, group, snap, otherwise: :too_short)
+    return none
   }
 
   meeting = Meeting(tails, snap)
   target = find_target(network, meeting)
   if target is none and group.size == 1 {
-    if has_nothing_to_meet(network, group, snap) { return none }
-    fail Reason.heading_away
+    check_dead_ends(network, group, snap, otherwise: :heading_away)
+    return none
   }
 
   join_to(network, meeting, target)
