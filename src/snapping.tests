@@ -89,6 +89,14 @@ test "the ends that a mend leaves over are reported" {
   expect found.openings.map(opening => opening.ends.map(end => end.tip)) == [[at(0, 0.1)]]
 }
 
+test "an end belongs to each of its strokes, where it was traced twice" {
+  broken = "a -5,-3 -3,0 -0.2,0; a 0.2,0 5,0"
+  expect reasons("{broken}; a -5,3 -3,0.1 0,0.1; z -3,0.1 0,0.1") == [:side_by_side]
+
+  found = plan_for("{broken}; z 0.2,0 5,0; b -5,3 -3,0.1 0,0.1")
+  expect found.joins.map(join => join.hub.point) == [at(0, 0)]
+}
+
 test "the two ends of a hairpin stay apart, though they're one stroke" {
   expect reasons("a 0,0 9,0 9,0.2 0,0.2") == [:side_by_side]
 }
