@@ -1,7 +1,7 @@
 import ./crowds { as_sketch, crowds }
 import ./geometry { steps_per_unit }
 import ./sketches { at, sketch }
-import ./tracing { Tracing }
+import ./tracing { Traced, Tracing }
 
 // The snapping distance is 1 in all of these.
 fn plan_for(strokes: Str) -> Plan { plan(Network(sketch(strokes)), steps_per_unit) }
@@ -183,4 +183,26 @@ test "a tiny hook is reported if only one of its ends has a direction" {
 test "a place that's refused late, for its shared hub, is still listed in order" {
   found = plan_for("{upright}; a -9,0 -0.9,0; b 9,0 0.9,0; c 20,0 29,0; d 20,0.2 29,0.2")
   expect found.openings.map(opening => opening.ends[0].tip) == [at(-0.9, 0), at(20, 0), at(29, 0)]
+}
+
+fn joined_tips(tracing: Tracing) -> List<(Point, Point)> {
+  plan(Network(tracing), steps_per_unit).joins
+    .flat_map(join => join.meeting.tails.map(tail => (tail.tip, join.hub.point)))
+    .sorted()
+}
+
+fn retraced(tracing: Tracing) -> Tracing {
+  var segments = copy tracing.segments
+  for i, item in tracing.segments {
+    if i % 2 == 0 {
+      segments.push(Traced { stroke: "again {i}", segment: item.segment })
+    }
+  }
+
+  Tracing(segments)
+}
+
+test "in a crowd, tracing some segments again under new labels changes no join" (seed: u64) {
+  changed = crowds(seed).filter(crowd => joined_tips(retraced(crowd)) != joined_tips(crowd))
+  expect changed.map(as_sketch) == []
 }
