@@ -289,3 +289,23 @@ pub fn group(ends: [End], snap: Distance) -> List<List<End>> {
 
   groups.values()
 }
+
+// Returns the groups that are linked by neighbors of one stroke. An end that was traced twice
+// belongs to each of its strokes.
+pub fn group_by_stroke(ends: [End], snap: Distance) -> List<List<End>> {
+  var by_stroke = Map<Text, List<End>>(), ids = Map<Size, Size>()
+  for id, end in ends {
+    ids[end.node] = id
+    for stroke in end.strokes { by_stroke.get_or_insert(stroke, []).push(end) }
+  }
+
+  var linked = graph.UnionFind.new()
+  for _, same_stroke in by_stroke {
+    for members in group(same_stroke, snap) {
+      for end in members { _ = linked.union(ids[members[0].node], ids[end.node]) }
+    }
+  }
+
+  labels = linked.labels(ends.size)
+  ends.group_by(end => labels[ids[end.node]]).values()
+}

@@ -135,19 +135,16 @@ spec fn is_proposed(proposals: [Proposal], tip: Point) -> Bool {
 fn mend_strokes(network: Network, group: [End], snap: Distance) -> List<Proposal> {
   claim every mend in result { mend.join.meeting.snap == snap }
 
-  var by_stroke = Map<List<Text>, List<End>>(), mends = List<Proposal>()
-  for end in group { by_stroke.get_or_insert(end.strokes, []).push(end) }
-  for _, same_stroke in by_stroke {
+  var mends = List<Proposal>()
+  for pair in ends.group_by_stroke(group, snap) {
     invariant every mend in mends { mend.join.meeting.snap == snap }
 
-    for pair in ends.group(same_stroke, snap) {
-      tails = pair.filter_map(end => end.tail)
-      if pair.size != 2 or tails.size != 2 { continue }
+    tails = pair.filter_map(end => end.tail)
+    if pair.size != 2 or tails.size != 2 { continue }
 
-      // If this fails, the two are reported with the rest of their group.
-      join = join_to(network, Meeting(tails, snap), none) catch _ { continue }
-      mends.push(Proposal { join, ends: pair })
-    }
+    // If this fails, the two are reported with the rest of their group.
+    join = join_to(network, Meeting(tails, snap), none) catch _ { continue }
+    mends.push(Proposal { join, ends: pair })
   }
 
   mends

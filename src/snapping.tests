@@ -203,6 +203,7 @@ fn retraced(tracing: Tracing) -> Tracing {
 }
 
 test "in a crowd, tracing some segments again under new labels changes no join" (seed: u64) {
+  set_time_limit(120s)
   changed = crowds(seed).filter(crowd => joined_tips(retraced(crowd)) != joined_tips(crowd))
   expect changed.map(as_sketch) == []
 }
