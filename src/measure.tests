@@ -414,3 +414,12 @@ test "a crack doesn't block its own join when it has a point just past the cut" 
   found = measure(sketch("a -5,0 -1.000001,0 0,0; b 0.5,0 5,0"), snap)
   expect found.join_count == 1 and found.openings.is_empty()
 }
+
+test "closing a gap doesn't change a junction or an island that's far away" {
+  star = "a -6.895658,-3.793745 8.194908,4.866385; b -5.339298,-3.973123 7.692959,5.814633;"
+    + "c -5.316321,-4.881667 5.933641,5.294472"
+  alone = measure(sketch(star), snap)
+  found = measure(sketch("{star}; x 50,0 60,0; x 60.5,0 70,0"), snap)
+  expect found.join_count == 1
+  expect found.junctions == alone.junctions and found.islands == alone.islands
+}
