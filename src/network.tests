@@ -38,3 +38,10 @@ test "edges meet only at their nodes, however much is rounded" (smalls: List<Sma
     })
   }
 }
+
+// The network is built again after any join, and that mustn't disturb the rest of it.
+test "a network's own edges give the same network" (smalls: List<SmallSegment>) {
+  network = Network(separate_strokes(smalls.map(small => small.segment())))
+  expect Network(separate_strokes(network.segments())).segments().sorted()
+    == network.segments().sorted()
+}
