@@ -52,8 +52,9 @@ connected there, and a stretch that's traced twice counts once.
 
 **Rounding.** Coordinates run from -1,000,000 to 1,000,000. They, and the points where cracks cross,
 are rounded to a millionth of a unit, and a crack that passes within that rounding of such a point
-goes through it. From there, what touches what is worked out exactly, in whole numbers. The tracing
-is rounded once more after the joins are drawn, so cracks that were a millionth apart may then touch.
+goes through it. From there, what touches what is worked out exactly, in whole numbers. A join
+shifts the straight piece that it cuts or lands on by that rounding, so that piece may then touch a crack
+that was a millionth away. Nothing else is shifted.
 
 ## The snapping rule
 Only loose ends move. An end's *tail* is its last stretch, as long as the snapping distance, and
@@ -118,7 +119,7 @@ A program that joined nothing, and reported every end, would keep all of those. 
   end with anything in reach is joined once, reported once, or a dead end by the rules in NOTES.md. By
   the other, the joins change only their tails, cut off no crack and leave no new loose end, and the
   length, junctions and number of islands are just what the joins call for. That last comparison is
-  skipped where two traced cracks pass within rounding of each other.
+  skipped where a piece that a join has shifted passes within rounding of another crack.
 - **Lengths, junctions and areas.** Islands are compared with a flood fill, and counted by Euler's
   formula. That a dead end adds no island, and that no paint is counted twice, are only tested.
 - **Reading the file, and writing the report.** Every test tracing is made up, and none is from a painting.

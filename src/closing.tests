@@ -97,11 +97,12 @@ fn is_anything_cut_off(traced: Network, links: [Segment], tails: [Tail]) -> Bool
   false
 }
 
-// Returns true if a traced crack passes within rounding of a node that isn't on it. README.md lets
-// those two touch. That doesn't excuse a spoke.
+// Returns true if what's left of a cut or joined edge passes within rounding of a node that isn't
+// on it. README.md lets those two touch. That doesn't excuse a spoke, or an edge that was kept
+// whole.
 fn is_within_rounding(traced: Network, links: [Segment], made: [Join]) -> Bool {
-  drawn = planned_spokes(made).map(spoke => spoke.undirected())
-  links.filter(link => not drawn.has(link)).any(link => {
+  exact = planned_spokes(made).map(spoke => spoke.undirected()) + traced.segments()
+  links.filter(link => not exact.has(link)).any(link => {
     traced.nodes.any(
       node => link.passes_through(node.point) and not [link.from, link.to].has(node.point)
     )

@@ -2,7 +2,8 @@
 //
 // It's built by snap rounding. Every end and every crossing becomes a node at the nearest grid
 // point, and each segment is routed through all the nodes that it passes within rounding of. That
-// moves nothing by more than half a step on each axis, and leaves no crossing without a node.
+// leaves no crossing without a node. The pieces are routed in turn, until none passes through a
+// node, so a network that's built again from its own edges comes out the same.
 import math
 import ./geometry { Point, Segment }
 import ./spatial { Index }
@@ -68,10 +69,24 @@ fn ends_and_crossings(take segments: List<Segment>) -> List<Point> {
 }
 
 // Returns the positions of the points that the segment passes through, from its start to its end.
-fn route(segment: Segment, points: [Point], index: Index) -> List<Size> {
+fn stops_on(segment: Segment, points: [Point], index: Index) -> List<Size> {
   index.near(segment, margin: 1)
     .filter(id => segment.passes_through(points[id]))
     .sorted_by(id => segment.offset().dot(segment.from.offset_to(points[id])))
+}
+
+// Returns a segment's stops, and those of each piece that bending it through them makes.
+fn route(segment: Segment, points: [Point], index: Index) -> List<Size> {
+  stops = stops_on(segment, points, index)
+  if stops.size == 2 { return stops }
+
+  var routed: List<Size> = [stops[0]]
+  for i in 1..stops.size {
+    piece = Segment { from: points[stops[i - 1]], to: points[stops[i]] }
+    routed.extend(route(piece, points, index)[1..])
+  }
+
+  routed
 }
 
 pub fn Network.point(self, node: Size) -> Point { @nodes[node].point }
