@@ -102,6 +102,8 @@ These are proved for every tracing and snapping distance. Each says where its pr
 - **No loose end is forgotten.** Each is joined, or is among the places left open, or was checked and
   found to have nothing in reach but its own crack and the one that it's a spur of. That check itself
   is only tested, and so are finding where cracks touch and printing the places.
+- **Each join is drawn.** A line runs from each joined tail to its meeting point, with the end's labels.
+  That the figures are then taken from the closed tracing is only tested.
 - **The joins leave the rest alone.** Take the straight pieces between the points where cracks bend,
   meet or stop. Each that holds no part of a joined tail, and that no end joins, is kept as it was, with
   its labels. Nothing is drawn but the lines from the joined tails to their meeting points, and parts

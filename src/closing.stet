@@ -109,6 +109,14 @@ data Line { edge: Size, segment: Segment }
 
 fn spokes(joins: [Join]) -> List<Line> {
   claim every line in result { is_spoke(joins, line.segment) }
+  claim every join in joins {
+    every tail in join.meeting.tails {
+      result.has(Line {
+        edge: tail.edges[0],
+        segment: Segment { from: tail.cut, to: join.hub.point },
+      })
+    }
+  }
 
   joins.flat_map(join => join.meeting.tails.map(tail => Line {
     edge: tail.edges[0],
@@ -172,6 +180,17 @@ pub fn apply(network: Network, joins: [Join]) -> Tracing {
         any item in result.segments {
           item.stroke == stroke
             and runs_between(item.segment, network.segment(edge).from, network.segment(edge).to)
+        }
+      }
+    }
+  }
+
+  // Each joined tail is drawn to its hub.
+  claim every join in joins {
+    every tail in join.meeting.tails {
+      every stroke in network.edges[tail.edges[0]].strokes {
+        any item in result.segments {
+          item.stroke == stroke and runs_between(item.segment, tail.cut, join.hub.point)
         }
       }
     }

@@ -35,6 +35,7 @@ pub fn measure(tracing: Tracing, snap: Distance) -> Measurements uses nothing {
   // What's reported, and what's carried out, is the plan for this tracing.
   claim result.openings == snapping.plan(Network(tracing), snap).openings
   claim before closing.apply(_, made) { made == snapping.plan(Network(tracing), snap).joins }
+  claim snapping.plan(Network(tracing), snap).joins.is_empty() or closing.apply called
 
   traced = Network(tracing)
   plan = snapping.plan(traced, snap)
