@@ -207,3 +207,8 @@ test "in a crowd, tracing some segments again under new labels changes no join" 
   changed = crowds(seed).filter(crowd => joined_tips(retraced(crowd)) != joined_tips(crowd))
   expect changed.map(as_sketch) == []
 }
+
+test "an end that's equally near two points of a crack joins the same one, whatever the labels" {
+  crack = each("b -3,3.9 0.9,0; c 0.9,0 -3,-3.9", "c -3,3.9 0.9,0; b 0.9,0 -3,-3.9")
+  expect hubs("a -5,0 0,0; {crack}") == [at(0.45, -0.45)]
+}
