@@ -1,7 +1,7 @@
 // These tests try the rules in NOTES.md on whole tracings.
 import math { tau }
 import random
-import ./crowds { as_sketch }
+import ./crowds { as_sketch, crowds }
 import ./geometry { Point, Segment, steps_per_unit }
 import ./sketches { SmallSegment, at, segment, sketch }
 import ./tracing { Traced }
@@ -422,4 +422,27 @@ test "closing a gap doesn't change a junction or an island that's far away" {
   found = measure(sketch("{star}; x 50,0 60,0; x 60.5,0 70,0"), snap)
   expect found.join_count == 1
   expect found.junctions == alone.junctions and found.islands == alone.islands
+}
+
+// Gives the strokes new names, in the opposite order.
+fn renamed(tracing: Tracing) -> Tracing {
+  names = Set.of(tracing.segments.map(item => item.stroke)).keys()
+  Tracing(tracing.segments.map(item => Traced {
+    ..item,
+    stroke: "{999 - (names.find(item.stroke) else panic("every name was listed"))}",
+  }))
+}
+
+fn without_labels(found: Measurements) -> Text {
+  places = found.openings.map(opening => (opening.reason, opening.ends.map(end => end.tip)))
+  "{found.length} {found.junctions} {found.islands} {places}"
+}
+
+test "in a crowd, the names of the strokes change no measurement and no open place" (seed: u64) {
+  set_time_limit(120s)
+  changed = crowds(seed).filter(crowd => {
+    without_labels(measure(renamed(crowd), snap)) != without_labels(measure(crowd, snap))
+  })
+
+  expect changed.map(as_sketch) == []
 }
