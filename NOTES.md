@@ -29,6 +29,8 @@
 
 ## Other rules
 - A junction has three or more branches. Two cracks that meet end to end make a bend, which isn't listed.
+- If two points of one crack are equally near, an end joins the first, by x and then y.
+- Labels only say which segments are one stroke, so renaming a stroke changes no measurement.
 - A distance that equals the snapping distance is within it.
 - Every join is decided on the tracing as it was drawn, so one join never makes another possible.
 - A crack that wobbles out of an end's reach and back, but keeps its course, is one crack and not two.

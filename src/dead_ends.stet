@@ -28,7 +28,8 @@ pub fn nearly_closes_a_loop(network: Network, node: Size, snap: Distance) -> Boo
   var squared_width: i128 = 0
   for edge in stem.edges + others {
     line = network.segment(edge)
-    if width_to_gap * width_to_gap * line.squared_distance(tip) < squared_width { return true }
+    squared_gap = line.nearest_to(tip).squared_distance(tip)
+    if width_to_gap * width_to_gap * squared_gap < squared_width { return true }
     if own.has(edge) {
       farthest = max(tip.squared_distance(line.from), tip.squared_distance(line.to))
       squared_width = max(squared_width, farthest)

@@ -138,10 +138,6 @@ pub fn Segment.nearest_to(self, point: Point) -> Point {
   if part <= 0 { @from } else if part >= whole { @to } else { @point_at(part, whole) }
 }
 
-pub fn Segment.squared_distance(self, point: Point) -> i128 {
-  @nearest_to(point).squared_distance(point)
-}
-
 pub fn Segment.is_within(self, radius: Distance, point: Point) -> Bool {
   @nearest_to(point).is_within(radius, point)
 }

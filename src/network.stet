@@ -15,6 +15,7 @@ pub data Edge { from: Size, to: Size, strokes: List<Text> }
 pub data Node { point: Point, edges: List<Size> }
 
 // The nodes are sorted by their points, and each edge runs from its smaller node to its larger.
+// The edges are sorted by their nodes, so that no tie is ever settled by a stroke's name.
 pub type Network {
   pub readonly nodes: List<Node>,
   pub readonly edges: List<Edge>,
@@ -30,22 +31,24 @@ pub fn Network.new(tracing: Tracing) -> Network {
   points = ends_and_crossings(lines.map(traced => traced.segment))
   point_index = Index(points.map(point => Segment.dot(point)))
 
-  var nodes = points.map(point => Node { point, edges: [] })
   var edges = List<Edge>(), edge_ids = Map<(Size, Size), Size>()
   for traced in lines {
     stops = route(traced.segment, points, point_index)
     for i in 1..stops.size {
       (from, to) = (min(stops[i - 1], stops[i]), max(stops[i - 1], stops[i]))
       id = edge_ids.get_or_insert((from, to), edges.size)
-      if id == edges.size {
-        edges.push(Edge { from, to, strokes: [] })
-        nodes[from].edges.push(id)
-        nodes[to].edges.push(id)
-      }
+      if id == edges.size { edges.push(Edge { from, to, strokes: [] }) }
 
       // A tracing is sorted by stroke, so a repeat can only be the last one.
       if edges[id].strokes.last() != traced.stroke { edges[id].strokes.push(traced.stroke) }
     }
+  }
+
+  edges.sort_by(edge => (edge.from, edge.to))
+  var nodes = points.map(point => Node { point, edges: [] })
+  for id, edge in edges {
+    nodes[edge.from].edges.push(id)
+    nodes[edge.to].edges.push(id)
   }
 
   segments = edges.map(edge => Segment { from: points[edge.from], to: points[edge.to] })

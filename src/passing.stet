@@ -100,8 +100,12 @@ pub fn find(network: Network, tips: [Point], tails: [Tail], snap: Distance) -> L
 }
 
 fn Crack.nearest_edge(self, network: Network, point: Point) -> Size {
-  @edges.min_by(edge => network.segment(edge).squared_distance(point))
-    else panic("a crack has an edge")
+  nearest = @edges.min_by(edge => {
+    foot = network.segment(edge).nearest_to(point)
+    (foot.squared_distance(point), foot)
+  })
+
+  nearest else panic("a crack has an edge")
 }
 
 fn Crack.nearest_point(self, network: Network, point: Point) -> Point {
