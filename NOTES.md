@@ -1,6 +1,20 @@
 # Notes
 
 ## Open questions
+- Only loose ends are joined or reported. Two strokes that end at the very same point make a bend, which
+  isn't loose. If that bend stops just short of a third crack, or of another bend, it's neither joined
+  nor reported, and two islands may be measured as one. If it's just past the crack, it fences off a
+  tiny island. Should such bends snap too, or at least be reported? That would also take in two
+  cracks that really do come close at a corner.
+- Traced junctions are never merged. So three cracks that were meant to cross at one point give two or
+  three junctions, and often a tiny island, with no report. That happens even if they miss by a
+  millionth, as they do about half the time when exact lines are written to six places. Should
+  junctions within some small distance count as one? The spec forbids collapsing a chain of them.
+- A flake under about three snapping distances across is closed if its outline has one gap. With two
+  gaps, its ends seem to be side by side, so both gaps are left open and reported. Closing them would
+  also join short, parallel cracks that have hooks.
+- An end that's equally near two points of one crack, as inside a V, joins the first by x and then y.
+  Either choice gives the same islands, with slightly different areas. Should it be left open instead?
 - The spec doesn't say how to tell a gap from two cracks that lie close together. The program goes
   by direction: cracks within about 27° of each other are side by side. So a crack that really does
   merge at a shallower angle is left open and reported, and has to be traced up to the other one.
@@ -10,7 +24,7 @@
   taken for one crack, and joined. They could also be two cracks that overlap at their tips.
 - Two ends that stop short of a crack on opposite sides, and pick the very same point of it, are a
   chain if they're out of each other's reach. They're left open and reported, though they may be one
-  crack that crosses. If they pick different points, each is joined.
+  crack that crosses. If they pick points that are more than rounding apart, each is joined.
 - The edge of the painting isn't a crack, so a patch that lies against it is an island only if the
   edge was traced, and then the edge adds to the length.
 
@@ -29,7 +43,6 @@
 
 ## Other rules
 - A junction has three or more branches. Two cracks that meet end to end make a bend, which isn't listed.
-- If two points of one crack are equally near, an end joins the first, by x and then y.
 - Labels only say which segments are one stroke, so renaming a stroke changes no measurement.
 - A distance that equals the snapping distance is within it.
 - Every join is decided on the tracing as it was drawn, so one join never makes another possible.
@@ -43,7 +56,8 @@
 - Where a stroke crosses itself, it goes on by the straightest branch, if just one is straightest and
   that's within about 27°.
 - A spur is a crack whose stroke starts on another. Its end is a dead end, and isn't reported, if all
-  that's in reach is connected to its root, and it's heading away from that or has no direction.
+  that's in reach is connected to its root, it's heading away from that or has no direction, and it
+  doesn't nearly close a loop.
 - Any other end that's heading away from the cracks in its reach is reported.
 - A crack that lies wholly within the snapping distance of its own end has no direction, and is never
   joined. It's reported if another crack or end is in reach, unless it's a spur. A speck, whose two

@@ -39,6 +39,7 @@ Left open
 Places are given in the tracing's units, and an island by the corners of its bounding box. An
 island's area leaves out any islands inside it. The exit code is 0 even if places were left open,
 1 for a bad tracing, 2 for a bad option or an unreadable file, and 3 if the report couldn't be written.
+If its reader closes the pipe early, it stops quietly with 141.
 
 ## The tracing
 A tracing is a CSV file, or `-` for standard input, with a header and then one row for each segment:
@@ -47,8 +48,9 @@ A tracing is a CSV file, or `-` for standard input, with a header and then one r
     border,0.3,0,40,0
     border,40,0,40,20
 
-The rows may come in any order, and other columns are ignored. Cracks that cross or touch are
-connected there, and a stretch that's traced twice counts once.
+The rows may come in any order, and other columns are ignored, though no two may have the same name.
+Cracks that cross or touch are connected there, and a stretch that's traced twice counts once. That
+takes both tracings of it to agree to within rounding: if they don't, they're two cracks side by side.
 
 **Rounding.** Coordinates run from -1,000,000 to 1,000,000. They, and the points where cracks cross,
 are rounded to a millionth of a unit, and a crack that passes within that rounding of such a point
@@ -114,7 +116,8 @@ These are proved for every tracing and snapping distance. Each says where its pr
 A program that joined nothing, and reported every end, would keep all of those. So the tests matter:
 
 - **Gaps are closed.** Shakily drawn grids get all their junctions and islands, and 400 cracks in whole
-  pixels each join the crack that they stop short of.
+  pixels each join the crack that they stop short of. A round flake that's outlined in one stroke is
+  closed if it's 1.5 snapping distances across or more, and a smaller one is closed or reported.
 - **Parallel cracks stay apart,** whether they're straight and staggered, in whole pixels, or as jagged
   as the limit above allows, with any side branches and labels. That limit is tested, and not proved.
 - **Crowded tracings** are drawn by the thousand, and compared with two plain models. By one, each loose
@@ -122,6 +125,8 @@ A program that joined nothing, and reported every end, would keep all of those. 
   the other, the joins change only their tails, cut off no crack and leave no new loose end, and the
   length, junctions and number of islands are just what the joins call for. That last comparison is
   skipped where a piece that a join has shifted passes within rounding of another crack.
+- **Labels.** In those crowds, renaming the strokes changes no measurement, and tracing segments again
+  under new labels changes no join.
 - **Lengths, junctions and areas.** Islands are compared with a flood fill, and counted by Euler's
   formula. That a dead end adds no island, and that no paint is counted twice, are only tested.
 - **Reading the file, and writing the report.** Every test tracing is made up, and none is from a painting.
@@ -129,5 +134,6 @@ A program that joined nothing, and reported every end, would keep all of those. 
 Overflow, indexes and a few assumptions, such as that two joined tails never overlap, are checked at run
 time. A failed check would stop the program with no report, and the proofs speak only of runs that finish.
 
-A million short segments take about 15 seconds and under 1 GB. Thousands of long, slanted segments that
-lie close together are slower, since each is compared with the rest.
+A million short segments take about 15 seconds and 1.2 GB. Thousands of long, slanted segments that lie
+close together are slower, since each is compared with the rest. So are thousands of separate flakes
+that each have thousands of dead-end cracks to their left.
