@@ -10,23 +10,6 @@
   three junctions, and often a tiny island, with no report. That happens even if they miss by a
   millionth, as they do about half the time when exact lines are written to six places. Should
   junctions within some small distance count as one? The spec forbids collapsing a chain of them.
-- A flake under about three snapping distances across is closed if its outline has one gap. With two
-  gaps, its ends seem to be side by side, so both gaps are left open and reported. Closing them would
-  also join short, parallel cracks that have hooks.
-- An end that's equally near two points of one crack, as inside a V, joins the first by x and then y.
-  Either choice gives the same islands, with slightly different areas. Should it be left open instead?
-- The spec doesn't say how to tell a gap from two cracks that lie close together. The program goes
-  by direction: cracks within about 27° of each other are side by side. So a crack that really does
-  merge at a shallower angle is left open and reported, and has to be traced up to the other one.
-  So is one that runs alongside and turns in only for its last stretch, if that's shorter than
-  about 1.3 times the snapping distance. The tracing can't tell that from a shaky hand.
-- Two ends that come from opposite directions and pass each other within the snapping distance are
-  taken for one crack, and joined. They could also be two cracks that overlap at their tips.
-- Two ends that stop short of a crack on opposite sides, and pick the very same point of it, are a
-  chain if they're out of each other's reach. They're left open and reported, though they may be one
-  crack that crosses. If they pick points that are more than rounding apart, each is joined.
-- The edge of the painting isn't a crack, so a patch that lies against it is an island only if the
-  edge was traced, and then the edge adds to the length.
 
 ## Rules that must always hold
 1. Shuffling or reversing the segments never changes the report.
@@ -67,6 +50,19 @@
   takes in a short, straight spur that lies within about 19° of its crack.
 - A stroke that goes around a flake up to four snapping distances across, and stops in reach of its own
   tip, gets no course from doing so. So its ends can meet, though both come from the flake's far side.
+- A flake under about three snapping distances across is closed if its outline has one gap. With two
+  gaps, its ends are side by side, so both gaps are left open and reported.
+- An end that's equally near two points of one crack, as inside a V, joins the first by x and then y.
+- Direction tells a gap from two cracks that lie close together. So a crack that merges at less than
+  about 27° is left open and reported, and has to be traced up to the other one. So is one that runs
+  alongside and turns in only for its last stretch, if that's shorter than about 1.3 snapping distances.
+- Two ends that come from opposite directions and pass each other within the snapping distance are
+  one crack, and are joined.
+- Two ends that stop short of a crack on opposite sides, and pick the very same point of it, are a
+  chain if they're out of each other's reach, and are left open and reported. If they pick points that
+  are more than rounding apart, each is joined.
+- The edge of the painting isn't a crack, so a patch that lies against it is an island only if the
+  edge was traced, and then the edge adds to the length.
 - On a crack up to twice the snapping distance, with both ends loose, each tail is a third of it.
 - Ends that are left open stay as they were traced, so an overshoot there counts as a branch.
 - A segment of no length is ignored.
