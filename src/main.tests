@@ -104,6 +104,105 @@ test "every open place is listed with all its ends, by x and then y" with scenar
   })
 }
 
+test "two strokes that end together, just short of a crack, are reported" with scenarios {
+  input = header + """
+    f,0,0,20,0
+    f,20,0,20,10
+    f,20,10,0,10
+    f,0,10,0,0
+    a,5,10,10,0.4
+    b,15,10,10,0.4
+
+    """
+  expected = """
+    Crack length: 81.648 mm (81.648 mm as traced)
+    Junctions: 2 (2 with 3 branches)
+    Islands: 2 (200.000000 mm² in all)
+    Joins made: 0
+    Places left open: 1
+
+    Junctions
+      (5, 10): 3 branches
+      (15, 10): 3 branches
+
+    Islands
+      (0, 0) to (20, 10): 152.000000 mm²
+      (5, 0.4) to (15, 10): 48.000000 mm²
+
+    Left open
+      a corner is close to another crack:
+        (10, 0.4): end of a and b
+
+    """
+  with_tool(() => {
+    expect run_command("- --scale 1 --snap 1", input: input) == CommandResult { stdout: expected }
+  })
+}
+
+test "two corners that nearly touch are a place each" with scenarios {
+  input = header + """
+    b,-9,9,0,0.5
+    a,9,9,0,0.5
+    e,-9,-9,0,-0.5
+    d,9,-9,0,-0.5
+    c,0,-9,0,-0.5
+
+    """
+  expected = """
+    Crack length: 58.018 mm (58.018 mm as traced)
+    Junctions: 1 (1 with 3 branches)
+    Islands: 0
+    Joins made: 0
+    Places left open: 2
+
+    Junctions
+      (0, -0.5): 3 branches
+
+    Left open
+      a corner is close to another crack:
+        (0, -0.5): end of c and d and e
+      a corner is close to another crack:
+        (0, 0.5): end of a and b
+
+    """
+  with_tool(() => {
+    expect run_command("- --scale 1 --snap 1", input: input) == CommandResult { stdout: expected }
+  })
+}
+
+test "a bend in one stroke, a straight seam, a far crack and a loose end make no place"
+    with scenarios {
+  input = header + """
+    u,-9,0,60,0
+    v,-5,9,0,0.4
+    v,0,0.4,5,9
+    a,10,9,14,0.6
+    a,14,0.6,20,0.6
+    b,20,0.6,26,0.6
+    b,26,0.6,30,9
+    c,35,9,40,1.01
+    d,45,9,40,1.01
+    e,-9,29,0,20
+    f,9,29,0,20
+    g,0,11,0,19.5
+
+    """
+  expected = """
+    Crack length: 172.810 mm (172.310 mm as traced)
+    Junctions: 1 (1 with 3 branches)
+    Islands: 0
+    Joins made: 1
+    Places left open: 0
+
+    Junctions
+      (0, 20): 3 branches
+
+    """
+  with_tool(() => {
+    expect run_command("- --scale 1 --snap 1", input: input) == CommandResult { stdout: expected }
+  })
+}
+
 test "a label can't break the report's lines or control the terminal" with scenarios {
   input = header + "\"x\ny\u{1b}[2J\",0,0,9,0\nb,-9,0.2,19,0.2\n"
   with_tool(() => {
