@@ -1,0 +1,125 @@
+// Checks the places that a report lists. The models go by the printed text and look at every edge.
+// They share nothing with the code that finds and sorts those places.
+import graph
+import random
+import ./crowds { as_sketch, crowds }
+import ./geometry { Distance }
+import ./network { Network }
+import ./sketches { separate_strokes, sketch }
+import ./tracing { Tracing }
+
+const unit = steps_per_unit
+
+fn report_on(tracing: Tracing, snap: Distance) -> Text { text(measure.measure(tracing, snap), 1.0) }
+
+// Returns the line that comes after each use of a heading.
+fn lines_under(heading: Str, report: Str) -> List<Text> {
+  lines = report.lines()
+  var found = List<Text>()
+  for i, line in lines {
+    if line == "  {heading}:" { found.push(lines[i + 1].trim()) }
+  }
+
+  found
+}
+
+const close_corner = "a corner is close to another crack"
+
+fn corners_in(strokes: Str) -> List<Text> {
+  lines_under(close_corner, report_on(sketch(strokes), unit))
+}
+
+// Returns the strokes that stop at a node, or none if it isn't a corner.
+fn strokes_of_corner(network: Network, id: Size) -> List<Text>? {
+  edges = network.nodes[id].edges
+  ways = edges.map(edge => network.leaving(id, edge).offset())
+  is_straight = ways.any(a => ways.any(b => 2 * a.cross(b).abs() < -a.dot(b)))
+  labels = edges.flat_map(edge => network.edges[edge].strokes)
+  stopping = labels.filter(label => labels.count(other => other == label) == 1)
+  if edges.size == 1 or is_straight or stopping.size < 2 { none } else { stopping.sorted() }
+}
+
+fn is_near_another_crack(network: Network, id: Size, snap: Distance) -> Bool {
+  center = network.point(id)
+  var linked = graph.UnionFind.new(), excused = copy network.nodes[id].edges
+  for node in network.nodes {
+    if not node.point.is_within(snap, center) { continue }
+    for edge in node.edges { _ = linked.union(node.edges[0], edge) }
+    if node.edges is [loose] { excused.push(loose) }
+  }
+
+  cracks = linked.labels(network.edges.size)
+  for edge, segment in network.segments() {
+    is_excused = excused.any(other => cracks[other] == cracks[edge])
+    if segment.is_within(snap, center) and not is_excused { return true }
+  }
+
+  false
+}
+
+fn corners_by_the_rule(tracing: Tracing, snap: Distance) -> List<Text> {
+  network = Network(tracing)
+  var lines = List<Text>()
+  for id, node in network.nodes {
+    strokes = strokes_of_corner(network, id) else continue
+    if snap > 0 and is_near_another_crack(network, id, snap) {
+      lines.push("{place_text(node.point)}: end of {strokes.join(" and ")}")
+    }
+  }
+
+  lines
+}
+
+// With a label for each segment, every sharp bend is a corner.
+fn crowds_with_corners(seed: u64) -> List<Tracing> {
+  drawn = crowds(seed)
+  drawn[..20]
+    + drawn[20..40].map(crowd => separate_strokes(crowd.segments.map(item => item.segment)))
+}
+
+test "in a crowd, each corner that's close to another crack is listed once, and no other" (
+  seed: u64,
+) {
+  set_time_limit(120s)
+  snap = [0, unit / 2, unit, unit, 3 * unit, 8 * unit][Int(seed % 6)]
+  wrong = crowds_with_corners(seed).filter(crowd => {
+    lines_under(close_corner, report_on(crowd, snap)) != corners_by_the_rule(crowd, snap)
+  })
+
+  expect wrong.map(as_sketch) == []
+}
+
+test "strokes that stop short of a crack never lose an island without a word" (seed: u64) {
+  var rng = random.new(seed)
+  (x, y) = (9.0 + 2.0 * rng.float(), 0.01 + 0.98 * rng.float())
+  (left, right) = (1.0 + 6.0 * rng.float(), 13.0 + 6.0 * rng.float())
+  miss = each(0.0, 0.000001, 0.01)
+  strokes = "f 0,0 20,0 20,10 0,10 0,0; a {left},10 {x},{y}; b {right},10 {x + miss},{y}"
+  report = report_on(sketch(strokes), unit)
+  expect report.contains("Islands: 3 ") or not report.contains("Places left open: 0\n")
+}
+
+const vee = "a -5,9 0,0; b 5,9 0,0"
+
+test "a crack that's exactly the snapping distance from a corner is close to it" {
+  expect corners_in("{vee}; u -9,-1 9,-1") == ["(0, 0): end of a and b"]
+  expect corners_in("{vee}; u -9,-1.000001 9,-1.000001") == []
+}
+
+test "a crack that's connected to a corner counts only if that's out of reach" {
+  expect corners_in("a -5,9 0,0; b 0,0 9,0; u 1,0 -9,-5") == []
+  expect corners_in("a -5,9 0,0; b 0,0 9,0; u 1.000001,0 -9,-5") == ["(0, 0): end of a and b"]
+}
+
+test "a loose end in reach excuses its own crack, and no other" {
+  expect corners_in("{vee}; u -9,-0.5 0.8,-0.6") == []
+  expect corners_in("{vee}; u -9,-0.5 0.800001,-0.6") == ["(0, 0): end of a and b"]
+  expect corners_in("{vee}; u -9,-0.5 9,-0.5; g 0,9 0,0.9") == ["(0, 0): end of a and b"]
+  expect corners_in("{vee}; u -9,-0.5 9,-0.5; g 0,-9 0,-0.4") == []
+}
+
+test "a corner names only the strokes that stop there, in alphabetical order" {
+  strokes = "u -9,-0.5 9,-0.5; v -9,4 0,0 9,4; Z -5,9 0,0; b 5,9 0,0; a 0,9 0,0"
+  expect corners_in("{strokes}; w 9,0 0,0") == []
+  expect corners_in(strokes) == ["(0, 0): end of a and b and Z"]
+}
