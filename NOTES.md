@@ -1,11 +1,6 @@
 # Notes
 
 ## Open questions
-- Only loose ends are joined or reported. Two strokes that end at the very same point make a bend, which
-  isn't loose. If that bend stops just short of a third crack, or of another bend, it's neither joined
-  nor reported, and two islands may be measured as one. If it's just past the crack, it fences off a
-  tiny island. Should such bends snap too, or at least be reported? That would also take in two
-  cracks that really do come close at a corner.
 - Traced junctions are never merged. So three cracks that were meant to cross at one point give two or
   three junctions, and often a tiny island, with no report. That happens even if they miss by a
   millionth, as they do about half the time when exact lines are written to six places. Should
@@ -23,6 +18,8 @@
 7. No paint is counted twice, even where one island lies inside another.
 8. Closing the gaps changes only the tails of the joined ends. It cuts off no crack, leaves no new
    loose end, and makes no junction or island other than by those joins.
+9. Every corner that's close to another crack, as README.md describes it, is listed once, and no other.
+   Listing it changes no length, junction, island or join, and hides no other place.
 
 ## Other rules
 - A junction has three or more branches. Two cracks that meet end to end make a bend, which isn't listed.
@@ -65,6 +62,12 @@
   edge was traced, and then the edge adds to the length.
 - On a crack up to twice the snapping distance, with both ends loose, each tail is a third of it.
 - Ends that are left open stay as they were traced, so an overshoot there counts as a branch.
+- A stroke stops at a corner if just one of its branches is there. Whether a crack goes straight on is
+  judged by the straight pieces that meet at that point, however short they are.
+- Cracks that are connected within a corner's reach are one crack, so a loose end in reach on any of
+  them excuses them all. One that's connected only farther off is another crack, even if it's one of the
+  corner's own strokes.
+- A corner's strokes are sorted by their characters' codes, with capitals taken as small letters.
 - A segment of no length is ignored.
 - Junctions and open places are listed by x and then y, and islands from the largest down.
 - Lengths are printed to 3 decimal places and areas to 6. The scale and the snapping distance are at

@@ -89,6 +89,16 @@ a shake of 0.4, that takes `--snap 4`. Below that, a shake can look just like a 
 meet its neighbor, and may be joined without a report. It's rare: of 8,000 such pairs, 2.6 pixels
 apart, none met at `--snap 2.5` or `3`, and one did at `--snap 2`.
 
+## Near misses
+Some slips leave no loose end. The tracing can't settle them, so nothing is moved, and they're listed
+among the places left open. With `--snap 0`, none is listed.
+
+**A corner is close to another crack.** A *corner* is a point, other than a loose end, where two or more
+strokes stop and no crack goes straight on to within about 27°. It's listed, with those strokes, if another
+crack is within the snapping distance and isn't connected to it within that distance. A crack with a loose
+end in that reach doesn't count. All this is judged as traced. A bend within one stroke is taken as drawn,
+so one that stops just short of a crack isn't reported, and two islands may then be measured as one.
+
 ## What's proved, and what's tested
 These are proved for every tracing and snapping distance. Each says where its proof stops.
 

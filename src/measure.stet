@@ -1,6 +1,7 @@
 // Measures a tracing. Everything here is in steps of the grid, and the report applies the scale.
 import ./closing
-import ./geometry { Distance }
+import ./corners { Corner }
+import ./geometry { Distance, Point }
 import ./islands { Island }
 import ./joins
 import ./meeting { is_close }
@@ -15,6 +16,24 @@ pub data Measurements {
   islands: List<Island>,
   join_count: Size,
   openings: List<Opening>,
+  close_corners: List<Corner>,  // as traced
+}
+
+// Somewhere that the tracer should look at again.
+pub type Place = open_ends(Opening) | close_corner(Corner)
+
+fn Place.first_point(self) -> Point {
+  match self {
+    :open_ends(opening) => opening.ends[0].tip
+    :close_corner(corner) => corner.point
+  }
+}
+
+// Returns the places left open, by x and then y.
+pub fn Measurements.places(self) -> List<Place> {
+  places = @openings.map(opening => Place.open_ends(opening))
+    + @close_corners.map(corner => Place.close_corner(corner))
+  places.sorted_by(place => place.first_point())
 }
 
 pub fn measure(tracing: Tracing, snap: Distance) -> Measurements uses nothing {
@@ -40,6 +59,7 @@ pub fn measure(tracing: Tracing, snap: Distance) -> Measurements uses nothing {
   traced = Network(tracing)
   plan = snapping.plan(traced, snap)
   traced_length = traced.length()
+  close_corners = corners.close_to_a_crack(traced, snap)
   network = if plan.joins.is_empty() { traced } else { Network(closing.apply(traced, plan.joins)) }
   Measurements {
     length: network.length(),
@@ -48,5 +68,6 @@ pub fn measure(tracing: Tracing, snap: Distance) -> Measurements uses nothing {
     islands: islands.find(network),
     join_count: plan.joins.size,
     openings: plan.openings,
+    close_corners,
   }
 }

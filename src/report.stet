@@ -1,12 +1,10 @@
 // Writes the measurements as text. Lengths and areas are in millimeters. Places are in the
 // tracing's own units, so that they can be found in it.
 import printf
-import ./ends { End }
 import ./geometry { Coordinate, Point, steps_per_unit }
 import ./islands { Island }
-import ./measure { Measurements }
+import ./measure { Measurements, Place }
 import ./network { Junction }
-import ./snapping { Opening }
 
 // Millimeters of painting to one unit of the tracing.
 pub type Scale = F64 where 0 < it <= 1_000_000, "must be above 0, and at most 1000000"
@@ -57,27 +55,37 @@ fn island_line(island: Island, scale: Scale) -> Text {
   "{low} to {high}: {area_text(island.twice_area, scale)}"
 }
 
-fn end_line(end: End) -> Text {
-  "  {place_text(end.tip)}: end of {printf.replace_control_chars(end.strokes.join(" and "))}"
+fn end_line(point: Point, strokes: [Text]) -> Text {
+  "{place_text(point)}: end of {printf.replace_control_chars(strokes.join(" and "))}"
 }
 
-fn opening_lines(opening: Opening) -> List<Text> {
-  var lines: List<Text> = ["{opening.reason.text}:"]
-  lines.append(opening.ends.map(end_line))
+fn under(heading: Str, details: [Text]) -> List<Text> {
+  var lines: List<Text> = ["{heading}:"]
+  lines.append(details.map(detail => "  {detail}"))
   lines
 }
 
+fn place_lines(place: Place) -> List<Text> {
+  match place {
+    :open_ends(opening) =>
+      under(opening.reason.text, opening.ends.map(end => end_line(end.tip, end.strokes)))
+    :close_corner(corner) =>
+      under("a corner is close to another crack", [end_line(corner.point, corner.strokes)])
+  }
+}
+
 pub fn text(found: Measurements, scale: Scale) -> Text {
+  places = found.places()
   summary = """
     Crack length: {length_text(found.length, scale)} ({length_text(found.traced_length, scale)} as traced)
     Junctions: {junction_summary(found.junctions)}
     Islands: {island_summary(found.islands, scale)}
     Joins made: {found.join_count}
-    Places left open: {found.openings.size}
+    Places left open: {places.size}
 
     """
   summary
     + section("Junctions", found.junctions.map(junction_line))
     + section("Islands", found.islands.map(island => island_line(island, scale)))
-    + section("Left open", found.openings.flat_map(opening_lines))
+    + section("Left open", places.flat_map(place_lines))
 }
