@@ -203,6 +203,121 @@ test "a bend in one stroke, a straight seam, a far crack and a loose end make no
   })
 }
 
+test "the sliver between three cracks through one point is reported" with scenarios {
+  input = header + """
+    a,-9,0,9,0
+    b,0,-9,0,9
+    c,-9,-8.7,9,9.3
+
+    """
+  expected = """
+    Crack length: 61.456 mm (61.456 mm as traced)
+    Junctions: 3 (3 with 4 branches)
+    Islands: 1 (0.045000 mm² in all)
+    Joins made: 0
+    Places left open: 1
+
+    Junctions
+      (-0.3, 0): 4 branches
+      (0, 0): 4 branches
+      (0, 0.3): 4 branches
+
+    Islands
+      (-0.3, 0) to (0, 0.3): 0.045000 mm²
+
+    Left open
+      an island is so small that it may be a slip:
+        (-0.3, 0) to (0, 0.3): 0.045000 mm²
+
+    """
+  with_tool(() => {
+    expect run_command("- --scale 1 --snap 1", input: input) == CommandResult { stdout: expected }
+  })
+}
+
+test "small islands go by the units of the tracing, and are sorted with the other places"
+    with scenarios {
+  input = header + """
+    u,0,0,20,0
+    a,6,9.5,10,-0.5
+    b,14,9.5,10,-0.5
+    p,0,20,1,20
+    p,1,20,1,21
+    p,1,21,0,21
+    p,0,21,0,20
+    q,20,20,21,20
+    q,21,20,21,21.01
+    q,21,21.01,20,21.01
+    q,20,21.01,20,20
+    s,5,30,15,30
+    t,5,30.4,15,30.4
+
+    """
+  expected = """
+    Crack length: 695.607 mm (695.607 mm as traced)
+    Junctions: 2 (2 with 4 branches)
+    Islands: 3 (211.000000 mm² in all)
+    Joins made: 0
+    Places left open: 4
+
+    Junctions
+      (9.8, 0): 4 branches
+      (10.2, 0): 4 branches
+
+    Islands
+      (20, 20) to (21, 21.01): 101.000000 mm²
+      (0, 20) to (1, 21): 100.000000 mm²
+      (9.8, -0.5) to (10.2, 0): 10.000000 mm²
+
+    Left open
+      an island is so small that it may be a slip:
+        (0, 20) to (1, 21): 100.000000 mm²
+      cracks run side by side:
+        (5, 30): end of s
+        (5, 30.4): end of t
+      an island is so small that it may be a slip:
+        (9.8, -0.5) to (10.2, 0): 10.000000 mm²
+      cracks run side by side:
+        (15, 30): end of s
+        (15, 30.4): end of t
+
+    """
+  with_tool(() => {
+    expect run_command("- --scale 10 --snap 1", input: input) == CommandResult { stdout: expected }
+  })
+}
+
+test "with no snapping distance, no corner and no island is reported" with scenarios {
+  input = header + """
+    a,-9,0,9,0
+    b,0,-9,0,9
+    c,-9,-8.7,9,9.3
+    u,20,0,40,0
+    d,25,10,30,0.4
+    e,35,10,30,0.4
+
+    """
+  expected = """
+    Crack length: 103.104 mm (103.104 mm as traced)
+    Junctions: 3 (3 with 4 branches)
+    Islands: 1 (0.045000 mm² in all)
+    Joins made: 0
+    Places left open: 0
+
+    Junctions
+      (-0.3, 0): 4 branches
+      (0, 0): 4 branches
+      (0, 0.3): 4 branches
+
+    Islands
+      (-0.3, 0) to (0, 0.3): 0.045000 mm²
+
+    """
+  with_tool(() => {
+    expect run_command("- --scale 1 --snap 0", input: input) == CommandResult { stdout: expected }
+  })
+}
+
 test "a label can't break the report's lines or control the terminal" with scenarios {
   input = header + "\"x\ny\u{1b}[2J\",0,0,9,0\nb,-9,0.2,19,0.2\n"
   with_tool(() => {
