@@ -1,11 +1,13 @@
 // Checks the places that a report lists. The models go by the printed text and look at every edge.
 // They share nothing with the code that finds and sorts those places.
 import graph
+import math { pi }
 import random
 import ./crowds { as_sketch, crowds }
 import ./geometry { Distance }
 import ./network { Network }
-import ./sketches { separate_strokes, sketch }
+import ./sketches { at, separate_strokes, sketch }
+import ./snapping
 import ./tracing { Tracing }
 
 const unit = steps_per_unit
@@ -70,6 +72,8 @@ fn corners_by_the_rule(tracing: Tracing, snap: Distance) -> List<Text> {
   lines
 }
 
+fn snap_for(seed: u64) -> Distance { [0, unit / 2, unit, unit, 3 * unit, 8 * unit][Int(seed % 6)] }
+
 // With a label for each segment, every sharp bend is a corner.
 fn crowds_with_corners(seed: u64) -> List<Tracing> {
   drawn = crowds(seed)
@@ -81,7 +85,7 @@ test "in a crowd, each corner that's close to another crack is listed once, and 
   seed: u64,
 ) {
   set_time_limit(120s)
-  snap = [0, unit / 2, unit, unit, 3 * unit, 8 * unit][Int(seed % 6)]
+  snap = snap_for(seed)
   wrong = crowds_with_corners(seed).filter(crowd => {
     lines_under(close_corner, report_on(crowd, snap)) != corners_by_the_rule(crowd, snap)
   })
@@ -122,4 +126,92 @@ test "a corner names only the strokes that stop there, in alphabetical order" {
   strokes = "u -9,-0.5 9,-0.5; v -9,4 0,0 9,4; Z -5,9 0,0; b 5,9 0,0; a 0,9 0,0"
   expect corners_in("{strokes}; w 9,0 0,0") == []
   expect corners_in(strokes) == ["(0, 0): end of a and b and Z"]
+}
+
+const small_island = "an island is so small that it may be a slip"
+
+// The first point in a line such as "(1, 2) to (3, 4): 4.000000 mm²".
+fn first_point_of(line: Str) -> Point {
+  (x, some(y)) = line.trim().trim_prefix("(").cut(')').0.cut(',') else panic("it has a point")
+  at(x.to_float() else panic("x is a number"), y.trim().to_float() else panic("y is a number"))
+}
+
+fn small_islands_by_the_rule(found: Measurements, snap: Distance) -> List<Text> {
+  found.islands
+    .filter(island => F64(island.twice_area) / 2.0 <= F64(snap) * F64(snap))
+    .map(island => island_line(island, 1.0))
+    .sorted_by(line => first_point_of(line))
+}
+
+test "in a crowd, each small island is listed once, and no other" (seed: u64) {
+  set_time_limit(120s)
+  snap = snap_for(seed)
+  wrong = crowds(seed).filter(crowd => {
+    found = measure.measure(crowd, snap)
+    lines_under(small_island, text(found, 1.0)) != small_islands_by_the_rule(found, snap)
+  })
+
+  expect wrong.map(as_sketch) == []
+}
+
+test "cracks that miss one crossing never make an island without a word" (seed: u64) {
+  var rng = random.new(seed), strokes = List<Text>()
+  (count, turn, miss) = (rng.between(3, 5), rng.float(), each(0.000002, 0.01, 0.3))
+  for i in 0..count {
+    angle = turn + pi * F64(i) / F64(count)
+    (x, y, off) = (9.0 * angle.cos(), 9.0 * angle.sin(), miss * rng.float())
+    strokes.push("s{i} {off - x},{-y} {off + x},{y}")
+  }
+
+  report = report_on(sketch(strokes.join(";")), unit)
+  expect report.lines()[2].words().get(1) == "{lines_under(small_island, report).size}"
+}
+
+test "an island goes by its area as measured, once its gap is closed and its holes are left out" {
+  closed = report_on(sketch("a 0.1,0 1.3,0 0,1.3 0,0.1"), unit)
+  expect lines_under(small_island, closed) == ["(0, 0) to (1.3, 1.3): 0.845000 mm²"]
+
+  ring = "a 0,0 4,0 4,4 0,4 0,0; b 0.05,0.05 3.95,0.05 3.95,3.95 0.05,3.95 0.05,0.05"
+  expect lines_under(small_island, report_on(sketch(ring), unit))
+    == ["(0, 0) to (4, 4): 0.790000 mm²"]
+}
+
+test "where places start at one point, islands come last, and the larger first" {
+  strokes = "a 0,0 9,1; b 0,0 9,3; c 0,0 0.2,1 0,1 0,0; d 0,0 1,0.6 0.6,1 0,0; u -0.5,-9 -0.5,9"
+  expect report_on(sketch(strokes), unit).ends_with("""
+    Left open
+      {close_corner}:
+        (0, 0): end of a and b
+      {small_island}:
+        (0, 0) to (1, 1): 0.320000 mm²
+      {small_island}:
+        (0, 0) to (0.2, 1): 0.100000 mm²
+
+    """)
+}
+
+// Returns true if the places are counted and in order, and include each end that was left open.
+fn has_its_places_in_order(tracing: Tracing, snap: Distance) -> Bool {
+  report = report_on(tracing, snap)
+  lines = (report.cut_text("\nLeft open\n").1 else "").lines()
+  var starts = List<(Point, Bool)>()
+  for i, line in lines {
+    if line.ends_with(":") {
+      starts.push((first_point_of(lines[i + 1]), line.contains(small_island)))
+    }
+  }
+
+  open_ends = snapping.plan(Network(tracing), snap).openings.flat_map(opening => opening.ends)
+  starts.is_sorted()
+    and report.contains("Places left open: {starts.size}\n")
+    and open_ends.all(
+      end => lines.count(line => line.contains("{place_text(end.tip)}: end of")) == 1
+    )
+}
+
+test "in a crowd, every kind of place is counted and sorted, and none hides another" (seed: u64) {
+  set_time_limit(120s)
+  wrong =
+    crowds_with_corners(seed).filter(crowd => not has_its_places_in_order(crowd, snap_for(seed)))
+  expect wrong.map(as_sketch) == []
 }
