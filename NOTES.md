@@ -1,11 +1,5 @@
 # Notes
 
-## Open questions
-- Traced junctions are never merged. So three cracks that were meant to cross at one point give two or
-  three junctions, and often a tiny island, with no report. That happens even if they miss by a
-  millionth, as they do about half the time when exact lines are written to six places. Should
-  junctions within some small distance count as one? The spec forbids collapsing a chain of them.
-
 ## Rules that must always hold
 1. Shuffling or reversing the segments never changes the report.
 2. Ends that were meant to meet are joined, and no end is moved farther than the snapping distance.
@@ -18,8 +12,8 @@
 7. No paint is counted twice, even where one island lies inside another.
 8. Closing the gaps changes only the tails of the joined ends. It cuts off no crack, leaves no new
    loose end, and makes no junction or island other than by those joins.
-9. Every corner that's close to another crack, as README.md describes it, is listed once, and no other.
-   Listing it changes no length, junction, island or join, and hides no other place.
+9. Every corner and small island that README.md calls a near miss is listed, once, and no others.
+10. Listing them changes no length, junction, island or join, and hides no other place.
 
 ## Other rules
 - A junction has three or more branches. Two cracks that meet end to end make a bend, which isn't listed.
@@ -69,6 +63,7 @@
   corner's own strokes.
 - A corner's strokes are sorted by their characters' codes, with capitals taken as small letters.
 - A segment of no length is ignored.
-- Junctions and open places are listed by x and then y, and islands from the largest down.
+- Junctions and open places are listed by x and then y, and islands from the largest down. A place goes
+  by the first point shown. On a tie, small islands come last, in the order of the Islands section.
 - Lengths are printed to 3 decimal places and areas to 6. The scale and the snapping distance are at
   most 1,000,000.

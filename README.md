@@ -99,6 +99,11 @@ crack is within the snapping distance and isn't connected to it within that dist
 end in that reach doesn't count. All this is judged as traced. A bend within one stroke is taken as drawn,
 so one that stops just short of a crack isn't reported, and two islands may then be measured as one.
 
+**An island is so small that it may be a slip.** Three cracks that just miss one crossing fence off a
+sliver, and so does a corner that pokes past a crack. It's measured like any island, and also listed if its
+area, in the tracing's units, is at most the square of the snapping distance. Traced junctions are never
+merged, so one crossing may show as several junctions, with no report.
+
 ## What's proved, and what's tested
 These are proved for every tracing and snapping distance. Each says where its proof stops.
 

@@ -17,22 +17,25 @@ pub data Measurements {
   join_count: Size,
   openings: List<Opening>,
   close_corners: List<Corner>,  // as traced
+  small_islands: List<Island>,  // those of the islands that may be slips
 }
 
 // Somewhere that the tracer should look at again.
-pub type Place = open_ends(Opening) | close_corner(Corner)
+pub type Place = open_ends(Opening) | close_corner(Corner) | small_island(Island)
 
 fn Place.first_point(self) -> Point {
   match self {
     :open_ends(opening) => opening.ends[0].tip
     :close_corner(corner) => corner.point
+    :small_island(island) => island.bounds.low
   }
 }
 
-// Returns the places left open, by x and then y.
+// Returns the places left open, by x and then y. On a tie, islands come last, the larger first.
 pub fn Measurements.places(self) -> List<Place> {
   places = @openings.map(opening => Place.open_ends(opening))
     + @close_corners.map(corner => Place.close_corner(corner))
+    + @small_islands.map(island => Place.small_island(island))
   places.sorted_by(place => place.first_point())
 }
 
@@ -61,13 +64,16 @@ pub fn measure(tracing: Tracing, snap: Distance) -> Measurements uses nothing {
   traced_length = traced.length()
   close_corners = corners.close_to_a_crack(traced, snap)
   network = if plan.joins.is_empty() { traced } else { Network(closing.apply(traced, plan.joins)) }
+  measured = islands.find(network)
+  small_islands = measured.filter(island => island.twice_area <= 2 * i128(snap) * snap)
   Measurements {
     length: network.length(),
     traced_length,
     junctions: network.junctions(),
-    islands: islands.find(network),
+    islands: measured,
     join_count: plan.joins.size,
     openings: plan.openings,
     close_corners,
+    small_islands,
   }
 }

@@ -65,12 +65,14 @@ fn under(heading: Str, details: [Text]) -> List<Text> {
   lines
 }
 
-fn place_lines(place: Place) -> List<Text> {
+fn place_lines(place: Place, scale: Scale) -> List<Text> {
   match place {
     :open_ends(opening) =>
       under(opening.reason.text, opening.ends.map(end => end_line(end.tip, end.strokes)))
     :close_corner(corner) =>
       under("a corner is close to another crack", [end_line(corner.point, corner.strokes)])
+    :small_island(island) =>
+      under("an island is so small that it may be a slip", [island_line(island, scale)])
   }
 }
 
@@ -87,5 +89,5 @@ pub fn text(found: Measurements, scale: Scale) -> Text {
   summary
     + section("Junctions", found.junctions.map(junction_line))
     + section("Islands", found.islands.map(island => island_line(island, scale)))
-    + section("Left open", places.flat_map(place_lines))
+    + section("Left open", places.flat_map(place => place_lines(place, scale)))
 }
