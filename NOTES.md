@@ -21,6 +21,7 @@
 - A distance that equals the snapping distance is within it.
 - Every join is decided on the tracing as it was drawn, so one join never makes another possible.
 - A crack that wobbles out of an end's reach and back, but keeps its course, is one crack and not two.
+- An end that runs beside a crack stays off it, also when it crossed that crack a little way back.
 - An end that has gone past the tip or the corner of a parallel crack is side by side with it once that
   tip or corner is out of its reach, however short the overlap.
 - An end that already touches a crack isn't loose, so two traced junctions are never merged.

@@ -318,6 +318,33 @@ test "with no snapping distance, no corner and no island is reported" with scena
   })
 }
 
+test "an end stays off a crack that it crossed, and now runs beside" with scenarios {
+  input = header + """
+    u,-9,0,9,0
+    a,-8,-3,-0.8,0.6
+    a,-0.8,0.6,0,0.1
+
+    """
+  expected = """
+    Crack length: 26.993 mm (26.993 mm as traced)
+    Junctions: 1 (1 with 4 branches)
+    Islands: 0
+    Joins made: 0
+    Places left open: 1
+
+    Junctions
+      (-2, 0): 4 branches
+
+    Left open
+      cracks run side by side:
+        (0, 0.1): end of a
+
+    """
+  with_tool(() => {
+    expect run_command("- --scale 1 --snap 1", input: input) == CommandResult { stdout: expected }
+  })
+}
+
 test "a label can't break the report's lines or control the terminal" with scenarios {
   input = header + "\"x\ny\u{1b}[2J\",0,0,9,0\nb,-9,0.2,19,0.2\n"
   with_tool(() => {

@@ -373,6 +373,24 @@ test "shaky, parallel cracks stay apart where a new stroke starts at a junction"
   expect found.openings.any(opening => opening.reason is :side_by_side)
 }
 
+// The stroke crosses at a shallow angle and runs on beside the crack, and then hooks back toward
+// it. The hook hides that from its tail, so it's the course that has to keep them apart.
+test "an end that runs beside a crack stays off it, wherever it last crossed it" (seed: u64) {
+  for i in 0..20 {
+    var pen = Pen(seed +% u64(i))
+    (crossing, hook, rise) = (pen.between(-5, -1.6), pen.between(-1, -0.6), pen.between(0.4, 0.6))
+    start = pen.place(crossing - 6.0, -6.0 * min(rise / (hook - crossing), pen.between(0.05, 0.4)))
+    tip = pen.place(0, pen.between(0.02, 0.15))
+    pen.line("u", -19, 0, 9, 0)
+    pen.polyline("a", [start, pen.place(crossing, -0.001), pen.place(hook, rise), tip])
+    found = measure(Tracing(pen.traced), snap)
+    expect found.join_count == 0 and found.islands.is_empty()
+    expect found.openings.any(
+      opening => opening.reason is :side_by_side and opening.ends[0].tip == tip
+    )
+  }
+}
+
 test "400 cracks in whole pixels still join the crack that they stop short of" {
   for seed in 0..400 {
     var pen = Pen(u64(seed))
