@@ -113,7 +113,8 @@ These are proved for every tracing and snapping distance. Each says where its pr
 - **No end moves too far.** Each joined end's meeting point is within the snapping distance of it.
 - **No chain collapses, and no parallel ends meet.** Take any two ends that are drawn to one point, by
   one join or by two. They're neighbors, or one had overshot that point. Neither their tails nor their
-  courses point the same way. The program checks these rules and the one above on every run, and leaves
+  courses point the same way. Nor are they drawing apart: unless their tails cross, their tips are no
+  farther apart than where their tails start. The program checks these rules and the one above on every run, and leaves
   open a join that breaks one. The proof shows that no join can skip the checks. Finding each end's
   tail, course and crossings is only tested, and so is keeping an end off a crack that it runs beside.
 - **No loose end is forgotten.** Each is joined, or is among the places left open, or was checked and

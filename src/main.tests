@@ -345,6 +345,35 @@ test "an end stays off a crack that it crossed, and now runs beside" with scenar
   })
 }
 
+test "two ends that are drawing apart stay open" with scenarios {
+  input = header + """
+    a,0,-9,0,0
+    a,0,0,1.6,0.5
+    b,0,9,0,0
+    b,0,0,1.3,-0.3
+
+    """
+  expected = """
+    Crack length: 21.010 mm (21.010 mm as traced)
+    Junctions: 1 (1 with 4 branches)
+    Islands: 0
+    Joins made: 0
+    Places left open: 1
+
+    Junctions
+      (0, 0): 4 branches
+
+    Left open
+      cracks run side by side:
+        (1.3, -0.3): end of b
+        (1.6, 0.5): end of a
+
+    """
+  with_tool(() => {
+    expect run_command("- --scale 1 --snap 1", input: input) == CommandResult { stdout: expected }
+  })
+}
+
 test "a label can't break the report's lines or control the terminal" with scenarios {
   input = header + "\"x\ny\u{1b}[2J\",0,0,9,0\nb,-9,0.2,19,0.2\n"
   with_tool(() => {

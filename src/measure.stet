@@ -40,8 +40,8 @@ pub fn Measurements.places(self) -> List<Place> {
 }
 
 pub fn measure(tracing: Tracing, snap: Distance) -> Measurements uses nothing {
-  // No end is moved too far, and no chain and no parallel ends are drawn to one point, whether by
-  // one join or by several.
+  // No end is moved too far, and no ends that are a chain, parallel or drawing apart are drawn to
+  // one point, whether by one join or by several.
   claim before closing.apply(_, made) {
     every join in made {
       every tail in join.meeting.tails { is_close(tail.tip, join.hub.point, snap) }

@@ -391,6 +391,26 @@ test "an end that runs beside a crack stays off it, wherever it last crossed it"
   }
 }
 
+// The strokes come from opposite sides, and then turn off like the prongs of a fork. They may touch
+// where they turn. The prongs are too far from parallel for their directions to keep them apart.
+test "two ends that are drawing apart are left open, wherever their strokes came from" (seed: u64) {
+  for i in 0..20 {
+    var pen = Pen(seed +% u64(i))
+    gap = if pen.rng.chance(0.5) { 0.0 } else { pen.between(0, 0.04) }
+    for (stroke, side) in [("a", 1.0), ("b", -1.0)] {
+      (length, angle) = (pen.between(1.05, 1.4), pen.between(14, 18).to_radians())
+      start = pen.place(pen.between(-5, 0), side * 9.0)
+      tip = pen.place(length * angle.cos(), side * (gap + length * angle.sin()))
+      pen.polyline(stroke, [start, pen.place(0, side * gap), tip])
+    }
+
+    found = measure(Tracing(pen.traced), snap)
+    expect found.join_count == 0 and found.islands.is_empty()
+    expect found.openings.map(opening => (opening.reason, opening.ends.size))
+      == [(:side_by_side, 2)]
+  }
+}
+
 test "400 cracks in whole pixels still join the crack that they stop short of" {
   for seed in 0..400 {
     var pen = Pen(u64(seed))

@@ -21,6 +21,8 @@ pub type Meeting { pub readonly tails: List<Tail>, pub readonly snap: Distance }
   claim every_pair(@tails, (a, b) => is_close(a.tip, b.tip, @snap) or share_a_node(a, b))
   // No two ends that point the same way meet.
   claim every_pair(@tails, (a, b) => not point_the_same_way(a, b))
+  // Nor do two that are drawing apart.
+  claim every_pair(@tails, (a, b) => not draw_apart(a, b))
 
 // These state the rules in exact arithmetic, and share nothing with the code that applies them.
 pub spec fn is_close(a: Point, b: Point, snap: Int) -> Bool {
@@ -44,10 +46,21 @@ spec fn point_the_same_way(a: Tail, b: Tail) -> Bool {
   }
 }
 
-// Two ends may be drawn to one point only if they're no chain, and aren't parallel.
+spec fn squared_gap(a: Point, b: Point) -> Int {
+  (a.x - b.x) * (a.x - b.x) + (a.y - b.y) * (a.y - b.y)
+}
+
+// Tails that cross have met already, so their tips only overshoot.
+spec fn draw_apart(a: Tail, b: Tail) -> Bool {
+  squared_gap(a.tip, b.tip) > squared_gap(a.cut, b.cut) and not share_a_node(a, b)
+}
+
+// Two ends may be drawn to one point only if they're no chain, and aren't parallel or drawing
+// apart.
 pub spec fn may_meet_at(point: Point, a: Tail, b: Tail, snap: Int) -> Bool {
   (is_close(a.tip, b.tip, snap) or share_a_node(a, b) or a.aim == point or b.aim == point)
     and not point_the_same_way(a, b)
+    and not draw_apart(a, b)
 }
 
 spec fn every_pair(tails: [Tail], holds: fn(Tail, Tail) -> Bool) -> Bool {
@@ -70,7 +83,7 @@ fn are_neighbors(a: Tail, b: Tail, snap: Distance) -> Bool {
 
 // Joining two cracks that point the same way, or are drawing apart, would fence off a false island.
 fn are_side_by_side(a: Tail, b: Tail) -> Bool {
-  claim if point_the_same_way(a, b) { result }
+  claim if point_the_same_way(a, b) or draw_apart(a, b) { result }
 
   is_parting = a.cut.squared_distance(b.cut) < a.tip.squared_distance(b.tip) and not do_cross(a, b)
   is_parting
