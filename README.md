@@ -152,4 +152,6 @@ time. A failed check would stop the program with no report, and the proofs speak
 
 A million short segments take about 15 seconds and 1.2 GB. Thousands of long, slanted segments that lie
 close together are slower, since each is compared with the rest. So are thousands of separate flakes
-that each have thousands of dead-end cracks to their left.
+that each have thousands of dead-end cracks to their left. Looking for near misses adds little,
+unless the snapping distance spans many cracks: 90,000 corners took 5 seconds at 10 times the distance
+between them, and 35 seconds at 100 times, which was the worst that was tried.

@@ -4,9 +4,9 @@ import graph
 import math { pi }
 import random
 import ./crowds { as_sketch, crowds }
-import ./geometry { Distance }
+import ./geometry { Distance, Segment }
 import ./network { Network }
-import ./sketches { at, separate_strokes, sketch }
+import ./sketches { at, segment, separate_strokes, sketch }
 import ./snapping
 import ./tracing { Tracing }
 
@@ -53,7 +53,10 @@ fn is_near_another_crack(network: Network, id: Size, snap: Distance) -> Bool {
   cracks = linked.labels(network.edges.size)
   for edge, segment in network.segments() {
     is_excused = excused.any(other => cracks[other] == cracks[edge])
-    if segment.is_within(snap, center) and not is_excused { return true }
+    is_in_reach = [segment.from, segment.nearest_to(center), segment.to].any(
+      point => point.is_within(snap, center)
+    )
+    if is_in_reach and not is_excused { return true }
   }
 
   false
@@ -93,6 +96,34 @@ test "in a crowd, each corner that's close to another crack is listed once, and 
   expect wrong.map(as_sketch) == []
 }
 
+// A honeycomb that's traced from junction to junction, with some walls missing. Many of its corners
+// have much the same cracks in reach, and few of those are loose.
+fn honeycomb(edit rng: random.Rng, step: Int) -> Tracing {
+  var walls = List<Segment>(), missing = [0.0, 0.03, 0.2][rng.below(3)]
+  for row in 0..6 {
+    for column in 0..10 {
+      up = (row + column) % 2
+      (x, y) = (2 * column * step, (3 * row + up) * step)
+      if column < 9 {
+        walls.push(segment(x, y, x + 2 * step, (3 * row + 1 - up) * step))
+      }
+
+      if up == 1 and row < 5 { walls.push(segment(x, y, x, y + 2 * step)) }
+    }
+  }
+
+  walls.retain(_ => not rng.chance(missing))
+  separate_strokes(walls)
+}
+
+test "so it is in a honeycomb, at any snapping distance, and down to the finest steps" (seed: u64) {
+  set_time_limit(120s)
+  var rng = random.new(seed)
+  step = each(1, 3, unit)
+  (tracing, snap) = (honeycomb(edit rng, step), rng.below(30 * step))
+  expect lines_under(close_corner, report_on(tracing, snap)) == corners_by_the_rule(tracing, snap)
+}
+
 test "strokes that stop short of a crack never lose an island without a word" (seed: u64) {
   var rng = random.new(seed)
   (x, y) = (9.0 + 2.0 * rng.float(), 0.01 + 0.98 * rng.float())
@@ -113,6 +144,17 @@ test "a crack that's exactly the snapping distance from a corner is close to it"
 test "a crack that's connected to a corner counts only if that's out of reach" {
   expect corners_in("a -5,9 0,0; b 0,0 9,0; u 1,0 -9,-5") == []
   expect corners_in("a -5,9 0,0; b 0,0 9,0; u 1.000001,0 -9,-5") == ["(0, 0): end of a and b"]
+}
+
+test "two nodes in reach stay connected, though the point between them rounds to just outside" {
+  lines = [
+    segment(2, 3, 2, 7),
+    segment(2, 7, 6, 13),
+    segment(6, 13, 8, 12),
+    segment(8, 12, 40, 12),
+    segment(2, 3, 40, -9),
+  ]
+  expect not report_on(separate_strokes(lines), 11).contains("(0.000002, 0.000003): end of")
 }
 
 test "a loose end in reach excuses its own crack, and no other" {

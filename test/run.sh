@@ -52,6 +52,28 @@ awk 'BEGIN {
 timeout 60 "$PROGRAM" dense.csv --scale 1 --snap 30000 > report
 grep -qx '  (150000, 0): 3 branches' report
 
+# A honeycomb that's traced from junction to junction has a corner at each. It's quick even when they're
+# all in reach of each other. Only a flake that lies apart is another crack to them.
+awk 'BEGIN {
+  print "stroke,x1,y1,x2,y2"
+  for (row = 0; row < 301; row++) for (column = 0; column < 301; column++) {
+    up = (row + column) % 2
+    x = 9 * column
+    y = 15 * row + 5 * up
+    id = row "-" column
+    if (column < 300) print "across" id "," x "," y "," x + 9 "," 15 * row + 5 * (1 - up)
+    if (up && row < 300) print "up" id "," x "," y "," x "," y + 10
+  }
+}' > honeycomb.csv
+
+timeout 60 "$PROGRAM" honeycomb.csv --scale 1 --snap 1 > report
+grep -qx 'Places left open: 0' report
+timeout 60 "$PROGRAM" honeycomb.csv --scale 1 --snap 100000 > report
+[ "$(grep -c 'a corner is close' report)" = 0 ]
+printf 'flake,-20,0,-10,0\nflake,-10,0,-10,9\nflake,-10,9,-20,0\n' >> honeycomb.csv
+timeout 60 "$PROGRAM" honeycomb.csv --scale 1 --snap 100000 > report
+[ "$(grep -c 'a corner is close' report)" = 90599 ]
+
 code=0
 printf 'stroke,x1,y1,x2,y2\na,0,0,1\n' | "$PROGRAM" - --scale 1 --snap 1 > report 2> error || code=$?
 [ "$code" = 1 ]
