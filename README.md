@@ -120,6 +120,9 @@ These are proved for every tracing and snapping distance. Each says where its pr
 - **No loose end is forgotten.** Each is joined, or is among the places left open, or was checked and
   found to have nothing in reach but its own crack and the one that it's a spur of. That check itself
   is only tested, and so are finding where cracks touch and printing the places.
+- **No small island is passed over.** A measured island is among the places left open if its area is at
+  most the square of the snapping distance, and isn't noted as small otherwise. Those places take in every
+  open end, corner and small island that was found, and number no more. Finding the corners is only tested.
 - **Each join is drawn.** A line runs from each joined tail to its meeting point, with the end's labels.
   That the figures are then taken from the closed tracing is only tested.
 - **The joins leave the rest alone.** Take the straight pieces between the points where cracks bend,
@@ -136,11 +139,15 @@ A program that joined nothing, and reported every end, would keep all of those. 
   closed if it's 1.5 snapping distances across or more, and a smaller one is closed or reported.
 - **Parallel cracks stay apart,** whether they're straight and staggered, in whole pixels, or as jagged
   as the limit above allows, with any side branches and labels. That limit is tested, and not proved.
+  An end also stays off a crack that it runs beside after crossing it.
 - **Crowded tracings** are drawn by the thousand, and compared with two plain models. By one, each loose
   end with anything in reach is joined once, reported once, or a dead end by the rules in NOTES.md. By
   the other, the joins change only their tails, cut off no crack and leave no new loose end, and the
   length, junctions and number of islands are just what the joins call for. That last comparison is
   skipped where a piece that a join has shifted passes within rounding of another crack.
+- **Near misses.** In those crowds the printed corners and small islands are just those of a plain model,
+  each once and in order. So are the corners in honeycombs. Listing them is a separate step, and the models
+  above show that it changes no measurement.
 - **Labels.** In those crowds, renaming the strokes changes no measurement, and tracing segments again
   under new labels changes no join.
 - **Lengths, junctions and areas.** Islands are compared with a flood fill, and counted by Euler's

@@ -33,6 +33,12 @@ fn Place.first_point(self) -> Point {
 
 // Returns the places left open, by x and then y. On a tie, islands come last, the larger first.
 pub fn Measurements.places(self) -> List<Place> {
+  // No place hides another.
+  claim result.size == @openings.size + @close_corners.size + @small_islands.size
+  claim every opening in @openings { result.has(:open_ends(opening)) }
+  claim every corner in @close_corners { result.has(:close_corner(corner)) }
+  claim every island in @small_islands { result.has(:small_island(island)) }
+
   places = @openings.map(opening => Place.open_ends(opening))
     + @close_corners.map(corner => Place.close_corner(corner))
     + @small_islands.map(island => Place.small_island(island))
@@ -58,6 +64,13 @@ pub fn measure(tracing: Tracing, snap: Distance) -> Measurements uses nothing {
   claim result.openings == snapping.plan(Network(tracing), snap).openings
   claim before closing.apply(_, made) { made == snapping.plan(Network(tracing), snap).joins }
   claim snapping.plan(Network(tracing), snap).joins.is_empty() or closing.apply called
+
+  // An island is listed if, and only if, it's no larger than a square of the snapping distance.
+  claim every island in result.islands {
+    result.small_islands.has(island) == (island.twice_area <= 2 * snap * snap)
+  }
+
+  claim every island in result.small_islands { result.islands.has(island) }
 
   traced = Network(tracing)
   plan = snapping.plan(traced, snap)
