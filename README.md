@@ -114,9 +114,10 @@ These are proved for every tracing and snapping distance. Each says where its pr
 - **No chain collapses, and no parallel ends meet.** Take any two ends that are drawn to one point, by
   one join or by two. They're neighbors, or one had overshot that point. Neither their tails nor their
   courses point the same way. Nor are they drawing apart: unless their tails cross, their tips are no
-  farther apart than where their tails start. The program checks these rules and the one above on every run, and leaves
-  open a join that breaks one. The proof shows that no join can skip the checks. Finding each end's
-  tail, course and crossings is only tested, and so is keeping an end off a crack that it runs beside.
+  farther apart than where their tails start. The program checks these rules and the one above on every
+  run, and leaves open a join that breaks one. The proof shows that no join can skip the checks. Finding
+  each end's tail, course and crossings is only tested, and so is keeping an end off a crack that it
+  runs beside.
 - **No loose end is forgotten.** Each is joined, or is among the places left open, or was checked and
   found to have nothing in reach but its own crack and the one that it's a spur of. That check itself
   is only tested, and so are finding where cracks touch and printing the places.
@@ -160,5 +161,6 @@ time. A failed check would stop the program with no report, and the proofs speak
 A million short segments take about 15 seconds and 1.2 GB. Thousands of long, slanted segments that lie
 close together are slower, since each is compared with the rest. So are thousands of separate flakes
 that each have thousands of dead-end cracks to their left. Looking for near misses adds little,
-unless the snapping distance spans many cracks: 90,000 corners took 5 seconds at 10 times the distance
-between them, and 35 seconds at 100 times, which was the worst that was tried.
+unless the snapping distance spans many cracks: 90,000 corners took 6 seconds at 10 times the distance
+between them, 35 seconds at 100 times, and 2 seconds once all were in reach. A million segments can then
+take minutes.
