@@ -147,8 +147,8 @@ A program that joined nothing, and reported every end, would keep all of those. 
   length, junctions and number of islands are just what the joins call for. That last comparison is
   skipped where a piece that a join has shifted passes within rounding of another crack.
 - **Near misses.** In those crowds the printed corners and small islands are just those of a plain model,
-  each once and in order. So are the corners in honeycombs. Listing them is a separate step, and the models
-  above show that it changes no measurement.
+  each once and in order. So are the corners in honeycombs. That listing them changes no length, junction,
+  join or count of islands is tested by the models above.
 - **Labels.** In those crowds, renaming the strokes changes no measurement, and tracing segments again
   under new labels changes no join.
 - **Lengths, junctions and areas.** Islands are compared with a flood fill, and counted by Euler's
