@@ -1,7 +1,10 @@
 # Notes
 
 ## Rules that must always hold
-1. Shuffling or reversing the segments never changes the report.
+With rulings, rules 2 to 10 hold for the tracing as the `meet` rows have corrected it, and an accepted
+place counts as reported. A `meet` is the owner's own correction, so they don't limit what it may do.
+
+1. Shuffling the rulings, or shuffling or reversing the segments, never changes the report or the worksheet.
 2. Ends that were meant to meet are joined, and no end is moved farther than the snapping distance.
 3. Two cracks that run close beside each other stay separate.
 4. A chain of near neighbors never collapses into one point.
@@ -14,12 +17,17 @@
    loose end, and makes no junction or island other than by those joins.
 9. Every corner and small island that README.md calls a near miss is listed, once, and no others.
 10. Listing them changes no length, junction, island or join, and hides no other place.
+11. A `meet` redraws nothing outside its circle, beyond rounding.
+12. An `accept` changes no length, junction, island or join.
+13. Adding a worksheet's rows to the rulings, each marked `accept`, leaves no place open.
+14. No place is dropped without being counted as accepted.
 
 ## Other rules
 - A junction has three or more branches. Two cracks that meet end to end make a bend, which isn't listed.
 - Labels only say which segments are one stroke, so renaming a stroke changes no measurement.
 - A distance that equals the snapping distance is within it.
-- Every join is decided on the tracing as it was drawn, so one join never makes another possible.
+- Every join is decided on the tracing as it was drawn, or as the `meet` rows have corrected it, so one
+  join never makes another possible.
 - A crack that wobbles out of an end's reach and back, but keeps its course, is one crack and not two.
 - An end that runs beside a crack stays off it, also when it crossed that crack a little way back.
 - An end that has gone past the tip or the corner of a parallel crack is side by side with it once that
@@ -68,3 +76,13 @@
   by the first point shown. On a tie, small islands come last, in the order of the Islands section.
 - Lengths are printed to 3 decimal places and areas to 6. The scale and the snapping distance are at
   most 1,000,000.
+- A ruling is written in small letters. A row whose ruling is blank is ignored whatever its numbers are,
+  but it still needs as many cells as the header.
+- The rulings may come from standard input, as `--rulings -`, unless the tracing does. That exits with 2.
+- If the rulings have several faults, just one is reported.
+- A `meet` counts the points on its rim once they're rounded. Cracks that touch it at one point count
+  once, and share one line to the center. A crack that only grazes the rim touches it at one point.
+- A point on the rim is worked out from the segment as it was traced. Outside the circle, that segment
+  still goes through every junction that it did, so rounding that point moves none of them.
+- For a small island, the points that an `accept` has to hold are the two corners that the report shows.
+- A worksheet's center is rounded as a crossing is, with halves going up.
