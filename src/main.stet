@@ -13,6 +13,7 @@ data Options {
   file: cli.FileOrDash,  // a CSV file with the header stroke,x1,y1,x2,y2, or - for standard input
   scale: report.Scale,   // millimeters of painting to one unit of the tracing
   snap: Snap,            // how far a loose end may move to close a gap, in units of the tracing
+  worksheet: Bool,       // in place of the report, print a rulings file to fill in
 }
 
 Options is cli.Cli {
@@ -35,8 +36,14 @@ fn main() -> u8 {
 
   text = bytes.utf8() else return complain(bad_tracing, "the tracing isn't UTF-8 text")
   traced = tracing.parse(text) catch e { return complain(bad_tracing, "{e}") }
-  found = measure.measure(traced, tracing.to_steps(options.snap))
-  output = report.text(found, options.scale)
+  snap = tracing.to_steps(options.snap)
+  found = measure.measure(traced, snap)
+  output = if options.worksheet {
+    report.worksheet(found, snap)
+  } else {
+    report.text(found, options.scale)
+  }
+
   io.with_stdout(add => add(output)) catch e {
     return complain(output_lost, "the report is incomplete: {e.text()}")
   }

@@ -428,3 +428,39 @@ test "a missing or impossible snapping distance exits with 2" with scenarios {
     expect outcome.exit_code == 2 and outcome.stdout == "" and outcome.stderr.contains("--snap")
   })
 }
+
+test "the worksheet has a circle and a reason for each open place" with scenarios {
+  input = header + """
+    u,-9,0,9,0
+    a,0,9,0,0.7
+    b,0,-9,0,-0.7
+    v,11,0,29,0
+    c,15,9,20,0.4
+    d,25,9,20,0.4
+    p,31,0,49,0
+    q,40,-9,40,9
+    r,31,-8.7,49,9.3
+    w,51,0,69,0
+    e,56,-4,60.9,0.9
+
+    """
+  expected = """
+    ruling,x,y,radius,reason
+    ,0,0,1.7,a chain of near neighbors
+    ,20,0.4,1,a corner is close to another crack
+    ,39.85,0.15,1.212133,an island is so small that it may be a slip
+    ,60.9,0.9,1,\"an end is near a crack, but heading away from it\"
+
+    """
+  with_tool(() => {
+    expect run_command("- --scale 1 --snap 1 --worksheet", input: input)
+      == CommandResult { stdout: expected }
+  })
+}
+
+test "with no place open, the worksheet is just its header" with scenarios {
+  with_tool(() => {
+    expect run_command("- --scale 1 --snap 0 --worksheet", input: panel)
+      == CommandResult { stdout: "ruling,x,y,radius,reason\n" }
+  })
+}

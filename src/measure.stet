@@ -31,6 +31,15 @@ fn Place.first_point(self) -> Point {
   }
 }
 
+// Returns the points that the report shows for a place.
+pub fn Place.points(self) -> List<Point> {
+  match self {
+    :open_ends(opening) => opening.ends.map(end => end.tip)
+    :close_corner(corner) => [corner.point]
+    :small_island(island) => [island.bounds.low, island.bounds.high]
+  }
+}
+
 // Returns the places left open, by x and then y. On a tie, islands come last, the larger first.
 pub fn Measurements.places(self) -> List<Place> {
   // No place hides another.

@@ -1,7 +1,9 @@
 // Writes the measurements as text. Lengths and areas are in millimeters. Places are in the
 // tracing's own units, so that they can be found in it.
+import csv
 import printf
-import ./geometry { Coordinate, Point, steps_per_unit }
+import ./circles { Circle }
+import ./geometry { Distance, Point, steps_per_unit }
 import ./islands { Island }
 import ./measure { Measurements, Place }
 import ./network { Junction }
@@ -11,7 +13,7 @@ pub type Scale = F64 where 0 < it <= 1_000_000, "must be above 0, and at most 10
 
 type Units = Decimal(6)
 
-fn units_text(steps: Coordinate) -> Text { Units.units(steps).text().without_trailing_zeros() }
+fn units_text(steps: Int) -> Text { Units.units(steps).text().without_trailing_zeros() }
 
 fn place_text(point: Point) -> Text { "({units_text(point.x)}, {units_text(point.y)})" }
 
@@ -65,15 +67,22 @@ fn under(heading: Str, details: [Text]) -> List<Text> {
   lines
 }
 
-fn place_lines(place: Place, scale: Scale) -> List<Text> {
+fn reason_text(place: Place) -> Text {
   match place {
-    :open_ends(opening) =>
-      under(opening.reason.text, opening.ends.map(end => end_line(end.tip, end.strokes)))
-    :close_corner(corner) =>
-      under("a corner is close to another crack", [end_line(corner.point, corner.strokes)])
-    :small_island(island) =>
-      under("an island is so small that it may be a slip", [island_line(island, scale)])
+    :open_ends(opening) => opening.reason.text
+    :close_corner(_) => "a corner is close to another crack"
+    :small_island(_) => "an island is so small that it may be a slip"
   }
+}
+
+fn place_lines(place: Place, scale: Scale) -> List<Text> {
+  details: List<Text> = match place {
+    :open_ends(opening) => opening.ends.map(end => end_line(end.tip, end.strokes))
+    :close_corner(corner) => [end_line(corner.point, corner.strokes)]
+    :small_island(island) => [island_line(island, scale)]
+  }
+
+  under(reason_text(place), details)
 }
 
 pub fn text(found: Measurements, scale: Scale) -> Text {
@@ -90,4 +99,17 @@ pub fn text(found: Measurements, scale: Scale) -> Text {
     + section("Junctions", found.junctions.map(junction_line))
     + section("Islands", found.islands.map(island => island_line(island, scale)))
     + section("Left open", places.flat_map(place => place_lines(place, scale)))
+}
+
+// Returns a rulings file to fill in, with a circle around each open place.
+pub fn worksheet(found: Measurements, snap: Distance) -> Text {
+  var sheet = csv.Writer.for_programs(',', line_ending: :lf)
+  sheet.write_row(["ruling", "x", "y", "radius", "reason"])
+  for place in found.places() {
+    Circle { center, radius } = Circle.around(place.points(), snap)
+    (x, y) = (units_text(center.x), units_text(center.y))
+    sheet.write_row(["", x, y, units_text(radius), reason_text(place)])
+  }
+
+  sheet.take_text()
 }
