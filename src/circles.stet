@@ -6,6 +6,12 @@ pub data Circle { center: Point, radius: Distance }
 
 pub fn Circle.holds(self, point: Point) -> Bool { point.is_within(@radius, @center) }
 
+// Returns true if the two have any point in common.
+pub fn Circle.touches(self, other: Circle) -> Bool {
+  reach = i128(@radius) + other.radius
+  @center.squared_distance(other.center) <= reach * reach
+}
+
 // Returns the distance between two points, rounded up to a whole step.
 fn distance_rounded_up(a: Point, b: Point) -> Distance {
   // A float is off by far less than a step, so the search starts at the answer or just below it.

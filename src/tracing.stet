@@ -1,7 +1,7 @@
 // Reads a tracing, and puts it in a standard form that forgets the order and the direction of its
 // segments. Everything else sees only that form.
 import csv
-import ./geometry { Coordinate, Point, Segment, max_units, steps_per_unit }
+import ./geometry { Point, Segment, max_units, steps_per_unit }
 
 pub data Traced { stroke: Text, segment: Segment }
 
@@ -52,7 +52,9 @@ pub proof fn order_is_forgotten(original: [Traced], reversed: [Traced], shuffled
   permutation_sorted(Tracing(shuffled).segments, Tracing(original).segments, (x, y) => x < y)
 }
 
-type Units = F64 where -F64(max_units) <= it <= F64(max_units), "must be from -1000000 to 1000000"
+pub type Units = F64
+  where -F64(max_units) <= it <= F64(max_units), "must be from -1000000 to 1000000"
+
 type Label = Text where not it.is_empty(), "can't be blank"
 
 data Row { stroke: Label, x1: Units, y1: Units, x2: Units, y2: Units }
@@ -60,7 +62,7 @@ data Row { stroke: Label, x1: Units, y1: Units, x2: Units, y2: Units }
 Row is csv.Csv
 
 // A float is precise enough to give the exact step for any number that has six decimal places.
-pub fn to_steps(units: F64) -> Coordinate {
+pub fn to_steps(units: F64) -> Int {
   (units * F64(steps_per_unit)).round().to_int() else panic("the range was checked on reading")
 }
 
