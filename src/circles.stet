@@ -1,4 +1,5 @@
 // Circles on the grid. A circle's rim belongs to it, and what it holds is worked out exactly.
+import big
 import ./geometry { Distance, Point, Segment, average }
 import ./spatial { Bounds }
 
@@ -31,4 +32,49 @@ pub fn Circle.around(points: [Point], margin: Distance) -> Circle {
   var reach = 0
   for point in points { reach = max(reach, distance_rounded_up(point, center)) }
   Circle { center, radius: reach + margin }
+}
+
+// Returns the square root of `square`, with the sign of `sign`, rounded down.
+fn signed_root(square: big.Nat, sign: Int) -> i128 {
+  root = square.sqrt()
+  is_exact = root.mul(root) == square
+  whole = root.to_integer().to_i128() else panic("a product of three coordinates fits")
+  if sign >= 0 { whole } else if is_exact { -whole } else { -whole - 1 }
+}
+
+fn squared(n: i128) -> big.Nat { big.Integer.from_i128(n).magnitude.pow(2) }
+
+// Returns the part of a segment that's in the circle, running the same way. That's a single point
+// if it only touches the rim. Its ends are rounded as crossings are: to the nearest step, and
+// halves up.
+pub fn Circle.chord(self, segment: Segment) -> Segment? {
+  (has_from, has_to) = (@holds(segment.from), @holds(segment.to))
+  if has_from and has_to { return segment }
+
+  // The line is nearest to the center at `part / whole` of the way along the segment.
+  along = segment.offset()
+  (part, whole) = (along.dot(segment.from.offset_to(@center)), along.dot(along))
+  if not (has_from or has_to or 0 < part < whole) { return none }
+
+  // It meets the rim at `(part ± √room) / whole` of the way, and misses if `room` is negative.
+  room = try big.Integer.from_i128(whole).magnitude
+    .mul(squared(@radius))
+    .checked_sub(squared(segment.side(@center)))
+  (enter_x, leave_x) = rim_offsets(along.x, part, room, whole)
+  (enter_y, leave_y) = rim_offsets(along.y, part, room, whole)
+  Point { x, y } = segment.from
+  Segment {
+    from: if has_from { segment.from } else { Point { x: x + enter_x, y: y + enter_y } },
+    to: if has_to { segment.to } else { Point { x: x + leave_x, y: y + leave_y } },
+  }
+}
+
+// Returns `span * (part - √room) / whole` and `span * (part + √room) / whole`, each rounded to the
+// nearest whole number. The root is taken last, so that no error comes before the rounding.
+fn rim_offsets(span: Int, part: i128, room: big.Nat, whole: i128) -> (Int, Int) {
+  (middle, square) = (2 * part * span + whole, room.mul(squared(2 * span)))
+  (
+    Int((middle + signed_root(square, -span)).floor_div(2 * whole)),
+    Int((middle + signed_root(square, span)).floor_div(2 * whole)),
+  )
 }
