@@ -10,7 +10,13 @@ import ./spatial { Index }
 import ./tracing { Tracing }
 
 // A stretch that was traced several times is one edge, which lists each of those strokes.
-pub data Edge { from: Size, to: Size, strokes: List<Text> }
+pub data Edge {
+  from: Size,
+  to: Size,
+  strokes: List<Text>,
+  // the segment that it's a piece of, or the first by its points if there are several
+  traced: Segment,
+}
 
 pub data Node { point: Point, edges: List<Size> }
 
@@ -37,7 +43,11 @@ pub fn Network.new(tracing: Tracing) -> Network {
     for i in 1..stops.size {
       (from, to) = (min(stops[i - 1], stops[i]), max(stops[i - 1], stops[i]))
       id = edge_ids.get_or_insert((from, to), edges.size)
-      if id == edges.size { edges.push(Edge { from, to, strokes: [] }) }
+      if id == edges.size {
+        edges.push(Edge { from, to, strokes: [], traced: traced.segment })
+      }
+
+      if traced.segment < edges[id].traced { edges[id].traced = traced.segment }
 
       // A tracing is sorted by stroke, so a repeat can only be the last one.
       if edges[id].strokes.last() != traced.stroke { edges[id].strokes.push(traced.stroke) }
