@@ -83,6 +83,7 @@ place counts as reported. A `meet` is the owner's own correction, so they don't 
 - A `meet` counts the points on its rim once they're rounded. Cracks that touch it at one point count
   once, and share one line to the center. A crack that only grazes the rim touches it at one point.
 - A point on the rim is worked out from the segment as it was traced. Outside the circle, that segment
-  still goes through every junction that it did, so rounding that point moves none of them.
+  still goes through every junction that it did, so rounding that point moves none of them. The piece
+  that was cut may then touch a crack that was a millionth away, as after a join.
 - For a small island, the points that an `accept` has to hold are the two corners that the report shows.
 - A worksheet's center is rounded as a crossing is, with halves going up.

@@ -73,7 +73,7 @@ fn cuts_by_edge(network: Network, meets: [Meet]) -> Map<Size, List<Cut>> {
   cuts
 }
 
-// Returns what's left of an edge, and the lines from there to the centers. Some may have no length.
+// Returns what's left of an edge, and the lines from there to the centers.
 fn redrawn(edge: Segment, cuts: [Cut]) -> List<Segment> {
   in_order =
     cuts.sorted_by(made => (progress(edge, made.erased.from), progress(edge, made.erased.to)))
@@ -85,7 +85,7 @@ fn redrawn(edge: Segment, cuts: [Cut]) -> List<Segment> {
   }
 
   lines.push(Segment { from, to: edge.to })
-  lines
+  lines.filter(line => line.from != line.to)
 }
 
 // Returns the corrected tracing. The meets mustn't overlap.

@@ -1,6 +1,7 @@
 // Draws crowded tracings for tests. A few strokes stop, cross and branch within a unit or two of
 // the origin, so at a snapping distance of 1 most of their ends have something in reach.
 import random
+import ./circles { Circle }
 import ./geometry { Point, Segment, steps_per_unit }
 import ./tracing { Traced, Tracing }
 
@@ -53,6 +54,21 @@ fn crowd(edit rng: random.Rng) -> Tracing {
 pub fn crowds(seed: u64) -> List<Tracing> {
   var rng = random.new(seed)
   List.filled_by(100, _ => crowd(edit rng))
+}
+
+// Draws a few circles over a crowd, no two of which touch. On a lattice, cracks often graze their
+// rims or stop on them.
+pub fn circles_apart(edit rng: random.Rng) -> List<Circle> {
+  lattice = [1, 250_000, 500_000][rng.below(3)]
+  reach = 3 * steps_per_unit / lattice
+  var drawn = List<Circle>()
+  for _ in 0..rng.between(1, 5) {
+    (x, y) = (lattice * rng.between(-reach, reach), lattice * rng.between(-reach, reach))
+    circle = Circle { center: Point { x, y }, radius: lattice * rng.between(1, reach) }
+    if not drawn.any(other => other.touches(circle)) { drawn.push(circle) }
+  }
+
+  drawn
 }
 
 fn point_text(point: Point) -> Text { "{F64(point.x) / 1e6},{F64(point.y) / 1e6}" }
