@@ -1,6 +1,6 @@
 // Circles on the grid. A circle's rim belongs to it, and what it holds is worked out exactly.
 import big
-import ./geometry { Distance, Point, Segment, average }
+import ./geometry { Distance, Point, Segment, average, max_steps }
 import ./spatial { Bounds }
 
 pub data Circle { center: Point, radius: Distance }
@@ -11,6 +11,15 @@ pub fn Circle.holds(self, point: Point) -> Bool { point.is_within(@radius, @cent
 pub fn Circle.touches(self, other: Circle) -> Bool {
   reach = i128(@radius) + other.radius
   @center.squared_distance(other.center) <= reach * reach
+}
+
+// Returns the diagonal of a box that holds every grid point in the circle, for an Index.
+pub fn Circle.diagonal(self) -> Segment {
+  Point { x, y } = @center
+  Segment {
+    from: Point { x: max(x - @radius, -max_steps), y: max(y - @radius, -max_steps) },
+    to: Point { x: min(x + @radius, max_steps), y: min(y + @radius, max_steps) },
+  }
 }
 
 // Returns the distance between two points, rounded up to a whole step.

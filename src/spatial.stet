@@ -87,7 +87,19 @@ fn spread(entries: [Entry], position: fn(Entry) -> Int) -> Int {
 // Returns the position, in the list that was indexed, of every segment that comes within `margin`
 // steps of this one. It may also return some that are farther away.
 pub fn Index.near(self, segment: Segment, margin: Int = 0) -> List<Size> {
-  var found = List<Size>(), at = 0
+  var found = List<Size>()
+  _ = @find_near(segment, margin, id => {
+    found.push(id)
+    false
+  })
+
+  found
+}
+
+// Goes through the positions that `near` returns, and stops at the first that's wanted. Those take
+// in every segment whose bounding box holds a point of this one.
+pub fn Index.find_near(self, segment: Segment, margin: Int, is_wanted: fn(Size) -> Bool) -> Size? {
+  var at = 0
   while at < @nodes.size {
     node = @nodes[at]
     if not node.bounds.is_near(segment, margin) {
@@ -97,12 +109,12 @@ pub fn Index.near(self, segment: Segment, margin: Int = 0) -> List<Size> {
 
     if node.end - node.start <= leaf_size {
       for entry in @entries[node.start..node.end] {
-        if entry.bounds.is_near(segment, margin) { found.push(entry.id) }
+        if entry.bounds.is_near(segment, margin) and is_wanted(entry.id) { return entry.id }
       }
     }
 
     at += 1
   }
 
-  found
+  none
 }
