@@ -464,3 +464,280 @@ test "with no place open, the worksheet is just its header" with scenarios {
       == CommandResult { stdout: "ruling,x,y,radius,reason\n" }
   })
 }
+
+test "a meet gathers a chain into one junction" with scenarios {
+  input = header + """
+    f,0,0,20,0
+    f,20,0,20,10
+    f,20,10,0,10
+    f,0,10,0,0
+    u,0,5,20,5
+    a,10,0,10,4.3
+    b,10,10,10,5.7
+
+    """
+  rulings = """
+    ruling,x,y,radius
+    meet,10,5,1.7
+
+    """
+  expected = """
+    Crack length: 90.000 mm (88.600 mm as traced)
+    Junctions: 5 (4 with 3 branches, 1 with 4 branches)
+    Islands: 4 (200.000000 mm² in all)
+    Joins made: 0
+    Meetings ruled: 1
+    Places left open: 0
+    Places accepted: 0
+
+    Junctions
+      (0, 5): 3 branches
+      (10, 0): 3 branches
+      (10, 5): 4 branches
+      (10, 10): 3 branches
+      (20, 5): 3 branches
+
+    Islands
+      (0, 0) to (10, 5): 50.000000 mm²
+      (0, 5) to (10, 10): 50.000000 mm²
+      (10, 0) to (20, 5): 50.000000 mm²
+      (10, 5) to (20, 10): 50.000000 mm²
+
+    """
+  with_tool(() => {
+    write_file("r.csv", rulings)
+    expect run_command("- --scale 1 --snap 1 --rulings r.csv", input: input)
+      == CommandResult { stdout: expected }
+  })
+}
+
+test "meets gather a sliver and a corner, and only the snapping counts as joins" with scenarios {
+  input = header + """
+    a,-9,0,9,0
+    b,0,-9,0,9
+    c,-9,-8,8,9
+    v,20,0,40,0
+    d,24,11,30,3
+    e,36,11,30,3
+    g,38,9,38,0.5
+
+    """
+  rulings = """
+    x,y,radius,note,ruling
+    30,0,3,\"seen in raking light, twice\",meet
+    1,1,9,not looked at yet,
+    0,0,5,one crossing,meet
+
+    """
+  expected = """
+    Crack length: 56.071 mm (54.271 mm as traced)
+    Junctions: 4 (3 with 3 branches, 1 with 6 branches)
+    Islands: 0
+    Joins made: 1
+    Meetings ruled: 2
+    Places left open: 0
+    Places accepted: 0
+
+    Junctions
+      (0, 0): 6 branches
+      (30, 0): 3 branches
+      (30, 3): 3 branches
+      (38, 0): 3 branches
+
+    """
+  with_tool(() => {
+    write_file("r.csv", rulings)
+    expect run_command("- --scale 0.5 --snap 1 --rulings r.csv", input: input)
+      == CommandResult { stdout: expected }
+  })
+}
+
+test "a place is accepted if one circle holds all of it, and is counted once" with scenarios {
+  input = header + """
+    border,0.3,0,40,0
+    border,40,0,40,20
+    border,40,20,0,20
+    border,0,20,0,0.4
+    divider,20,0.5,20,20.6
+    flake,5,5,15,5
+    flake,15,5,10,15
+    flake,10,15,5,5
+    twin-1,25,10,35,10
+    twin-2,25,10.4,35,10.4
+    chip,30,15,31,15
+    chip,31,15,30,16
+    chip,30,16,30,15
+
+    """
+  rulings = """
+    ruling,x,y,radius
+    accept,25,10.2,0.2
+    accept,35,10,0.3
+    accept,35,10.4,0.3
+    accept,30.5,15.5,1
+    accept,25,10,2
+    accept,100,100,1
+
+    """
+  expected = """
+    Crack length: 97.887 mm (97.587 mm as traced)
+    Junctions: 2 (2 with 3 branches)
+    Islands: 4 (200.000000 mm² in all)
+    Joins made: 3
+    Meetings ruled: 0
+    Places left open: 1
+    Places accepted: 2
+
+    Junctions
+      (20, 0): 3 branches
+      (20, 20): 3 branches
+
+    Islands
+      (20, 0) to (40, 20): 99.875000 mm²
+      (0, 0) to (20, 20): 87.500000 mm²
+      (5, 5) to (15, 15): 12.500000 mm²
+      (30, 15) to (31, 16): 0.125000 mm²
+
+    Left open
+      cracks run side by side:
+        (35, 10): end of twin-1
+        (35, 10.4): end of twin-2
+
+    """
+  with_tool(() => {
+    write_file("r.csv", rulings)
+    expect run_command("- --scale 0.5 --snap 1 --rulings r.csv", input: input)
+      == CommandResult { stdout: expected }
+  })
+}
+
+test "meets are drawn with no snapping distance too" with scenarios {
+  input = header + """
+    a,0,3,16,3
+    b,0,-3,16,-3
+    c,25,0,40,0
+    u,50,0,70,0
+    d,60,9,60,3
+    s,19,1,21,1
+
+    """
+  rulings = """
+    ruling,x,y,radius
+    meet,20,0,5
+    meet,60,2,2
+
+    """
+  expected = """
+    Crack length: 91.000 mm (75.000 mm as traced)
+    Junctions: 2 (2 with 3 branches)
+    Islands: 0
+    Joins made: 0
+    Meetings ruled: 2
+    Places left open: 0
+    Places accepted: 0
+
+    Junctions
+      (20, 0): 3 branches
+      (60, 0): 3 branches
+
+    """
+  with_tool(() => {
+    write_file("r.csv", rulings)
+    expect run_command("- --scale 1 --snap 0 --rulings r.csv", input: input)
+      == CommandResult { stdout: expected }
+  })
+}
+
+test "the worksheet leaves out the places that the rulings have settled" with scenarios {
+  input = header + """
+    u,-9,0,9,0
+    a,0,9,0,0.7
+    b,0,-9,0,-0.7
+    v,11,0,29,0
+    c,15,9,20,0.4
+    d,25,9,20,0.4
+    p,31,0,49,0
+    q,40,-9,40,9
+    r,31,-8.7,49,9.3
+    w,51,0,69,0
+    e,56,-4,60.9,0.9
+
+    """
+  rulings = """
+    ruling,x,y,radius
+    meet,0,0,1.7
+    accept,39.85,0.15,1.212133
+    accept,0,0,3
+
+    """
+  expected = """
+    ruling,x,y,radius,reason
+    ,20,0.4,1,a corner is close to another crack
+    ,60.9,0.9,1,\"an end is near a crack, but heading away from it\"
+
+    """
+  with_tool(() => {
+    write_file("r.csv", rulings)
+    expect run_command("- --scale 1 --snap 1 --rulings r.csv --worksheet", input: input)
+      == CommandResult { stdout: expected }
+  })
+}
+
+const chain = header + """
+  f,0,0,20,0
+  f,20,0,20,10
+  f,20,10,0,10
+  f,0,10,0,0
+  u,0,5,20,5
+  a,10,0,10,4.3
+  b,10,10,10,5.7
+
+  """
+
+test "bad rulings exit with 1 and give their lines, and nothing is printed" with scenarios {
+  (rows, message) = each(
+    (
+      "meet,10,5,2\naccept,10,5,2\nmeet,13,5,1\n",
+      "two meet circles overlap or touch, on line 2 and line 4",
+    ),
+    (
+      "meet,10,5,0.5\nmeet,10,2,0.5\nmeet,10,5.7,0.1\n",
+      "a meet has fewer than two points on its rim to draw from, on line 4",
+    ),
+    ("join,10,5,2\n", "ruling: must be meet, accept or blank, on line 2"),
+    ("accept,10,five,2\n", "y: must be a number, on line 2"),
+    ("accept,10,5\n", "a row has a different number of cells than the header, on line 2"),
+  )
+  output = each("", "--worksheet")
+  with_tool(() => {
+    write_file("r.csv", "ruling,x,y,radius\n{rows}")
+    expect run_command("- --scale 1 --snap 1 --rulings r.csv {output}", input: chain)
+      == CommandResult { exit_code: 1, stderr: "craquelure: bad rulings: {message}\n" }
+  })
+}
+
+test "a missing rulings file exits with 2" with scenarios {
+  with_tool(() => {
+    expect run_command("- --scale 1 --snap 1 --rulings r.csv", input: chain) == CommandResult {
+      exit_code: 2,
+      stderr: "craquelure: can't read the rulings: \"r.csv\": no such file or folder\n",
+    }
+  })
+}
+
+test "a worksheet that isn't filled in only adds two lines to the summary" with scenarios {
+  with_tool(() => {
+    write_file("t.csv", panel)
+    sheet = run_command("t.csv --scale 0.5 --snap 1 --worksheet").stdout
+    counts = "Meetings ruled: 0\nPlaces left open: 2\nPlaces accepted: 0\n"
+    expect run_command("t.csv --scale 0.5 --snap 1 --rulings -", input: sheet)
+      == CommandResult { stdout: panel_report.replace("Places left open: 2\n", counts) }
+  })
+}
+
+test "the tracing and the rulings can't both come from standard input" with scenarios {
+  with_tool(() => {
+    outcome = run_command("- --scale 1 --snap 1 --rulings -", input: chain)
+    expect outcome.exit_code == 2 and outcome.stdout == "" and outcome.stderr.contains("--rulings")
+  })
+}

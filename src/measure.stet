@@ -1,22 +1,24 @@
 // Measures a tracing. Everything here is in steps of the grid, and the report applies the scale.
 import ./closing
 import ./corners { Corner }
+import ./correcting
 import ./geometry { Distance, Point }
 import ./islands { Island }
 import ./joins
 import ./meeting { is_close }
 import ./network { Junction, Network }
+import ./rulings { Meet }
 import ./snapping { Opening }
 import ./tracing { Tracing }
 
 pub data Measurements {
   length: F64,
-  traced_length: F64,  // before any gaps were closed
+  traced_length: F64,  // before any meet was drawn, or any gap closed
   junctions: List<Junction>,
   islands: List<Island>,
   join_count: Size,
   openings: List<Opening>,
-  close_corners: List<Corner>,  // as traced
+  close_corners: List<Corner>,  // before any gap was closed
   small_islands: List<Island>,  // those of the islands that may be slips
 }
 
@@ -98,4 +100,18 @@ pub fn measure(tracing: Tracing, snap: Distance) -> Measurements uses nothing {
     close_corners,
     small_islands,
   }
+}
+
+// Measures a tracing as if it had been drawn the way that these rulings correct it.
+pub fn with_meets(tracing: Tracing, meets: [Meet], snap: Distance) -> Measurements uses nothing {
+  if meets.is_empty() { return measure(tracing, snap) }
+
+  (traced_length, corrected) = corrected_with_length(tracing, meets)
+  Measurements { ..measure(corrected, snap), traced_length }
+}
+
+// This is apart so that the traced network is freed before the corrected one is built.
+fn corrected_with_length(tracing: Tracing, meets: [Meet]) -> (F64, Tracing) {
+  traced = Network(tracing)
+  (traced.length(), correcting.apply(traced, meets))
 }

@@ -2,11 +2,13 @@
 // tracing's own units, so that they can be found in it.
 import csv
 import printf
+import ./accepting { Places }
 import ./circles { Circle }
 import ./geometry { Distance, Point, steps_per_unit }
 import ./islands { Island }
 import ./measure { Measurements, Place }
 import ./network { Junction }
+import ./rulings { Rulings }
 
 // Millimeters of painting to one unit of the tracing.
 pub type Scale = F64 where 0 < it <= 1_000_000, "must be above 0, and at most 1000000"
@@ -85,27 +87,34 @@ fn place_lines(place: Place, scale: Scale) -> List<Text> {
   under(reason_text(place), details)
 }
 
-pub fn text(found: Measurements, scale: Scale) -> Text {
-  places = found.places()
-  summary = """
+fn places_after(found: Measurements, rulings: Rulings?) -> Places {
+  accepting.apply(found.places(), if rulings is some(given) { given.accepts } else { [] })
+}
+
+pub fn text(found: Measurements, scale: Scale, rulings: Rulings? = none) -> Text {
+  places = places_after(found, rulings)
+  var summary = """
     Crack length: {length_text(found.length, scale)} ({length_text(found.traced_length, scale)} as traced)
     Junctions: {junction_summary(found.junctions)}
     Islands: {island_summary(found.islands, scale)}
     Joins made: {found.join_count}
-    Places left open: {places.size}
 
     """
+  if rulings is some(given) { summary.add("Meetings ruled: {given.meets.size}\n") }
+  summary.add("Places left open: {places.open.size}\n")
+  if rulings is not none { summary.add("Places accepted: {places.accepted_count}\n") }
+
   summary
     + section("Junctions", found.junctions.map(junction_line))
     + section("Islands", found.islands.map(island => island_line(island, scale)))
-    + section("Left open", places.flat_map(place => place_lines(place, scale)))
+    + section("Left open", places.open.flat_map(place => place_lines(place, scale)))
 }
 
 // Returns a rulings file to fill in, with a circle around each open place.
-pub fn worksheet(found: Measurements, snap: Distance) -> Text {
+pub fn worksheet(found: Measurements, snap: Distance, rulings: Rulings?) -> Text {
   var sheet = csv.Writer.for_programs(',', line_ending: :lf)
   sheet.write_row(["ruling", "x", "y", "radius", "reason"])
-  for place in found.places() {
+  for place in places_after(found, rulings).open {
     Circle { center, radius } = Circle.around(place.points(), snap)
     (x, y) = (units_text(center.x), units_text(center.y))
     sheet.write_row(["", x, y, units_text(radius), reason_text(place)])
