@@ -3,12 +3,13 @@
 import graph
 import math { pi }
 import random
-import ./crowds { as_sketch, crowds }
+import ./crowds { as_sketch, circles_apart, crowds }
 import ./geometry { Distance, Segment }
 import ./network { Network }
-import ./sketches { at, segment, separate_strokes, sketch }
+import ./rulings
+import ./sketches { SmallSegment, at, segment, separate_strokes, sketch }
 import ./snapping
-import ./tracing { Tracing }
+import ./tracing { Traced, Tracing }
 
 const unit = steps_per_unit
 
@@ -256,4 +257,102 @@ test "in a crowd, every kind of place is counted and sorted, and none hides anot
   wrong =
     crowds_with_corners(seed).filter(crowd => not has_its_places_in_order(crowd, snap_for(seed)))
   expect wrong.map(as_sketch) == []
+}
+
+// Returns the report and the worksheet, by way of the rows of a rulings file.
+fn ruled(tracing: Tracing, rows: [Text], snap: Distance) -> (Text, Text) {
+  given = rulings.parse("ruling,x,y,radius,reason\n{rows.join("\n")}")
+  found = measure.with_meets(tracing, given.meets, snap)
+  (text(found, 1.0, given), worksheet(found, snap, given))
+}
+
+fn row(ruling: Str, circle: Circle) -> Text {
+  "{ruling},{F64(circle.center.x) / 1e6},{F64(circle.center.y) / 1e6},{F64(circle.radius) / 1e6},"
+}
+
+// Draws some meets that the tracing allows, and some accepts.
+fn some_rulings(edit rng: random.Rng, tracing: Tracing) -> List<Text> {
+  var rows = circles_apart(edit rng).map(circle => row("accept", circle))
+  for circle in circles_apart(edit rng) {
+    _ = ruled(tracing, [row("meet", circle)], 0) catch _ { continue }
+    rows.push(row("meet", circle))
+  }
+
+  rows
+}
+
+fn count_of(label: Str, report: Str) -> Int {
+  count = report.cut_text("\n{label}: ").1 else panic("the summary has this line")
+  count.cut('\n').0.to_int() else panic("it's a count")
+}
+
+fn without_places(report: Str) -> List<Text> {
+  report.cut_text("\nLeft open\n").0
+    .lines()
+    .filter(line => not line.starts_with("Places "))
+    .map(line => "{line}")
+}
+
+fn is_settled_by_its_worksheet(tracing: Tracing, rows: [Text], snap: Distance) -> Bool {
+  (before, sheet) = ruled(tracing, rows, snap)
+  accepts = sheet.lines()[1..].map(line => "accept{line}")
+  (after, next_sheet) = ruled(tracing, rows + accepts, snap)
+  (unaccepted, _) = ruled(tracing, rows.filter(line => line.starts_with("meet")), snap)
+  all_places = count_of("Places left open", unaccepted)
+
+  accepts.size == count_of("Places left open", before)
+    and accepts.size + count_of("Places accepted", before) == all_places
+    and count_of("Places left open", after) == 0
+    and count_of("Places accepted", after) == all_places
+    and not after.contains("\nLeft open\n")
+    and next_sheet.lines().size == 1
+    and [before, after].all(report => without_places(report) == without_places(unaccepted))
+}
+
+test "in a crowd, accepting a worksheet settles and counts every place, and changes no figure" (
+  seed: u64,
+) {
+  set_time_limit(120s)
+  var rng = random.new(seed)
+  wrong = crowds_with_corners(seed)[12..28].filter(crowd => {
+    not is_settled_by_its_worksheet(crowd, some_rulings(edit rng, crowd), snap_for(seed))
+  })
+
+  expect wrong.map(as_sketch) == []
+}
+
+test "so it does at the finest steps" (smalls: List<SmallSegment>) {
+  tracing = separate_strokes(smalls.map(small => small.segment()))
+  expect is_settled_by_its_worksheet(tracing, [], each(0, 1, 3))
+}
+
+test "the largest circle that a worksheet can have is still a ruling" {
+  sliver = sketch("a -1000000,-1000000 1000000,1000000 999999,1000000 -1000000,-1000000")
+  snap = 1_000_000 * unit
+  expect ruled(sliver, [], snap).1.contains("\n,0,0,2414213.562374,")
+  expect is_settled_by_its_worksheet(sliver, [], snap)
+}
+
+test "in a crowd, the order of the rulings and the segments changes no report or worksheet" (
+  seed: u64,
+) {
+  set_time_limit(120s)
+  var rng = random.new(seed)
+  for crowd in crowds(seed)[..20] {
+    rows = some_rulings(edit rng, crowd)
+    var mixed_rows = copy rows
+    var mixed = crowd.segments.map(item => {
+      if rng.chance(0.5) { Traced { ..item, segment: item.segment.reversed() } } else { item }
+    })
+
+    rng.shuffle(edit mixed_rows)
+    rng.shuffle(edit mixed)
+    expect ruled(Tracing(mixed), mixed_rows, unit) == ruled(crowd, rows, unit)
+  }
+}
+
+test "near misses go by the corrected tracing, so a meet can make one as well as settle one" {
+  tracing = sketch("a -9,9 -0.3,0.4; b 9,9 0.3,0.4; u -9,-0.7 9,-0.7")
+  (report, _) = ruled(tracing, ["meet,0,0,0.5,"], unit)
+  expect lines_under(close_corner, report) == ["(0, 0): end of a and b"]
 }
