@@ -5,7 +5,7 @@ import ./circles { Circle }
 import ./geometry { Point, Segment, rounding_slack }
 import ./network { Network }
 import ./rulings { Meet }
-import ./tracing { Traced, Tracing }
+import ./tracing { Traced }
 
 pub data NothingToMeet { line: Int }
 
@@ -88,16 +88,21 @@ fn redrawn(edge: Segment, cuts: [Cut]) -> List<Segment> {
   lines.filter(line => line.from != line.to)
 }
 
-// Returns the corrected tracing. The meets mustn't overlap.
-pub fn apply(network: Network, meets: [Meet]) -> Tracing {
-  cuts = cuts_by_edge(network, meets)
-  var traced = List<Traced>()
-  for id, edge in network.edges {
-    whole = network.segment(id)
-    for segment in if cuts.get(id) is some(made) { redrawn(whole, made) } else { [whole] } {
-      for stroke in edge.strokes { traced.push(Traced { stroke, segment }) }
+// Returns the lines that take the place of the cut edges, each with its edge's labels.
+fn new_lines(network: Network, cuts: Map<Size, List<Cut>>) -> List<Traced> {
+  var lines = List<Traced>()
+  for edge, made in cuts {
+    for segment in redrawn(network.segment(edge), made) {
+      for stroke in network.edges[edge].strokes { lines.push(Traced { stroke, segment }) }
     }
   }
 
-  Tracing(traced)
+  lines
+}
+
+// Returns the corrected network. The meets mustn't overlap.
+pub fn apply(take network: Network, meets: [Meet]) -> Network {
+  cuts = cuts_by_edge(network, meets)
+  lines = new_lines(network, cuts)
+  network.redrawn(Set.of(cuts.keys()), lines)
 }

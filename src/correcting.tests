@@ -2,15 +2,13 @@ import graph
 import random
 import ./crowds { as_sketch, circles_apart, crowds }
 import ./sketches { SmallSegment, at, separate_strokes, sketch }
-import ./tracing { to_steps }
+import ./tracing { Tracing, to_steps }
 
 fn meet(x: F64, y: F64, radius: F64) -> Meet {
   Meet { circle: Circle { center: at(x, y), radius: to_steps(radius) }, line: 2 }
 }
 
-fn corrected(strokes: Str, meets: [Meet]) -> Network {
-  Network(apply(Network(sketch(strokes)), meets))
-}
+fn corrected(strokes: Str, meets: [Meet]) -> Network { apply(Network(sketch(strokes)), meets) }
 
 fn drawing(network: Network) -> List<(Segment, List<Text>)> {
   List.filled_by(network.edges.size, id => (network.segment(id), network.edges[id].strokes))
@@ -126,7 +124,9 @@ fn as_meets(circles: [Circle]) -> List<Meet> { circles.map(circle => Meet { circ
 
 fn agrees_with_the_model(tracing: Tracing, circle: Circle) -> Bool {
   by_hand = corrected_by_hand(tracing, circle)
-  found = apply(Network(tracing), as_meets([circle])) catch _ { return by_hand is none }
+  network = Network(tracing)
+  cuts = cuts_by_edge(network, as_meets([circle])) catch _ { return by_hand is none }
+  found = Tracing(new_lines(network, cuts))
   expected = by_hand else return false
   lines_to(found, circle.center) == lines_to(expected, circle.center)
 }
@@ -174,7 +174,7 @@ test "in a crowd, meets change nothing outside their circles, and leave only spo
   for crowd in crowds(seed) {
     circles = circles_apart(edit rng).filter(circle => corrected_by_hand(crowd, circle) is not none)
     before = Network(crowd)
-    after = Network(apply(before, as_meets(circles)))
+    after = apply(before, as_meets(circles))
     expect nodes_outside(after, circles) == nodes_outside(before, circles)
       or has_cracks_within_rounding(before)
     for Circle { center, radius } in circles {
@@ -198,7 +198,7 @@ test "however much is rounded, a meet never cuts a crack in two" (
 ) {
   circle = Circle { center: line.segment().from, radius: 1 + line.x2.abs() }
   before = Network(separate_strokes(smalls.map(small => small.segment())))
-  after = Network(apply(before, as_meets([circle])) catch _ { return })
+  after = apply(before, as_meets([circle])) catch _ { return }
   (was, is_now) = (pieces(before), pieces(after))
   outside = was.keys().filter(point => not circle.holds(point))
   for a in outside {

@@ -56,7 +56,7 @@ pub fn Measurements.places(self) -> List<Place> {
   places.sorted_by(place => place.first_point())
 }
 
-pub fn measure(tracing: Tracing, snap: Distance) -> Measurements uses nothing {
+fn measure_network(take traced: Network, snap: Distance) -> Measurements uses nothing {
   // No end is moved too far, and no ends that are a chain, parallel or drawing apart are drawn to
   // one point, whether by one join or by several.
   claim before closing.apply(_, made) {
@@ -71,10 +71,10 @@ pub fn measure(tracing: Tracing, snap: Distance) -> Measurements uses nothing {
     }
   }
 
-  // What's reported, and what's carried out, is the plan for this tracing.
-  claim result.openings == snapping.plan(Network(tracing), snap).openings
-  claim before closing.apply(_, made) { made == snapping.plan(Network(tracing), snap).joins }
-  claim snapping.plan(Network(tracing), snap).joins.is_empty() or closing.apply called
+  // What's reported, and what's carried out, is the plan for this network.
+  claim result.openings == snapping.plan(old traced, snap).openings
+  claim before closing.apply(_, made) { made == snapping.plan(old traced, snap).joins }
+  claim snapping.plan(old traced, snap).joins.is_empty() or closing.apply called
 
   // An island is listed if, and only if, it's no larger than a square of the snapping distance.
   claim every island in result.islands {
@@ -83,7 +83,6 @@ pub fn measure(tracing: Tracing, snap: Distance) -> Measurements uses nothing {
 
   claim every island in result.small_islands { result.islands.has(island) }
 
-  traced = Network(tracing)
   plan = snapping.plan(traced, snap)
   traced_length = traced.length()
   close_corners = corners.close_to_a_crack(traced, snap)
@@ -102,16 +101,15 @@ pub fn measure(tracing: Tracing, snap: Distance) -> Measurements uses nothing {
   }
 }
 
+pub fn measure(tracing: Tracing, snap: Distance) -> Measurements uses nothing {
+  measure_network(Network(tracing), snap)
+}
+
 // Measures a tracing as if it had been drawn the way that these rulings correct it.
 pub fn with_meets(tracing: Tracing, meets: [Meet], snap: Distance) -> Measurements uses nothing {
   if meets.is_empty() { return measure(tracing, snap) }
 
-  (traced_length, corrected) = corrected_with_length(tracing, meets)
-  Measurements { ..measure(corrected, snap), traced_length }
-}
-
-// This is apart so that the traced network is freed before the corrected one is built.
-fn corrected_with_length(tracing: Tracing, meets: [Meet]) -> (F64, Tracing) {
   traced = Network(tracing)
-  (traced.length(), correcting.apply(traced, meets))
+  traced_length = traced.length()
+  Measurements { ..measure_network(correcting.apply(traced, meets), snap), traced_length }
 }

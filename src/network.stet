@@ -7,9 +7,9 @@
 import math
 import ./geometry { Point, Segment }
 import ./spatial { Index }
-import ./tracing { Tracing }
+import ./tracing { Traced, Tracing }
 
-// A stretch that was traced several times is one edge, which lists each of those strokes.
+// A stretch that was traced several times is one edge, which lists each of those strokes in order.
 pub data Edge {
   from: Size,
   to: Size,
@@ -35,9 +35,54 @@ pub fn Edge.other_end(self, node: Size) -> Size {
 pub fn Network.new(tracing: Tracing) -> Network {
   lines = tracing.segments.filter(traced => traced.segment.from != traced.segment.to)
   points = ends_and_crossings(lines.map(traced => traced.segment))
-  point_index = Index(points.map(point => Segment.dot(point)))
+  connect(points, [], lines)
+}
 
-  var edges = List<Edge>(), edge_ids = Map<(Size, Size), Size>()
+// Returns the network that its own edges would give, with some erased and these lines drawn. It's
+// much quicker than building that anew, since it searches only around the lines.
+pub fn Network.redrawn(take self, take erased: Set<Size>, drawn: [Traced]) -> Network {
+  var lines = drawn.filter(traced => traced.segment.from != traced.segment.to)
+  var fresh = ends_and_crossings(lines.map(traced => traced.segment))
+  for Traced { segment, .. } in lines {
+    for id in @index.near(segment) {
+      if not erased.has(id) and segment.crossing(@segment(id)) is some(point) { fresh.push(point) }
+    }
+  }
+
+  var points = fresh + @nodes.filter_map(node => {
+    if node.edges.all(id => erased.has(id)) { none } else { node.point }
+  })
+
+  points.sort()
+  points.dedup()
+
+  // An edge that passes through a new point has to be routed again.
+  for point in fresh {
+    for id in @index.near(Segment.dot(point), margin: 1) {
+      segment = @segment(id)
+      is_an_end = point == segment.from or point == segment.to
+      if erased.has(id) or is_an_end or not segment.passes_through(point) { continue }
+      erased.add(id)
+      for stroke in @edges[id].strokes { lines.push(Traced { stroke, segment }) }
+    }
+  }
+
+  new_ids = @nodes.map(node => points.partition_point(point => point < node.point))
+  var kept = List<Edge>()
+  for id, edge in take @edges {
+    if not erased.has(id) {
+      kept.push(Edge { ..edge, from: new_ids[edge.from], to: new_ids[edge.to] })
+    }
+  }
+
+  connect(points, kept, lines)
+}
+
+// Routes the lines through the points, and adds them to some edges that need no routing.
+fn connect(points: [Point], take edges: List<Edge>, lines: [Traced]) -> Network {
+  point_index = Index(points.map(point => Segment.dot(point)))
+  var edge_ids = Map<(Size, Size), Size>()
+  for id, edge in edges { edge_ids[(edge.from, edge.to)] = id }
   for traced in lines {
     stops = route(traced.segment, points, point_index)
     for i in 1..stops.size {
@@ -49,8 +94,9 @@ pub fn Network.new(tracing: Tracing) -> Network {
 
       if traced.segment < edges[id].traced { edges[id].traced = traced.segment }
 
-      // A tracing is sorted by stroke, so a repeat can only be the last one.
-      if edges[id].strokes.last() != traced.stroke { edges[id].strokes.push(traced.stroke) }
+      edit strokes = edges[id].strokes
+      at = strokes.partition_point(stroke => stroke < traced.stroke)
+      if strokes.get(at) != traced.stroke { strokes.insert(at, traced.stroke) }
     }
   }
 

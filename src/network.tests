@@ -45,3 +45,27 @@ test "a network's own edges give the same network" (smalls: List<SmallSegment>) 
   expect Network(separate_strokes(network.segments())).segments().sorted()
     == network.segments().sorted()
 }
+
+fn drawing(network: Network) -> List<(Segment, List<Text>)> {
+  List.filled_by(network.edges.size, id => (network.segment(id), network.edges[id].strokes))
+}
+
+test "redrawing part of a network gives what building it anew would" (
+  old_lines: List<SmallSegment>,
+  new_lines: List<SmallSegment>,
+  erased_bits: u8,
+) {
+  network = Network(separate_strokes(old_lines.map(small => small.segment())))
+  drawn = separate_strokes(new_lines.map(small => small.segment())).segments
+  var erased = Set<Size>(), all_lines = copy drawn
+  for id, (segment, strokes) in drawing(network) {
+    if (erased_bits >> (id % 8)) & 1 == 1 {
+      erased.add(id)
+    } else {
+      all_lines.append(strokes.map(stroke => Traced { stroke, segment }))
+    }
+  }
+
+  (redrawn, anew) = (network.redrawn(erased, drawn), Network(Tracing(all_lines)))
+  expect redrawn.nodes == anew.nodes and drawing(redrawn) == drawing(anew)
+}
