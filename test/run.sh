@@ -38,6 +38,18 @@ grep -qx 'Places left open: 0' report
   tail -n +2 wall.csv | sort -r
 } | "$PROGRAM" - --scale 0.1 --snap 1 | cmp - report
 
+# A meet at each of the 39,601 crossings gives the same figures. Only the top and bottom rows need joins.
+awk 'BEGIN {
+  print "ruling,x,y,radius"
+  for (x = 10; x < 2000; x += 10) for (y = 10; y < 2000; y += 10) print "meet," x "," y ",1.5"
+}' > meets.csv
+
+timeout 60 "$PROGRAM" wall.csv --scale 0.1 --snap 1 --rulings meets.csv > ruled
+grep -qx 'Meetings ruled: 39601' ruled
+grep -qx 'Joins made: 332' ruled
+grep -v '^Joins made' report > expected
+grep -v -e '^Joins made' -e '^Meetings ruled' -e '^Places accepted' ruled | cmp - expected
+
 # A snapping distance that's far too large joins nothing, and still finishes.
 "$PROGRAM" wall.csv --scale 0.1 --snap 100000 > report
 grep -qx 'Joins made: 0' report
@@ -73,6 +85,13 @@ timeout 60 "$PROGRAM" honeycomb.csv --scale 1 --snap 100000 > report
 printf 'flake,-20,0,-10,0\nflake,-10,0,-10,9\nflake,-10,9,-20,0\n' >> honeycomb.csv
 timeout 60 "$PROGRAM" honeycomb.csv --scale 1 --snap 100000 > report
 [ "$(grep -c 'a corner is close' report)" = 90599 ]
+
+# Each circle of that worksheet holds every place. Comparing them all would take minutes.
+places=$(sed -n 's/^Places left open: //p' report)
+timeout 60 "$PROGRAM" honeycomb.csv --scale 1 --snap 100000 --worksheet | sed 's/^,/accept,/' > accepts.csv
+timeout 60 "$PROGRAM" honeycomb.csv --scale 1 --snap 100000 --rulings accepts.csv > report
+grep -qx 'Places left open: 0' report
+grep -qx "Places accepted: $places" report
 
 code=0
 printf 'stroke,x1,y1,x2,y2\na,0,0,1\n' | "$PROGRAM" - --scale 1 --snap 1 > report 2> error || code=$?
