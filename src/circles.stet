@@ -1,6 +1,7 @@
 // Circles on the grid. A circle's rim belongs to it, and what it holds is worked out exactly.
 import big
 import ./geometry { Distance, Point, Segment, average, max_steps }
+import ./meeting { is_close }
 import ./spatial { Bounds }
 
 pub data Circle { center: Point, radius: Distance }
@@ -24,6 +25,8 @@ pub fn Circle.diagonal(self) -> Segment {
 
 // Returns the distance between two points, rounded up to a whole step.
 fn distance_rounded_up(a: Point, b: Point) -> Distance {
+  claim is_close(a, b, result)
+
   // A float is off by far less than a step, so the search starts at the answer or just below it.
   var distance =
     Segment { from: a, to: b }.length().floor().to_int() else panic("a length is finite")
@@ -34,6 +37,8 @@ fn distance_rounded_up(a: Point, b: Point) -> Distance {
 // Returns the circle about the middle of the points' bounding box that holds them all, with
 // `margin` to spare.
 pub fn Circle.around(points: [Point], margin: Distance) -> Circle {
+  claim every point in points { is_close(point, result.center, result.radius) }
+
   var bounds = Bounds.of(Segment.dot(points[0]))
   for point in points { bounds = bounds.with_point(point) }
 

@@ -102,6 +102,11 @@ fn measure_network(take traced: Network, snap: Distance) -> Measurements uses no
 }
 
 pub fn measure(tracing: Tracing, snap: Distance) -> Measurements uses nothing {
+  // What's reported, and what's carried out, is the plan for this tracing.
+  claim result.openings == snapping.plan(Network(tracing), snap).openings
+  claim before closing.apply(_, made) { made == snapping.plan(Network(tracing), snap).joins }
+  claim snapping.plan(Network(tracing), snap).joins.is_empty() or closing.apply called
+
   measure_network(Network(tracing), snap)
 }
 
