@@ -4,7 +4,7 @@ import ./corners { Corner }
 import ./correcting
 import ./geometry { Distance, Point }
 import ./islands { Island }
-import ./joins
+import ./joins { Join }
 import ./meeting { is_close }
 import ./network { Junction, Network }
 import ./rulings { Meet }
@@ -56,6 +56,9 @@ pub fn Measurements.places(self) -> List<Place> {
   places.sorted_by(place => place.first_point())
 }
 
+// This takes the network so that its memory is freed before the next one is built.
+fn closed(take network: Network, made: [Join]) -> Tracing { closing.apply(network, made) }
+
 fn measure_network(take traced: Network, snap: Distance) -> Measurements uses nothing {
   // No end is moved too far, and no ends that are a chain, parallel or drawing apart are drawn to
   // one point, whether by one join or by several.
@@ -86,7 +89,7 @@ fn measure_network(take traced: Network, snap: Distance) -> Measurements uses no
   plan = snapping.plan(traced, snap)
   traced_length = traced.length()
   close_corners = corners.close_to_a_crack(traced, snap)
-  network = if plan.joins.is_empty() { traced } else { Network(closing.apply(traced, plan.joins)) }
+  network = if plan.joins.is_empty() { traced } else { Network(closed(traced, plan.joins)) }
   measured = islands.find(network)
   small_islands = measured.filter(island => island.twice_area <= 2 * i128(snap) * snap)
   Measurements {
@@ -112,6 +115,16 @@ pub fn measure(tracing: Tracing, snap: Distance) -> Measurements uses nothing {
 
 // Measures a tracing as if it had been drawn the way that these rulings correct it.
 pub fn with_meets(tracing: Tracing, meets: [Meet], snap: Distance) -> Measurements uses nothing {
+  // The claims on measuring a network hold for the corrected one, or for the traced one if that's
+  // all.
+  claim if meets.is_empty() { succeeds and identical(result, measure(tracing, snap)) }
+  claim if succeeds and not meets.is_empty() {
+    identical(result, Measurements {
+      ..measure_network(correcting.apply(Network(tracing), meets), snap),
+      traced_length: Network(tracing).length(),
+    })
+  }
+
   if meets.is_empty() { return measure(tracing, snap) }
 
   traced = Network(tracing)
