@@ -34,11 +34,13 @@ Left open
 
 - `--scale` is the millimeters of painting to one unit of the tracing.
 - `--snap` is how far a loose end may move, in units of the tracing. Make it a little more than the
-  widest gap that should close. With 0, the tracing is measured as it is.
+  widest gap that should close. With 0, nothing is snapped.
+- `--rulings` names a file of your own decisions about the open places, and `--worksheet` prints one
+  to fill in. See [Rulings](#rulings).
 
-Places are given in the tracing's units, and an island by the corners of its bounding box. An
-island's area leaves out any islands inside it. The exit code is 0 even if places were left open,
-1 for a bad tracing, 2 for a bad option or an unreadable file, and 3 if the report couldn't be written.
+Places are given in the tracing's units, and an island by the corners of its bounding box. An island's
+area leaves out any islands inside it. The exit code is 0 even if places were left open, 1 for a bad
+tracing or bad rulings, 2 for a bad option or an unreadable file, and 3 if the report couldn't be written.
 If its reader closes the pipe early, it stops quietly with 141.
 
 ## The tracing
@@ -52,9 +54,9 @@ The rows may come in any order, and other columns are ignored, though no two may
 Cracks that cross or touch are connected there, and a stretch that's traced twice counts once. That
 takes both tracings of it to agree to within rounding: if they don't, they're two cracks side by side.
 
-**Rounding.** Coordinates run from -1,000,000 to 1,000,000. They, and the points where cracks cross,
-are rounded to a millionth of a unit, and a crack that passes within that rounding of such a point
-goes through it. From there, what touches what is worked out exactly, in whole numbers. A join
+**Rounding.** Coordinates run from -1,000,000 to 1,000,000. They, and the points where cracks cross, are
+rounded to a millionth of a unit, and a crack that passes within that rounding of such a point goes
+through it. From there, what touches what is worked out exactly, in whole numbers. A join or a `meet`
 shifts the straight piece that it cuts or lands on by that rounding, so that piece may then touch a crack
 that was a millionth away. Nothing else is shifted.
 
@@ -94,22 +96,64 @@ Some slips leave no loose end. The tracing can't settle them, so nothing is move
 among the places left open. With `--snap 0`, none is listed.
 
 **A corner is close to another crack.** A *corner* is a point, other than a loose end, where two or more
-strokes stop and no crack goes straight on to within about 27°. It's listed, with those strokes, if another
-crack is within the snapping distance and isn't connected to it within that distance. A crack with a loose
-end in that reach doesn't count. All this is judged as traced. A bend within one stroke is taken as drawn,
-so one that stops just short of a crack isn't reported, and two islands may then be measured as one.
+strokes stop and no crack goes straight on to within about 27°. It's listed, with those strokes, if
+another crack is within the snapping distance and isn't connected to it within that distance. A crack with
+a loose end in that reach doesn't count. All this is judged before the snapping. A bend within one stroke
+is taken as drawn, so one that stops just short of a crack isn't reported, and two islands may then be
+measured as one.
 
 **An island is so small that it may be a slip.** Three cracks that just miss one crossing fence off a
 sliver, and so does a corner that pokes past a crack. It's measured like any island, and also listed if its
 area, in the tracing's units, is at most the square of the snapping distance. Traced junctions are never
 merged, so one crossing may show as several junctions, with no report.
 
+## Rulings
+Where the photograph shows what's true, say so in a rulings file, and leave the tracing as it is.
+
+    tmp/main examples/panel.csv --scale 0.5 --snap 1 --worksheet > rulings.csv
+    (fill in the first column)
+    tmp/main examples/panel.csv --scale 0.5 --snap 1 --rulings rulings.csv
+
+It's a CSV file with the columns `ruling,x,y,radius`, read as a tracing is. Each row is a circle in the
+tracing's units, and its rim belongs to it. The radius is above 0, once rounded, and at most 3,000,000.
+A row with a blank ruling is ignored.
+
+    ruling,x,y,radius,reason
+    accept,25,10.2,1.2,cracks run side by side
+    meet,35,10.2,1.2,cracks run side by side
+
+**`meet`: the cracks here meet at the center.** Everything in the circle is erased. From each point where
+what's left touches the rim, rounded as a crossing is, a straight line is drawn to the center, with that
+crack's labels. Snapping, near misses and all the figures then go by this corrected tracing, also at
+`--snap 0`. Only the length "as traced" is still the original's, and "Joins made" counts only the snapping.
+
+A `meet` is your correction, so it isn't held to the snapping rule: **it may gather a chain or parallel
+cracks, move an end beyond the snapping distance, or erase an island.** The rules above hold for the
+corrected tracing, with an accepted place counting as reported.
+
+**`accept`: I've looked, and it's right as measured.** After the snapping, a place isn't listed or counted
+as open if one `accept` circle holds every point that the report would show for it. It changes no
+measurement. It may overlap any circle, or hold nothing.
+
+With `--rulings`, the summary also has "Meetings ruled", which counts the `meet` rows, and "Places accepted".
+
+The rulings are refused, with exit code 1 and the line at fault, if the file is malformed, a number is out
+of range or a ruling is neither of those two. So they are if two `meet` circles overlap or touch, or if a
+`meet` has fewer than two points on its rim to draw from.
+
+**The worksheet.** `--worksheet` prints, in place of the report, a row for each place that's still open
+after any rulings, in the report's order. Its center is the middle of the bounding box of the points that
+the report shows. Its radius is the distance to the farthest of them, rounded up to a millionth, plus the
+snapping distance. Adding those rows to your rulings, each marked `accept`, leaves no place open. Rows need
+as many cells as their header, so keep the `reason` column in a file that you add them to.
+
 ## What's proved, and what's tested
-These are proved for every tracing and snapping distance. Each says where its proof stops.
+These are proved for every tracing and snapping distance. Each says where its proof stops. With rulings,
+those on ends, joins and islands speak of the corrected tracing, and of the places before any is accepted.
 
 - **Order doesn't matter.** Shuffling or reversing the segments gives the identical tracing, with no
-  segment lost or made up, and the measuring sees nothing but that tracing and the snapping distance.
-  Reading the rows is only tested.
+  segment lost or made up, and the measuring sees nothing but that tracing, the snapping distance and
+  any meets. Reading the rows is only tested, and so is that the order of the rulings doesn't matter.
 - **No end moves too far.** Each joined end's meeting point is within the snapping distance of it.
 - **No chain collapses, and no parallel ends meet.** Take any two ends that are drawn to one point, by
   one join or by two. They're neighbors, or one had overshot that point. Neither their tails nor their
@@ -131,7 +175,13 @@ These are proved for every tracing and snapping distance. Each says where its pr
   its labels. Nothing is drawn but the lines from the joined tails to their meeting points, and parts
   of the traced pieces. What's left of a piece that's cut or joined is only tested. So is the rule that
   the new lines make no junction or island other than by their joins.
-- The division that puts a computed point on the grid rounds to the nearest step.
+- **No place is dropped uncounted.** A place is taken out only if one `accept` circle holds all its
+  points, and the open and the accepted places add up to all that were found. That every such place is
+  taken out is only tested, and so are picking a place's points and printing the counts.
+- **A worksheet's circle holds the points that it's drawn around.** That it's no larger than it should be,
+  and that it reads back as a ruling, are only tested.
+- The division that puts a computed point on the grid rounds to the nearest step. Rounding a point on a
+  rim is only tested.
 
 A program that joined nothing, and reported every end, would keep all of those. So the tests matter:
 
@@ -149,6 +199,11 @@ A program that joined nothing, and reported every end, would keep all of those. 
 - **Near misses.** In those crowds the printed corners and small islands are just those of a plain model,
   each once and in order. So are the corners in honeycombs. That listing them changes no length, junction,
   join or count of islands is tested by the models above.
+- **Meets.** What a `meet` draws is only tested. In those crowds its lines, and when it's refused for too
+  few points, are those of a plain model. Every end, bend and junction outside the circles stays as it was,
+  unless two cracks ran within rounding of each other. Overlaps are compared with a check of every pair.
+- **Accepts and the worksheet.** In those crowds, accepting a worksheet leaves no place open, counts them
+  all, and changes nothing else in the report. Shuffling changes neither the report nor the worksheet.
 - **Labels.** In those crowds, renaming the strokes changes no measurement, and tracing segments again
   under new labels changes no join.
 - **Lengths, junctions and areas.** Islands are compared with a flood fill, and counted by Euler's
@@ -163,4 +218,5 @@ close together are slower, since each is compared with the rest. So are thousand
 that each have thousands of dead-end cracks to their left. Looking for near misses adds little,
 unless the snapping distance spans many cracks: 90,000 corners took 6 seconds at 10 times the distance
 between them, 35 seconds at 100 times, and 2 seconds once all were in reach. A million segments can then
-take minutes.
+take minutes. On a million segments, 10,000 meets add 15% to 35% to the time. On a grid of long strokes
+with nothing to snap, which is otherwise quick, they add about 70%.
