@@ -1,8 +1,15 @@
 # Notes
 
+## Open questions
+- An `apart` circle may hold just one of the ends of a join. Should the others be listed? The ticket
+  doesn't say. They are, by rule 5, since nobody has looked at them.
+- `apart` circles may hold every end of an open place. Should that place be counted? The ticket only says
+  that it isn't listed. It counts under "Places accepted", by rule 14.
+
 ## Rules that must always hold
 With rulings, rules 2 to 10 hold for the tracing as the `meet` rows have corrected it, and an accepted
 place counts as reported. A `meet` is the owner's own correction, so they don't limit what it may do.
+An end in an `apart` circle wasn't meant to meet anything, and counts as reported.
 
 1. Shuffling the rulings, or shuffling or reversing the segments, never changes the report or the worksheet.
 2. Ends that were meant to meet are joined, and no end is moved farther than the snapping distance.
@@ -21,6 +28,9 @@ place counts as reported. A `meet` is the owner's own correction, so they don't 
 12. An `accept` changes no length, junction, island or join.
 13. Adding a worksheet's rows to the rulings, each marked `accept`, leaves no place open.
 14. No place is dropped without being counted as accepted.
+15. A loose end in an `apart` circle stays loose, exactly where it was before the snapping.
+16. An `apart` stops just the joins that would move or trim such an end. Every other join is made as it
+    would be without it, and no new one is.
 
 ## Other rules
 - A junction has three or more branches. Two cracks that meet end to end make a bend, which isn't listed.
@@ -87,3 +97,6 @@ place counts as reported. A `meet` is the owner's own correction, so they don't 
   that was cut may then touch a crack that was a millionth away, as after a join.
 - For a small island, the points that an `accept` has to hold are the two corners that the report shows.
 - A worksheet's center is rounded as a crossing is, with halves going up.
+- An `apart` goes by an end's tip alone, and not by its tail or by where it would be joined.
+- Separate joins that pick one meeting point are stopped, and counted, separately.
+- A join that would be left open anyway isn't counted as stopped, and still crowds out its neighbors.
