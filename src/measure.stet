@@ -56,6 +56,14 @@ pub fn Measurements.places(self) -> List<Place> {
   places.sorted_by(place => place.first_point())
 }
 
+// An island is listed if, and only if, it's no larger than a square of the snapping distance.
+spec fn lists_its_small_islands(found: Measurements, snap: Int) -> Bool {
+  (every island in found.small_islands { found.islands.has(island) })
+    and every island in found.islands {
+      found.small_islands.has(island) == (island.twice_area <= 2 * snap * snap)
+    }
+}
+
 // This takes the network so that its memory is freed before the next one is built.
 fn closed(take network: Network, made: [Join]) -> Tracing { closing.apply(network, made) }
 
@@ -79,12 +87,7 @@ fn measure_network(take traced: Network, snap: Distance) -> Measurements uses no
   claim before closing.apply(_, made) { made == snapping.plan(old traced, snap).joins }
   claim snapping.plan(old traced, snap).joins.is_empty() or closing.apply called
 
-  // An island is listed if, and only if, it's no larger than a square of the snapping distance.
-  claim every island in result.islands {
-    result.small_islands.has(island) == (island.twice_area <= 2 * snap * snap)
-  }
-
-  claim every island in result.small_islands { result.islands.has(island) }
+  claim lists_its_small_islands(result, snap)
 
   plan = snapping.plan(traced, snap)
   traced_length = traced.length()
@@ -110,6 +113,9 @@ pub fn measure(tracing: Tracing, snap: Distance) -> Measurements uses nothing {
   claim before closing.apply(_, made) { made == snapping.plan(Network(tracing), snap).joins }
   claim snapping.plan(Network(tracing), snap).joins.is_empty() or closing.apply called
 
+  claim identical(result, measure_network(Network(tracing), snap))
+  claim lists_its_small_islands(result, snap)
+
   measure_network(Network(tracing), snap)
 }
 
@@ -124,6 +130,9 @@ pub fn with_meets(tracing: Tracing, meets: [Meet], snap: Distance) -> Measuremen
       traced_length: Network(tracing).length(),
     })
   }
+
+  // These are the figures that are reported, with or without a meet.
+  claim if succeeds { lists_its_small_islands(result, snap) }
 
   if meets.is_empty() { return measure(tracing, snap) }
 
