@@ -24,6 +24,10 @@ pub type End {
 }
   claim if @tail is some(tail) { tail.tip == @tip }
 
+pub fn End.of(network: Network, tail: Tail) -> End {
+  End { node: tail.nodes[0], tip: tail.tip, strokes: network.edges[tail.edges[0]].strokes, tail }
+}
+
 pub fn Tail.chord(self) -> Segment { Segment { from: @cut, to: @tip } }
 
 pub fn Tail.heading(self) -> Offset { @chord().offset() }

@@ -13,6 +13,7 @@ pub table Reason | text: Str {
   out_of_reach   | "no meeting point is in reach of every end"
   blocked        | "a join would run into another crack"
   crowded        | "another join is too close"
+  ruled_apart    | "its join was stopped by an apart ruling"
 }
 
 // Ends that may all be drawn to one point.

@@ -1,0 +1,54 @@
+import ./geometry { steps_per_unit }
+import ./meeting { Reason }
+import ./sketches { at, sketch }
+
+const unit = steps_per_unit
+
+// The snapping distance is 1 in all of these.
+fn plan_for(strokes: Str, apart: [Point]) -> RuledPlan {
+  plan(Network(sketch(strokes)), unit, Set.of(apart))
+}
+
+fn RuledPlan.joined_tips(self) -> List<Point> {
+  @joins.flat_map(join => join.meeting.tails.map(tail => tail.tip))
+}
+
+fn RuledPlan.listed(self) -> List<(Reason, List<Point>)> {
+  @openings.map(opening => (opening.reason, opening.ends.map(end => end.tip)))
+}
+
+test "a circle holds the loose ends on its rim, and no bend or junction" {
+  network = Network(sketch("u 0,-9 0,9; a 0,0 1,0 3,4"))
+  expect tips_in(network, [Circle { center: at(0, 0), radius: 5 * unit }]) == Set.of([at(3, 4)])
+  expect tips_in(network, [Circle { center: at(0, 0), radius: 5 * unit - 1 }]).is_empty()
+}
+
+test "one end stops a whole join, and its other ends are reported" {
+  found = plan_for("a -5,0 -0.4,0; b 5,5 0.2,0.2; c 5,-5 0.2,-0.2", [at(-0.4, 0)])
+  expect found.joins.is_empty() and found.stopped_count == 1
+  expect found.listed() == [(:ruled_apart, [at(0.2, -0.2), at(0.2, 0.2)])]
+  expect found.openings[0].ends.map(end => end.strokes) == [["c"], ["b"]]
+}
+
+test "two joins that share a hub are stopped separately" {
+  strokes = "u 0,-9 0,9; a 5,0 -0.7,0; b -5,5.5 -0.1,0.9"
+  (a, b) = (at(-0.7, 0), at(-0.1, 0.9))
+  expect plan_for(strokes, [a]).joined_tips() == [b]
+  expect plan_for(strokes, [b]).joined_tips() == [a]
+  expect plan_for(strokes, [a, b]).stopped_count == 2
+}
+
+test "an end that's ruled apart still keeps its neighbors from joining" {
+  (strokes, tip) = each(
+    ("a -5,0 -0.8,0; b 0,5 0,0; c 5,0 0.8,0", at(0.8, 0)),
+    ("a -5,0 0,0; b 0.9,0 5,0; c -0.8,0.9 -0.8,5", at(-0.8, 0.9)),
+    ("u 0,-9 0,9; a -9,0 -0.9,0; b 9,0 0.9,0", at(0.9, 0)),
+  )
+  found = plan_for(strokes, [tip])
+  expect found.joins.is_empty() and found.stopped_count == 0
+}
+
+test "a broken stroke is still mended beside an end that's ruled apart" {
+  found = plan_for("a -5,-3 -3,0 -0.2,0; a 0.2,0 5,0; b -5,3 -3,0.1 0,0.1", [at(0, 0.1)])
+  expect found.joined_tips() == [at(-0.2, 0), at(0.2, 0)]
+}
