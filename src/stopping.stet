@@ -9,7 +9,12 @@ import ./snapping { Opening }
 import ./spatial { Index }
 
 // What's left of the snapping's plan.
-pub data RuledPlan { joins: List<Join>, openings: List<Opening>, stopped_count: Size }
+pub data RuledPlan {
+  joins: List<Join>,
+  openings: List<Opening>,
+  stopped_count: Size,  // the joins that aren't made
+  settled_count: Size,  // the openings that have no end left to list
+}
 
 // Returns the tips of the loose ends that are in any of the circles.
 pub fn tips_in(network: Network, aparts: [Circle]) -> Set<Point> {
@@ -44,10 +49,12 @@ pub fn plan(network: Network, snap: Distance, apart: Set<Point>) -> RuledPlan {
   var planned = snapping.plan(network, snap)
   stopped = planned.joins.filter(join => is_stopped(join, apart))
   planned.joins.retain(join => not is_stopped(join, apart))
+  open = planned.openings.filter_map(opening => still_open(opening, apart))
   stranded = stopped.filter_map(join => still_open(as_opening(network, join), apart))
   RuledPlan {
     joins: planned.joins,
-    openings: planned.openings + stranded,
+    openings: open + stranded,
     stopped_count: stopped.size,
+    settled_count: planned.openings.size - open.size,
   }
 }

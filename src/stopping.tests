@@ -52,3 +52,11 @@ test "a broken stroke is still mended beside an end that's ruled apart" {
   found = plan_for("a -5,-3 -3,0 -0.2,0; a 0.2,0 5,0; b -5,3 -3,0.1 0,0.1", [at(0, 0.1)])
   expect found.joined_tips() == [at(-0.2, 0), at(0.2, 0)]
 }
+
+test "an open place loses just the ends that are ruled apart, and is counted once it has none" {
+  chain = "a -5,0 -0.8,0; b 0,5 0,0; c 5,0 0.8,0"
+  (a, b, c) = (at(-0.8, 0), at(0, 0), at(0.8, 0))
+  (partly, wholly) = (plan_for(chain, [b]), plan_for(chain, [a, b, c]))
+  expect partly.listed() == [(:chain, [a, c])] and partly.settled_count == 0
+  expect wholly.listed() == [] and wholly.settled_count == 1
+}
