@@ -54,9 +54,10 @@ fn main() -> u8 {
   text = bytes.utf8() else return complain(bad_input, "the tracing isn't UTF-8 text")
   traced = tracing.parse(text) catch e { return complain(bad_input, "{e}") }
   snap = tracing.to_steps(options.snap)
-  found = measure.with_meets(
+  found = measure.with_rulings(
     traced,
     if ruled is some(given) { given.meets } else { [] },
+    if ruled is some(given) { given.aparts } else { [] },
     snap,
   ) catch e {
     return complain(bad_input, "bad rulings: {e}")

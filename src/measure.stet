@@ -1,4 +1,5 @@
 // Measures a tracing. Everything here is in steps of the grid, and the report applies the scale.
+import ./circles { Circle }
 import ./closing
 import ./corners { Corner }
 import ./correcting
@@ -9,6 +10,7 @@ import ./meeting { is_close }
 import ./network { Junction, Network }
 import ./rulings { Meet }
 import ./snapping { Opening }
+import ./stopping { RuledPlan }
 import ./tracing { Tracing }
 
 pub data Measurements {
@@ -17,6 +19,8 @@ pub data Measurements {
   junctions: List<Junction>,
   islands: List<Island>,
   join_count: Size,
+  stopped_count: Size,  // the joins that an apart stopped
+  settled_count: Size,  // the openings whose ends were all ruled apart
   openings: List<Opening>,
   close_corners: List<Corner>,  // before any gap was closed
   small_islands: List<Island>,  // those of the islands that may be slips
@@ -67,7 +71,12 @@ spec fn lists_its_small_islands(found: Measurements, snap: Int) -> Bool {
 // This takes the network so that its memory is freed before the next one is built.
 fn closed(take network: Network, made: [Join]) -> Tracing { closing.apply(network, made) }
 
-fn measure_network(take traced: Network, snap: Distance) -> Measurements uses nothing {
+fn plan_for(network: Network, snap: Distance, aparts: [Circle]) -> RuledPlan {
+  stopping.plan(network, snap, stopping.tips_in(network, aparts))
+}
+
+fn measure_network(take traced: Network, snap: Distance, aparts: [Circle]) -> Measurements
+    uses nothing {
   // No end is moved too far, and no ends that are a chain, parallel or drawing apart are drawn to
   // one point, whether by one join or by several.
   claim before closing.apply(_, made) {
@@ -83,13 +92,13 @@ fn measure_network(take traced: Network, snap: Distance) -> Measurements uses no
   }
 
   // What's reported, and what's carried out, is the plan for this network.
-  claim result.openings == snapping.plan(old traced, snap).openings
-  claim before closing.apply(_, made) { made == snapping.plan(old traced, snap).joins }
-  claim snapping.plan(old traced, snap).joins.is_empty() or closing.apply called
+  claim result.openings == plan_for(old traced, snap, aparts).openings
+  claim before closing.apply(_, made) { made == plan_for(old traced, snap, aparts).joins }
+  claim plan_for(old traced, snap, aparts).joins.is_empty() or closing.apply called
 
   claim lists_its_small_islands(result, snap)
 
-  plan = snapping.plan(traced, snap)
+  plan = plan_for(traced, snap, aparts)
   traced_length = traced.length()
   close_corners = corners.close_to_a_crack(traced, snap)
   network = if plan.joins.is_empty() { traced } else { Network(closed(traced, plan.joins)) }
@@ -101,32 +110,43 @@ fn measure_network(take traced: Network, snap: Distance) -> Measurements uses no
     junctions: network.junctions(),
     islands: measured,
     join_count: plan.joins.size,
+    stopped_count: plan.stopped_count,
+    settled_count: plan.settled_count,
     openings: plan.openings,
     close_corners,
     small_islands,
   }
 }
 
-pub fn measure(tracing: Tracing, snap: Distance) -> Measurements uses nothing {
+pub fn measure(tracing: Tracing, snap: Distance, aparts: [Circle] = []) -> Measurements
+    uses nothing {
   // What's reported, and what's carried out, is the plan for this tracing.
-  claim result.openings == snapping.plan(Network(tracing), snap).openings
-  claim before closing.apply(_, made) { made == snapping.plan(Network(tracing), snap).joins }
-  claim snapping.plan(Network(tracing), snap).joins.is_empty() or closing.apply called
+  claim result.openings == plan_for(Network(tracing), snap, aparts).openings
+  claim before closing.apply(_, made) { made == plan_for(Network(tracing), snap, aparts).joins }
+  claim plan_for(Network(tracing), snap, aparts).joins.is_empty() or closing.apply called
 
-  claim identical(result, measure_network(Network(tracing), snap))
+  claim identical(result, measure_network(Network(tracing), snap, aparts))
   claim lists_its_small_islands(result, snap)
 
-  measure_network(Network(tracing), snap)
+  measure_network(Network(tracing), snap, aparts)
 }
 
-// Measures a tracing as if it had been drawn the way that these rulings correct it.
-pub fn with_meets(tracing: Tracing, meets: [Meet], snap: Distance) -> Measurements uses nothing {
+// Measures a tracing as if it had been drawn the way that the meets correct it.
+pub fn with_rulings(
+  tracing: Tracing,
+  meets: [Meet],
+  aparts: [Circle],
+  snap: Distance,
+) -> Measurements uses nothing {
   // The claims on measuring a network hold for the corrected one, or for the traced one if that's
   // all.
-  claim if meets.is_empty() { succeeds and identical(result, measure(tracing, snap)) }
+  claim if meets.is_empty() {
+    succeeds and identical(result, measure(tracing, snap, aparts))
+  }
+
   claim if succeeds and not meets.is_empty() {
     identical(result, Measurements {
-      ..measure_network(correcting.apply(Network(tracing), meets), snap),
+      ..measure_network(correcting.apply(Network(tracing), meets), snap, aparts),
       traced_length: Network(tracing).length(),
     })
   }
@@ -134,9 +154,9 @@ pub fn with_meets(tracing: Tracing, meets: [Meet], snap: Distance) -> Measuremen
   // These are the figures that are reported, with or without a meet.
   claim if succeeds { lists_its_small_islands(result, snap) }
 
-  if meets.is_empty() { return measure(tracing, snap) }
+  if meets.is_empty() { return measure(tracing, snap, aparts) }
 
   traced = Network(tracing)
   traced_length = traced.length()
-  Measurements { ..measure_network(correcting.apply(traced, meets), snap), traced_length }
+  Measurements { ..measure_network(correcting.apply(traced, meets), snap, aparts), traced_length }
 }

@@ -100,9 +100,15 @@ pub fn text(found: Measurements, scale: Scale, rulings: Rulings? = none) -> Text
     Joins made: {found.join_count}
 
     """
+  if rulings is some(given) and not given.aparts.is_empty() {
+    summary.add("Joins stopped: {found.stopped_count}\n")
+  }
+
   if rulings is some(given) { summary.add("Meetings ruled: {given.meets.size}\n") }
   summary.add("Places left open: {places.open.size}\n")
-  if rulings is not none { summary.add("Places accepted: {places.accepted_count}\n") }
+  if rulings is not none {
+    summary.add("Places accepted: {places.accepted_count + found.settled_count}\n")
+  }
 
   summary
     + section("Junctions", found.junctions.map(junction_line))

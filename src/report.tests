@@ -262,7 +262,7 @@ test "in a crowd, every kind of place is counted and sorted, and none hides anot
 // Returns the report and the worksheet, by way of the rows of a rulings file.
 fn ruled(tracing: Tracing, rows: [Text], snap: Distance) -> (Text, Text) {
   given = rulings.parse("ruling,x,y,radius,reason\n{rows.join("\n")}")
-  found = measure.with_meets(tracing, given.meets, snap)
+  found = measure.with_rulings(tracing, given.meets, given.aparts, snap)
   (text(found, 1.0, given), worksheet(found, snap, given))
 }
 

@@ -9,7 +9,11 @@ import ./tracing { Units, to_steps }
 pub data Meet { circle: Circle, line: Int }
 
 // No two of the meets overlap or touch.
-pub type Rulings { pub readonly meets: List<Meet>, pub readonly accepts: List<Circle> }
+pub type Rulings {
+  pub readonly meets: List<Meet>,
+  pub readonly accepts: List<Circle>,
+  pub readonly aparts: List<Circle>,
+}
 
 // Each holds the lines that are at fault.
 pub type Problem = not_utf8(Int) | missing_column(Text, Int) | unknown(Int) | overlap(Int, Int)
@@ -19,14 +23,18 @@ pub Problem is Shown {
     match self {
       :not_utf8(line) => "this isn't UTF-8 text, on line {line}"
       :missing_column(name, line) => "{name}: there's no column with this name, on line {line}"
-      :unknown(line) => "ruling: must be meet, accept or blank, on line {line}"
+      :unknown(line) => "ruling: must be meet, accept, apart or blank, on line {line}"
       :overlap(first, second) =>
         "two meet circles overlap or touch, on line {first} and line {second}"
     }
   }
 }
 
-pub fn Rulings.new(take meets: List<Meet>, take accepts: List<Circle>) -> Rulings {
+pub fn Rulings.new(
+  take meets: List<Meet>,
+  take accepts: List<Circle>,
+  take aparts: List<Circle>,
+) -> Rulings {
   centers = Index(meets.map(meet => Segment.dot(meet.circle.center)))
   for id, Meet { circle, line } in meets {
     // Of two circles that touch, the larger has the other's center within twice its radius.
@@ -37,7 +45,7 @@ pub fn Rulings.new(take meets: List<Meet>, take accepts: List<Circle>) -> Ruling
     }
   }
 
-  Rulings { meets, accepts }
+  Rulings { meets, accepts, aparts }
 }
 
 type Radius = F64
@@ -71,19 +79,21 @@ pub fn parse(bytes: [u8]) -> Rulings {
     if not rows.names.has(name) { fail Problem.missing_column(name, rows.line) }
   }
 
-  var meets = List<Meet>(), accepts = List<Circle>()
+  var meets = List<Meet>(), accepts = List<Circle>(), aparts = List<Circle>()
   while rows.next() {
     ruling = (rows.get("ruling") else panic("the header was checked")).trim_chars(padding)
     if ruling.is_empty() { continue }
-    if ruling is not "meet" | "accept" { fail Problem.unknown(rows.line) }
+    if ruling is not "meet" | "accept" | "apart" { fail Problem.unknown(rows.line) }
 
     circle = rows.decode<Row>(csv.RecordOptions { trim_cells: true }).circle()
     if ruling == "meet" {
       meets.push(Meet { circle, line: rows.line })
-    } else {
+    } else if ruling == "accept" {
       accepts.push(circle)
+    } else {
+      aparts.push(circle)
     }
   }
 
-  Rulings(meets, accepts)
+  Rulings(meets, accepts, aparts)
 }

@@ -25,7 +25,7 @@ test "a radius runs from one step to 3,000,000" {
   expect rulings.accepts.map(circle => circle.radius) == [1, 3_000_000_000_000]
 
   radius = each("0", "0.0000004", "-1", "3000000.000001", "1e300", "nan")
-  expect problem(header + "{each("meet", "accept")},0,0,{radius}")
+  expect problem(header + "{each("meet", "accept", "apart")},0,0,{radius}")
     == "radius: must be above 0, once rounded, and at most 3000000, on line 2"
 }
 
@@ -33,8 +33,8 @@ test "a bad row is refused, with its line" {
   expect problem(header + ",0,0,1\naccept,1000000.1,0,1")
     == "x: must be from -1000000 to 1000000, on line 3"
   expect problem(header + "meet,0,zero,1") == "y: must be a number, on line 2"
-  expect problem(header + "{each("join", "Meet")},0,0,1")
-    == "ruling: must be meet, accept or blank, on line 2"
+  expect problem(header + "{each("join", "Meet", "Apart")},0,0,1")
+    == "ruling: must be meet, accept, apart or blank, on line 2"
   expect problem(header + each("meet,0,0", ",0,0,1,why"))
     == "a row has a different number of cells than the header, on line 2"
   expect problem(concat([header, "meet,0,0,1\n", [u8(0xff)], ",0,0,1\n"]))
@@ -51,6 +51,12 @@ test "two meets may come as close as they like, short of touching" {
   expect problem(header + "meet,0,0,1\naccept,0,0,9\nmeet,3,4,3.999999") == "accepted"
   expect problem(header + "meet,0,0,1\naccept,0,0,9\nmeet,{each("3,4,4", "0,0,1", "1,0,3000000")}")
     == "two meet circles overlap or touch, on line 2 and line 4"
+}
+
+test "an apart may overlap any circle" {
+  rulings = parse(header + "apart,0,0,1\nmeet,0,0,1\naccept,0,0,1\n apart ,0,0,1")
+  circle = Circle { center: at(0, 0), radius: 1_000_000 }
+  expect rulings.aparts == [circle, circle] and rulings.accepts == [circle]
 }
 
 type SmallRadius = Int where 1 <= it <= 12
@@ -72,7 +78,7 @@ test "meets are refused if any two overlap, and those two are named" (
     }
   }
 
-  _ = Rulings(meets, []) catch e {
+  _ = Rulings(meets, [], []) catch e {
     expect overlaps.has(e)
     return
   }
