@@ -71,6 +71,17 @@ pub fn circles_apart(edit rng: random.Rng) -> List<Circle> {
   drawn
 }
 
+// Draws a few circles that may overlap. Each has the end of some segment at its center, on its rim
+// or just outside, so it often holds only part of a join or an open place.
+pub fn circles_near_ends(edit rng: random.Rng, tracing: Tracing) -> List<Circle> {
+  List.filled_by(rng.between(1, 6), _ => {
+    line = tracing.segments[rng.below(tracing.segments.size)].segment
+    end = if rng.chance(0.5) { line.from } else { line.to }
+    radius = [1, 250_000, steps_per_unit][rng.below(3)]
+    Circle { center: Point { x: end.x + [0, radius, radius + 1][rng.below(3)], y: end.y }, radius }
+  })
+}
+
 fn point_text(point: Point) -> Text { "{F64(point.x) / 1e6},{F64(point.y) / 1e6}" }
 
 // Writes a tracing as `sketch` reads it, so that one that fails can be kept in a plain test.

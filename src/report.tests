@@ -3,7 +3,7 @@
 import graph
 import math { pi }
 import random
-import ./crowds { as_sketch, circles_apart, crowds }
+import ./crowds { as_sketch, circles_apart, circles_near_ends, crowds }
 import ./geometry { Distance, Segment }
 import ./network { Network }
 import ./rulings
@@ -270,9 +270,13 @@ fn row(ruling: Str, circle: Circle) -> Text {
   "{ruling},{F64(circle.center.x) / 1e6},{F64(circle.center.y) / 1e6},{F64(circle.radius) / 1e6},"
 }
 
-// Draws some meets that the tracing allows, and some accepts.
+// Draws some meets that the tracing allows, and some accepts. Half the time it adds aparts.
 fn some_rulings(edit rng: random.Rng, tracing: Tracing) -> List<Text> {
   var rows = circles_apart(edit rng).map(circle => row("accept", circle))
+  if rng.chance(0.5) {
+    rows.append(circles_near_ends(edit rng, tracing).map(circle => row("apart", circle)))
+  }
+
   for circle in circles_apart(edit rng) {
     _ = ruled(tracing, [row("meet", circle)], 0) catch _ { continue }
     rows.push(row("meet", circle))
@@ -297,8 +301,10 @@ fn is_settled_by_its_worksheet(tracing: Tracing, rows: [Text], snap: Distance) -
   (before, sheet) = ruled(tracing, rows, snap)
   accepts = sheet.lines()[1..].map(line => "accept{line}")
   (after, next_sheet) = ruled(tracing, rows + accepts, snap)
-  (unaccepted, _) = ruled(tracing, rows.filter(line => line.starts_with("meet")), snap)
-  all_places = count_of("Places left open", unaccepted)
+  (unaccepted, _) = ruled(tracing, rows.filter(line => not line.starts_with("accept")), snap)
+  has_aparts = rows.any(line => line.starts_with("apart"))
+  ruled_apart = if has_aparts { count_of("Places accepted", unaccepted) } else { 0 }
+  all_places = count_of("Places left open", unaccepted) + ruled_apart
 
   accepts.size == count_of("Places left open", before)
     and accepts.size + count_of("Places accepted", before) == all_places

@@ -1,6 +1,10 @@
+import random
+import ./closing
+import ./crowds { as_sketch, circles_near_ends, crowds }
 import ./geometry { steps_per_unit }
 import ./meeting { Reason }
 import ./sketches { at, sketch }
+import ./tracing { Tracing }
 
 const unit = steps_per_unit
 
@@ -59,4 +63,68 @@ test "an open place loses just the ends that are ruled apart, and is counted onc
   (partly, wholly) = (plan_for(chain, [b]), plan_for(chain, [a, b, c]))
   expect partly.listed() == [(:chain, [a, c])] and partly.settled_count == 0
   expect wholly.listed() == [] and wholly.settled_count == 1
+}
+
+fn is_held(tip: Point, aparts: [Circle]) -> Bool {
+  aparts.any(circle => {
+    (tip.x - circle.center.x).pow(2) + (tip.y - circle.center.y).pow(2) <= circle.radius.pow(2)
+  })
+}
+
+// Compares a plan with the one that the snapping makes by itself, looking at every circle.
+fn follows_the_rule(tracing: Tracing, aparts: [Circle]) -> Bool {
+  network = Network(tracing)
+  before = snapping.plan(network, unit)
+  var made = List<Join>(), listed = List<(Reason, List<Point>)>(), settled = 0
+  for opening in before.openings {
+    unseen = opening.ends.map(end => end.tip).filter(tip => not is_held(tip, aparts))
+    if unseen.is_empty() { settled += 1 } else { listed.push((opening.reason, unseen)) }
+  }
+
+  for join in before.joins {
+    tips = join.meeting.tails.map(tail => tail.tip)
+    unseen = tips.filter(tip => not is_held(tip, aparts))
+    if unseen == tips {
+      made.push(join)
+    } else if not unseen.is_empty() {
+      listed.push((:ruled_apart, unseen.sorted()))
+    }
+  }
+
+  found = plan(network, unit, tips_in(network, aparts))
+  found.joins == made
+    and found.stopped_count == before.joins.size - made.size
+    and found.listed() == listed
+    and found.settled_count == settled
+}
+
+test "in a crowd, an apart stops just the joins of its ends, and hides just those ends" (
+  seed: u64,
+) {
+  set_time_limit(120s)
+  var rng = random.new(seed)
+  for crowd in crowds(seed)[..50] {
+    expect follows_the_rule(crowd, circles_near_ends(edit rng, crowd))
+  }
+}
+
+// Returns the loose ends that don't stay so, when each in turn is ruled apart.
+fn caught_ends(tracing: Tracing, snap: Distance) -> List<Text> {
+  traced = Network(tracing)
+  var caught = List<Text>()
+  for Node { point, edges } in traced.nodes {
+    if edges.size != 1 { continue }
+    apart = Set.of([point])
+    closed = Network(closing.apply(traced, plan(traced, snap, apart).joins))
+    if not closed.nodes.any(node => node.point == point and node.edges.size == 1) {
+      caught.push("{point} at snap {snap} in {as_sketch(tracing)}")
+    }
+  }
+
+  caught
+}
+
+test "in a crowd, an end that's ruled apart stays loose, just where it was" (seed: u64) {
+  set_time_limit(120s)
+  expect crowds(seed)[..20].flat_map(crowd => caught_ends(crowd, unit)) == []
 }
