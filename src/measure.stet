@@ -71,7 +71,7 @@ spec fn lists_its_small_islands(found: Measurements, snap: Int) -> Bool {
 // This takes the network so that its memory is freed before the next one is built.
 fn closed(take network: Network, made: [Join]) -> Tracing { closing.apply(network, made) }
 
-fn plan_for(network: Network, snap: Distance, aparts: [Circle]) -> RuledPlan {
+spec fn plan_for(network: Network, snap: Distance, aparts: [Circle]) -> RuledPlan {
   stopping.plan(network, snap, stopping.tips_in(network, aparts))
 }
 
@@ -98,10 +98,13 @@ fn measure_network(take traced: Network, snap: Distance, aparts: [Circle]) -> Me
 
   claim lists_its_small_islands(result, snap)
 
-  plan = plan_for(traced, snap, aparts)
+  apart = stopping.tips_in(traced, aparts)
+  plan = stopping.plan(traced, snap, apart)
   traced_length = traced.length()
   close_corners = corners.close_to_a_crack(traced, snap)
-  network = if plan.joins.is_empty() { traced } else { Network(closed(traced, plan.joins)) }
+
+  // A join shifts a crack by rounding, and that mustn't catch an end that's ruled apart.
+  network = if plan.joins.is_empty() { traced } else { Network(closed(traced, plan.joins), apart) }
   measured = islands.find(network)
   small_islands = measured.filter(island => island.twice_area <= 2 * i128(snap) * snap)
   Measurements {

@@ -32,10 +32,11 @@ pub fn Edge.other_end(self, node: Size) -> Size {
   if node == @from { @to } else { @from }
 }
 
-pub fn Network.new(tracing: Tracing) -> Network {
+// No segment is routed through a point in `apart`, unless it ends there.
+pub fn Network.new(tracing: Tracing, apart: Set<Point> = Set()) -> Network {
   lines = tracing.segments.filter(traced => traced.segment.from != traced.segment.to)
   points = ends_and_crossings(lines.map(traced => traced.segment))
-  connect(points, [], lines)
+  connect(points, [], lines, apart)
 }
 
 // Returns the network that its own edges would give, with some erased and these lines drawn. It's
@@ -75,16 +76,16 @@ pub fn Network.redrawn(take self, take erased: Set<Size>, drawn: [Traced]) -> Ne
     }
   }
 
-  connect(points, kept, lines)
+  connect(points, kept, lines, Set())
 }
 
 // Routes the lines through the points, and adds them to some edges that need no routing.
-fn connect(points: [Point], take edges: List<Edge>, lines: [Traced]) -> Network {
+fn connect(points: [Point], take edges: List<Edge>, lines: [Traced], apart: Set<Point>) -> Network {
   point_index = Index(points.map(point => Segment.dot(point)))
   var edge_ids = Map<(Size, Size), Size>()
   for id, edge in edges { edge_ids[(edge.from, edge.to)] = id }
   for traced in lines {
-    stops = route(traced.segment, points, point_index)
+    stops = route(traced.segment, points, point_index, apart)
     for i in 1..stops.size {
       (from, to) = (min(stops[i - 1], stops[i]), max(stops[i - 1], stops[i]))
       id = edge_ids.get_or_insert((from, to), edges.size)
@@ -128,21 +129,25 @@ fn ends_and_crossings(take segments: List<Segment>) -> List<Point> {
 }
 
 // Returns the positions of the points that the segment passes through, from its start to its end.
-fn stops_on(segment: Segment, points: [Point], index: Index) -> List<Size> {
+fn stops_on(segment: Segment, points: [Point], index: Index, apart: Set<Point>) -> List<Size> {
   index.near(segment, margin: 1)
-    .filter(id => segment.passes_through(points[id]))
+    .filter(id => {
+      point = points[id]
+      is_an_end = point == segment.from or point == segment.to
+      is_an_end or (segment.passes_through(point) and not apart.has(point))
+    })
     .sorted_by(id => segment.offset().dot(segment.from.offset_to(points[id])))
 }
 
 // Returns a segment's stops, and those of each piece that bending it through them makes.
-fn route(segment: Segment, points: [Point], index: Index) -> List<Size> {
-  stops = stops_on(segment, points, index)
+fn route(segment: Segment, points: [Point], index: Index, apart: Set<Point>) -> List<Size> {
+  stops = stops_on(segment, points, index, apart)
   if stops.size == 2 { return stops }
 
   var routed: List<Size> = [stops[0]]
   for i in 1..stops.size {
     piece = Segment { from: points[stops[i - 1]], to: points[stops[i]] }
-    routed.extend(route(piece, points, index)[1..])
+    routed.extend(route(piece, points, index, apart)[1..])
   }
 
   routed

@@ -2,8 +2,9 @@ import random
 import ./closing
 import ./crowds { as_sketch, circles_near_ends, crowds }
 import ./geometry { steps_per_unit }
+import ./measure { measure }
 import ./meeting { Reason }
-import ./sketches { at, sketch }
+import ./sketches { at, segment, separate_strokes, sketch }
 import ./tracing { Tracing }
 
 const unit = steps_per_unit
@@ -115,7 +116,7 @@ fn caught_ends(tracing: Tracing, snap: Distance) -> List<Text> {
   for Node { point, edges } in traced.nodes {
     if edges.size != 1 { continue }
     apart = Set.of([point])
-    closed = Network(closing.apply(traced, plan(traced, snap, apart).joins))
+    closed = Network(closing.apply(traced, plan(traced, snap, apart).joins), apart)
     if not closed.nodes.any(node => node.point == point and node.edges.size == 1) {
       caught.push("{point} at snap {snap} in {as_sketch(tracing)}")
     }
@@ -127,4 +128,35 @@ fn caught_ends(tracing: Tracing, snap: Distance) -> List<Text> {
 test "in a crowd, an end that's ruled apart stays loose, just where it was" (seed: u64) {
   set_time_limit(120s)
   expect crowds(seed)[..20].flat_map(crowd => caught_ends(crowd, unit)) == []
+}
+
+test "so it does at the finest steps, where rounding shifts the cracks around it" (seed: u64) {
+  set_time_limit(120s)
+  var rng = random.new(seed)
+  for _ in 0..20 {
+    width = [12, 40, 100][rng.below(3)]
+    lines = List.filled_by(rng.between(2, 8), _ => {
+      segment(rng.below(width), rng.below(width), rng.below(width), rng.below(width))
+    })
+
+    expect caught_ends(separate_strokes(lines), rng.between(1, width / 4)) == []
+  }
+}
+
+// That test found the first of these.
+test "a crack that another join shifts by rounding doesn't catch an end that's ruled apart" {
+  lines = [
+    segment(3, 9, 4, 1),
+    segment(0, 2, 11, 3),
+    segment(6, 10, 10, 3),
+    segment(6, 0, 8, 0),
+    segment(0, 7, 3, 7),
+    segment(1, 10, 8, 9),
+    segment(1, 2, 3, 6),
+  ]
+  expect caught_ends(separate_strokes(lines), 3) == []
+
+  tracing = sketch("f 0,0 30,10 0,10 0,0; a 10,10 10,3.333334; b 12,10 12,4.500005")
+  found = measure(tracing, unit, [Circle { center: at(10, 3), radius: unit }])
+  expect (found.join_count, found.stopped_count, found.islands.size) == (1, 1, 2)
 }
