@@ -93,6 +93,9 @@ fn measure_network(take traced: Network, snap: Distance, aparts: [Circle]) -> Me
 
   // What's reported, and what's carried out, is the plan for this network.
   claim result.openings == plan_for(old traced, snap, aparts).openings
+  claim result.join_count == plan_for(old traced, snap, aparts).joins.size
+  claim result.stopped_count == plan_for(old traced, snap, aparts).stopped_count
+  claim result.settled_count == plan_for(old traced, snap, aparts).settled_count
   claim before closing.apply(_, made) { made == plan_for(old traced, snap, aparts).joins }
   claim plan_for(old traced, snap, aparts).joins.is_empty() or closing.apply called
 
