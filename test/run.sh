@@ -50,6 +50,17 @@ grep -qx 'Joins made: 332' ruled
 grep -v '^Joins made' report > expected
 grep -v -e '^Joins made' -e '^Meetings ruled' -e '^Places accepted' ruled | cmp - expected
 
+# An apart at each crossing stops all the other joins. It's as quick when every circle holds every end.
+joins=$(sed -n 's/^Joins made: //p' report)
+sed 's/^meet/apart/' meets.csv > aparts.csv
+timeout 60 "$PROGRAM" wall.csv --scale 0.1 --snap 1 --rulings aparts.csv > ruled
+grep -qx 'Joins made: 332' ruled
+grep -qx "Joins stopped: $((joins - 332))" ruled
+grep -qx 'Places left open: 0' ruled
+sed 's/,1.5$/,3000/' aparts.csv | timeout 60 "$PROGRAM" wall.csv --scale 0.1 --snap 1 --rulings - > ruled
+grep -qx "Joins stopped: $joins" ruled
+grep -qx 'Crack length: \(.*\) mm (\1 mm as traced)' ruled
+
 # A snapping distance that's far too large joins nothing, and still finishes.
 "$PROGRAM" wall.csv --scale 0.1 --snap 100000 > report
 grep -qx 'Joins made: 0' report
