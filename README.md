@@ -35,7 +35,7 @@ Left open
 - `--scale` is the millimeters of painting to one unit of the tracing.
 - `--snap` is how far a loose end may move, in units of the tracing. Make it a little more than the
   widest gap that should close. With 0, nothing is snapped.
-- `--rulings` names a file of your own decisions about the open places, and `--worksheet` prints one
+- `--rulings` names a file of your own decisions about open places and joins, and `--worksheet` prints one
   to fill in. See [Rulings](#rulings).
 
 Places are given in the tracing's units, and an island by the corners of its bounding box. An island's
@@ -58,7 +58,8 @@ takes both tracings of it to agree to within rounding: if they don't, they're tw
 rounded to a millionth of a unit, and a crack that passes within that rounding of such a point goes
 through it. From there, what touches what is worked out exactly, in whole numbers. A join or a `meet`
 shifts the straight piece that it cuts or lands on by that rounding, so that piece may then touch a crack
-that was a millionth away. Nothing else is shifted.
+that was a millionth away, though a join never bends it through an end that's ruled `apart`. Nothing else
+is shifted.
 
 ## The snapping rule
 Only loose ends move. An end's *tail* is its last stretch, as long as the snapping distance, and
@@ -135,10 +136,20 @@ corrected tracing, with an accepted place counting as reported.
 as open if one `accept` circle holds every point that the report would show for it. It changes no
 measurement. It may overlap any circle, or hold nothing.
 
+**`apart`: the loose ends in this circle are where the cracks really stop.** A join isn't made if it would
+move or trim an end whose tip is in the circle. Every other join is made as before, and no new one is. It
+goes by the tracing as any `meet` rows have corrected it, and may overlap any circle, or hold nothing.
+
+The ends in the circle aren't listed as open, or on the worksheet. Corners and small islands are listed by
+the usual rules, and so are the other ends of an open place. If it has no others, it counts as accepted.
+If a stopped join has ends outside every `apart` circle, they're listed as one place, under "its join was
+stopped by an apart ruling". To settle that, widen the circle or `accept` the place.
+
 With `--rulings`, the summary also has "Meetings ruled", which counts the `meet` rows, and "Places accepted".
+With an `apart` row it has "Joins stopped", which counts each such join once. "Joins made" leaves those out.
 
 The rulings are refused, with exit code 1 and the line at fault, if the file is malformed, a number is out
-of range or a ruling is neither of those two. So they are if two `meet` circles overlap or touch, or if a
+of range or a ruling is none of those three. So they are if two `meet` circles overlap or touch, or if a
 `meet` has fewer than two points on its rim to draw from.
 
 **The worksheet.** `--worksheet` prints, in place of the report, a row for each place that's still open
@@ -153,7 +164,7 @@ those on ends, joins and islands speak of the corrected tracing, and of the plac
 
 - **Order doesn't matter.** Shuffling or reversing the segments gives the identical tracing, with no
   segment lost or made up, and the measuring sees nothing but that tracing, the snapping distance and
-  any meets. Reading the rows is only tested, and so is that the order of the rulings doesn't matter.
+  any meets and aparts. Reading the rows is only tested, and so is that the order of the rulings doesn't matter.
 - **No end moves too far.** Each joined end's meeting point is within the snapping distance of it.
 - **No chain collapses, and no parallel ends meet.** Take any two ends that are drawn to one point, by
   one join or by two. They're neighbors, or one had overshot that point. Neither their tails nor their
@@ -162,12 +173,13 @@ those on ends, joins and islands speak of the corrected tracing, and of the plac
   run, and leaves open a join that breaks one. The proof shows that no join can skip the checks. Finding
   each end's tail, course and crossings is only tested, and so is keeping an end off a crack that it
   runs beside.
-- **No loose end is forgotten.** Each is joined, or is among the places left open, or was checked and
-  found to have nothing in reach but its own crack and the one that it's a spur of. That check itself
-  is only tested, and so are finding where cracks touch and printing the places.
+- **No loose end is forgotten.** Each is joined, or is among the places left open, or is in an `apart`
+  circle, or was checked and found to have nothing in reach but its own crack and the one that it's a spur
+  of. That check itself is only tested, and so are finding where cracks touch and printing the places.
 - **No small island is passed over.** A measured island is among the places left open if its area is at
-  most the square of the snapping distance, and isn't noted as small otherwise. Those places take in every
-  open end, corner and small island that was found, and number no more. Finding the corners is only tested.
+  most the square of the snapping distance, and isn't noted as small otherwise. That holds of the figures
+  that are handed to the report, with or without rulings. Those places take in every open end, corner and
+  small island that was found, and number no more. Finding the corners is only tested.
 - **Each join is drawn.** A line runs from each joined tail to its meeting point, with the end's labels.
   That the figures are then taken from the closed tracing is only tested.
 - **The joins leave the rest alone.** Take the straight pieces between the points where cracks bend,
@@ -175,9 +187,15 @@ those on ends, joins and islands speak of the corrected tracing, and of the plac
   its labels. Nothing is drawn but the lines from the joined tails to their meeting points, and parts
   of the traced pieces. What's left of a piece that's cut or joined is only tested. So is the rule that
   the new lines make no junction or island other than by their joins.
-- **No place is dropped uncounted.** A place is taken out only if one `accept` circle holds all its
-  points, and the open and the accepted places add up to all that were found. That every such place is
-  taken out is only tested, and so are picking a place's points and printing the counts.
+- **An `apart` stops just its own joins.** An end that was found in an `apart` circle is in no join that's
+  made, and in no open place. Every join with no such end is made as it would have been, no new one is, and
+  the joins made and stopped add up to those that there would have been. Only ends that are in a circle
+  are found. That all of them are is only tested, and so is that they're still loose once the other joins
+  are drawn.
+- **No place is dropped uncounted.** An `accept` takes a place out only if its circle holds all the place's
+  points, and the places that it leaves and takes add up to all that were found. That every such place is
+  taken out is only tested. A place whose ends were all found in `apart` circles is counted too, and one with
+  no such end stays as it was. Picking a place's points, and adding up and printing the counts, are only tested.
 - **A worksheet's circle holds the points that it's drawn around.** That it's no larger than it should be,
   and that it reads back as a ruling, are only tested.
 - The division that puts a computed point on the grid rounds to the nearest step. Rounding a point on a
@@ -202,6 +220,9 @@ A program that joined nothing, and reported every end, would keep all of those. 
 - **Meets.** What a `meet` draws is only tested. In those crowds its lines, and when it's refused for too
   few points, are those of a plain model. Every end, bend and junction outside the circles stays as it was,
   unless two cracks ran within rounding of each other. Overlaps are compared with a check of every pair.
+- **Aparts.** In those crowds, the joins and open ends are those of a plain model that looks at every circle.
+  Each loose end in turn is ruled apart, and stays loose just where it was. So it does in tracings a few
+  millionths across, where rounding shifts the cracks around it.
 - **Accepts and the worksheet.** In those crowds, accepting a worksheet leaves no place open, counts them
   all, and changes nothing else in the report. Shuffling changes neither the report nor the worksheet.
 - **Labels.** In those crowds, renaming the strokes changes no measurement, and tracing segments again
@@ -219,4 +240,5 @@ that each have thousands of dead-end cracks to their left. Looking for near miss
 unless the snapping distance spans many cracks: 90,000 corners took 6 seconds at 10 times the distance
 between them, 35 seconds at 100 times, and 2 seconds once all were in reach. A million segments can then
 take minutes. On a million segments, 10,000 meets add 15% to 35% to the time. On a grid of long strokes
-with nothing to snap, which is otherwise quick, they add about 70%.
+with nothing to snap, which is otherwise quick, they add about 70%. Even 200,000 aparts add next to nothing,
+unless thousands of them are huge and just miss the tracing: 10,000 of those added about 65%.
