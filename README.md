@@ -159,47 +159,47 @@ snapping distance. Adding those rows to your rulings, each marked `accept`, leav
 as many cells as their header, so keep the `reason` column in a file that you add them to.
 
 ## What's proved, and what's tested
-These are proved for every tracing and snapping distance. Each says where its proof stops. With rulings,
-those on ends, joins and islands speak of the corrected tracing, and of the places before any is accepted.
+The rules in this first list are proved for every tracing and snapping distance. They're about which ends
+are joined and which places are listed. **No length, count of branches or area is proved.** Those are only
+tested, as are reading the files, finding where cracks touch, and printing the report and the worksheet.
+With rulings, the rules on ends, joins and islands apply after your meets, and before your accepts.
 
-- **Order doesn't matter.** Shuffling or reversing the segments gives the identical tracing, with no
-  segment lost or made up, and the measuring sees nothing but that tracing, the snapping distance and
-  any meets and aparts. Reading the rows is only tested, and so is that the order of the rulings doesn't matter.
-- **No end moves too far.** Each joined end's meeting point is within the snapping distance of it.
-- **No chain collapses, and no parallel ends meet.** Take any two ends that are drawn to one point, by
-  one join or by two. They're neighbors, or one had overshot that point. Neither their tails nor their
-  courses point the same way. Nor are they drawing apart: unless their tails cross, their tips are no
-  farther apart than where their tails start. The program checks these rules and the one above on every
-  run, and leaves open a join that breaks one. The proof shows that no join can skip the checks. Finding
-  each end's tail, course and crossings is only tested, and so is keeping an end off a crack that it
-  runs beside.
-- **No loose end is forgotten.** Each is joined, or is among the places left open, or is in an `apart`
-  circle, or was checked and found to have nothing in reach but its own crack and the one that it's a spur
-  of. That check itself is only tested, and so are finding where cracks touch and printing the places.
-- **No small island is passed over.** A measured island is among the places left open if its area is at
-  most the square of the snapping distance, and isn't noted as small otherwise. That holds of the figures
-  that are handed to the report, with or without rulings. Those places take in every open end, corner and
-  small island that was found, and number no more. Finding the corners is only tested.
+- **The order of the segments doesn't matter.** Shuffling or reversing them gives the same measurements,
+  and no segment is lost or made up. That the order of the rulings doesn't matter is only tested.
+- **No end moves too far.** A join moves an end by at most the snapping distance.
+- **No chain collapses, and no two parallel loose ends meet.** Any two loose ends that are drawn to one
+  point are neighbors, unless one had overshot that point. They don't point the same way, by their tails or
+  their courses, and they aren't drawing apart unless their tails cross. The program checks this rule and
+  the one above on every run, and leaves open a join that breaks one. What's proved is that no join can
+  skip the checks. Finding each end's tail, course and crossings is only tested.
+
+  **Keeping a loose end off a crack that it runs beside isn't proved, and can fail.** If a bent branch of
+  that crack passes in front of the end, the two may be joined with no report. See [REVIEWS.md](REVIEWS.md).
+- **No loose end is forgotten.** Each is joined, left open, ruled `apart`, or judged to be a dead end.
+  That a dead end really has nothing in reach, but its own crack and the one that it's a spur of, is only
+  tested.
+- **No small island is passed over.** A measured island is listed as small just when its area is at most
+  the square of the snapping distance.
+- **No place hides another.** Every open end, close corner and small island that was found is among the
+  places left open. Finding the corners is only tested.
 - **Each join is drawn.** A line runs from each joined tail to its meeting point, with the end's labels.
-  That the figures are then taken from the closed tracing is only tested.
-- **The joins leave the rest alone.** Take the straight pieces between the points where cracks bend,
-  meet or stop. Each that holds no part of a joined tail, and that no end joins, is kept as it was, with
-  its labels. Nothing is drawn but the lines from the joined tails to their meeting points, and parts
-  of the traced pieces. What's left of a piece that's cut or joined is only tested. So is the rule that
-  the new lines make no junction or island other than by their joins.
-- **An `apart` stops just its own joins.** An end that was found in an `apart` circle is in no join that's
-  made, and in no open place. Every join with no such end is made as it would have been, no new one is, and
-  the joins made and stopped add up to those that there would have been. Only ends that are in a circle
-  are found. That all of them are is only tested, and so is that they're still loose once the other joins
-  are drawn.
+  That the figures are measured with those lines in place is only tested.
+- **The joins leave the rest alone.** A straight piece of crack is kept as it was, with its labels, unless
+  a joined tail lies on it or an end joins it. The only new lines run from joined tails to their meeting
+  points. What's left of a piece that's cut or joined is only tested, and so is that the new lines make no
+  other junction or island.
+- **An `apart` stops just its own joins.** An end that's found in its circle is neither joined nor listed.
+  Joins with no such end are made as before, no new one is, and each stopped join is counted. No end outside
+  the circles is taken to be in one. That every end inside is found is only tested, and so is that it's
+  still loose once the other joins are drawn.
 - **No place is dropped uncounted.** An `accept` takes a place out only if its circle holds all the place's
-  points, and the places that it leaves and takes add up to all that were found. That every such place is
-  taken out is only tested. A place whose ends were all found in `apart` circles is counted too, and one with
-  no such end stays as it was. Picking a place's points, and adding up and printing the counts, are only tested.
+  points, and each that it takes out is counted. So is a place whose ends are all ruled `apart`. Picking a
+  place's points is only tested, as are adding up the two counts, and that an `accept` takes out every place
+  that it holds.
 - **A worksheet's circle holds the points that it's drawn around.** That it's no larger than it should be,
   and that it reads back as a ruling, are only tested.
-- The division that puts a computed point on the grid rounds to the nearest step. Rounding a point on a
-  rim is only tested.
+- **Rounding.** The division that rounds a crossing or a meeting point gives the nearest millionth. Rounding
+  a point on a circle's rim is only tested.
 
 A program that joined nothing, and reported every end, would keep all of those. So the tests matter:
 
@@ -207,7 +207,7 @@ A program that joined nothing, and reported every end, would keep all of those. 
   pixels each join the crack that they stop short of. A round flake that's outlined in one stroke is
   closed if it's 1.5 snapping distances across or more, and a smaller one is closed or reported.
 - **Parallel cracks stay apart,** whether they're straight and staggered, in whole pixels, or as jagged
-  as the limit above allows, with any side branches and labels. That limit is tested, and not proved.
+  as the limit above allows, with any labels, and with side branches that lead away from the other crack.
   An end also stays off a crack that it runs beside after crossing it.
 - **Crowded tracings** are drawn by the thousand, and compared with two plain models. By one, each loose
   end with anything in reach is joined once, reported once, or a dead end by the rules in NOTES.md. By
