@@ -29,8 +29,9 @@ lists no open place, and the worksheet is empty:
     Joins made: 1
     Places left open: 0
 
-The same join is made without `floor`, and where `b` stops at the junction. Of 72,000 random tracings of
-such a pair with a bent branch, 145 were joined. Of 24,000 with straight branches, none was.
+The same join is made without `floor`. It's also made if `b` stops at (3, 2) and `x` goes on from there to
+(20, 2), but not if that point is only a bend. Of 72,000 random tracings of such a pair with a bent branch,
+145 were joined. Of 24,000 with straight branches, none was.
 
 ### For the owner to decide
 README.md or NOTES.md allows each of these, so none is counted as a bug. All are at `--scale 1 --snap 1`.
