@@ -1005,3 +1005,85 @@ test "a place whose ends are all ruled apart counts as accepted, once" with scen
     """
   with_tool(() => { expect run_ruled(input, rows).stdout.ends_with(expected) })
 }
+
+test "parallel cracks that turn a corner together stay open" with scenarios {
+  input = header + """
+    a,3,-40,3,3
+    a,3,3,-5,3
+    b,0,-40,0,0
+    b,0,0,-3,0
+    floor,0,-40,3,-40
+
+    """
+  expected = """
+    Crack length: 97.000 mm (97.000 mm as traced)
+    Junctions: 0
+    Islands: 0
+    Joins made: 0
+    Places left open: 1
+
+    Left open
+      cracks run side by side:
+        (-5, 3): end of a
+        (-3, 0): end of b
+
+    """
+  with_tool(() => {
+    expect run_command("- --scale 1 --snap 4", input: input) == CommandResult { stdout: expected }
+  })
+}
+
+test "so they do where one of them goes on" with scenarios {
+  input = header + """
+    a,3,-40,3,4
+    a,3,4,-3,2.5
+    b,0,-40,0,0
+    b,0,0,-40,-10
+    floor,0,-40,3,-40
+
+    """
+  expected = """
+    Crack length: 134.416 mm (134.416 mm as traced)
+    Junctions: 0
+    Islands: 0
+    Joins made: 0
+    Places left open: 1
+
+    Left open
+      cracks run side by side:
+        (-3, 2.5): end of a
+
+    """
+  with_tool(() => {
+    expect run_command("- --scale 1 --snap 4", input: input) == CommandResult { stdout: expected }
+  })
+}
+
+test "an end stays off the crack beside it, though a bent branch passes in front" with scenarios {
+  input = header + """
+    a,0,-20,0,0
+    b,3,-20,3,20
+    x,3,2,0,2
+    x,0,2,-20,-18
+    floor,0,-20,3,-20
+
+    """
+  expected = """
+    Crack length: 94.284 mm (94.284 mm as traced)
+    Junctions: 1 (1 with 3 branches)
+    Islands: 0
+    Joins made: 0
+    Places left open: 1
+
+    Junctions
+      (3, 2): 3 branches
+
+    Left open
+      cracks run side by side:
+        (0, 0): end of a
+
+    """
+  with_tool(() => {
+    expect run_command("- --scale 1 --snap 4", input: input) == CommandResult { stdout: expected }
+  })
+}

@@ -373,6 +373,22 @@ test "shaky, parallel cracks stay apart where a new stroke starts at a junction"
   expect found.openings.any(opening => opening.reason is :side_by_side)
 }
 
+// Draws a straight lead-in, and then an arc about the origin in steps of 5°.
+fn arc(stroke: Str, radius: F64, degrees: Int) -> Text {
+  points = List.filled_by(degrees / 5 + 1, i => {
+    angle = F64(5 * i).to_radians()
+    "{radius * angle.cos()},{radius * angle.sin()}"
+  })
+
+  "{stroke} {radius},-3 {points.join(" ")}"
+}
+
+test "parallel cracks stay apart on a tight curve" {
+  found = measure(sketch("{arc("a", 1.5, 80)}; {arc("b", 1.75, 110)}; f 1.5,-3 1.75,-3"), snap)
+  expect found.join_count == 0 and found.islands.is_empty()
+  expect found.openings.map(opening => (opening.reason, opening.ends.size)) == [(:side_by_side, 2)]
+}
+
 // The stroke crosses at a shallow angle and runs on beside the crack, and then hooks back toward
 // it. The hook hides that from its tail, so it's the course that has to keep them apart.
 test "an end that runs beside a crack stays off it, wherever it last crossed it" (seed: u64) {
