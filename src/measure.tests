@@ -5,6 +5,7 @@ import ./crowds { as_sketch, crowds }
 import ./geometry { Point, Segment, steps_per_unit }
 import ./sketches { SmallSegment, at, segment, sketch }
 import ./tracing { Traced }
+import ./passing
 
 const snap = steps_per_unit
 
@@ -387,6 +388,129 @@ test "parallel cracks stay apart on a tight curve" {
   found = measure(sketch("{arc("a", 1.5, 80)}; {arc("b", 1.75, 110)}; f 1.5,-3 1.75,-3"), snap)
   expect found.join_count == 0 and found.islands.is_empty()
   expect found.openings.map(opening => (opening.reason, opening.ends.size)) == [(:side_by_side, 2)]
+}
+
+// A straight stretch, and the turn to the left that comes after it.
+data Leg { length: F64, turn: F64 = 0 }
+
+// Returns the first `length` of the line that runs `gap` to the left of some legs.
+fn Pen.parallel_to(self, legs: [Leg], gap: F64, length: F64) -> List<Point> {
+  var x = 0.0, y = gap, heading = 0.0, last_shortcut = 0.0, rest = length
+  var points: List<Point> = [@place(x, y)]
+  for leg in legs {
+    shortcut = gap * (leg.turn / 2.0).tan()
+    step = min(leg.length - last_shortcut - shortcut, rest)
+    (x, y) = (x + step * heading.cos(), y + step * heading.sin())
+    points.push(@place(x, y))
+    (heading, last_shortcut, rest) = (heading + leg.turn, shortcut, rest - step)
+    if rest <= 0.0 { break }
+  }
+
+  points
+}
+
+// Draws two cracks that run side by side from a floor, and then round a corner or a curve. One
+// stops near the turn, and the other may too. Either may be the inner one, and they may be one
+// stroke.
+fn turning_pair(seed: u64) -> Tracing {
+  var pen = Pen(seed)
+  (turn, gap) = (pen.between(30, 135).to_radians(), pen.between(0.05, 0.99))
+  var legs: List<Leg> = [Leg { length: 9, turn }]
+  if pen.rng.chance(0.4) {
+    piece = Leg { length: pen.between(1.05, 3) * turn / 20.0, turn: turn / 20.0 }
+    legs = [Leg { ..piece, length: 9 }] + List.filled(19, piece)
+  }
+
+  legs.push(Leg { length: 30 })
+  a = pen.parallel_to(legs, 0, pen.between(8, 13))
+  side = if pen.rng.chance(0.5) { 1.0 } else { -1.0 }
+  b = pen.parallel_to(legs, side * gap, if pen.rng.chance(0.5) { pen.between(8, 14) } else { 25 })
+  other = if pen.rng.chance(0.3) { "a" } else { "b" }
+  pen.polyline(other, b)
+  pen.polyline("floor", [a[0], b[0]])
+
+  // A branch may lead away just before the turn, and a new stroke then takes the crack on.
+  if pen.rng.chance(0.3) {
+    fork = pen.place(pen.between(5, 6.5), 0)
+    pen.polyline("lead", [a[0], fork, pen.place(-9, -side * 9.0)])
+    pen.polyline("a", [fork] + a[1..])
+  } else {
+    pen.polyline("a", a)
+  }
+
+  Tracing(pen.traced)
+}
+
+test "parallel cracks stay apart wherever they stop, on a curve or a turn of up to 135°" (
+  seed: u64,
+) {
+  set_time_limit(120s)
+  merged = List.filled_by(100, i => turning_pair(seed +% u64(i))).filter(tracing => {
+    found = measure(tracing, snap)
+    found.join_count > 0 or not found.islands.is_empty()
+  })
+
+  expect merged.map(as_sketch) == []
+}
+
+// The branch is another crack, which the end may be meant to meet. So only a join onto `u` is
+// wrong.
+test "an end stays off a shaky crack beside it, whatever branch of that passes in front" (
+  seed: u64,
+) {
+  set_time_limit(120s)
+  for i in 0..100 {
+    var pen = Pen(seed +% u64(i))
+    (gap, ahead) = (pen.between(0.67, 1.4), pen.between(0, 0.8))
+    fork = pen.place(ahead, gap + pen.between(-0.33, 0.33))
+    beside = pen.jagged_points(-9, -0.5, gap) + [fork] + pen.jagged_points(1.5, 9, gap)
+    pen.polyline("u", beside)
+    pen.polyline("a", pen.jagged_points(-9, -0.3, 0) + [pen.place(0, pen.between(-0.33, 0.33))])
+    bend = pen.place(pen.between(0.05, 0.9), pen.between(-0.6, 0.3))
+    pen.polyline("x", [fork, bend, pen.place(pen.between(-12, 5), -9)])
+
+    network = Network(Tracing(pen.traced))
+    for join in snapping.plan(network, snap).joins {
+      near = passing.edges_in_reach(network, join.hub.point, geometry.rounding_slack)
+      expect not near.any(edge => network.edges[edge].strokes.has("u"))
+    }
+  }
+}
+
+test "a gap at a T, a Y or a triangle's corner is closed" (seed: u64) {
+  set_time_limit(120s)
+  for i in 0..20 {
+    var pen = Pen(seed +% u64(i))
+    (angle, miss) = (pen.between(28, 152).to_radians(), pen.between(-0.9, 0.9))
+    (x, y) = (angle.cos(), angle.sin())
+    pen.line("u", -9, 0, 9.7, 0)  // A point within rounding of the crossing would make it two.
+    pen.line("t", 9.0 * x, 9.0 * y, miss * x, miss * y)
+
+    spread = pen.between(25, 70).to_radians()
+    for heading in [tau / 2.0, spread, -spread] {
+      (dx, dy, short) = (heading.cos(), heading.sin(), pen.between(0, 0.45))
+      pen.line("y{heading}", 30.0 + 9.0 * dx, 9.0 * dy, 30.0 + short * dx, short * dy)
+    }
+
+    // Each side is long enough to give its end a straight course.
+    base = pen.between(3.9, 8)
+    apex = (60.0 + base * pen.between(0.2, 0.8), base * pen.between(1, 1.5))
+    outline = [(60.0 + pen.between(0.05, 0.8), 0.0), (60.0 + base, 0.0), apex, (60.0, 0.0)]
+    pen.polyline("flake", outline.map(((px, py)) => pen.place(px, py)))
+
+    found = measure(Tracing(pen.traced), snap)
+    expect found.openings.map(opening => opening.ends[0].strokes) == []
+    expect branches(found) == [3, 3] and found.islands.size == 1
+  }
+}
+
+test "a gap is closed beside a parallel crack, though that's connected to one side of it" {
+  found = measure(sketch("a -9,0 -0.2,0; b 0.2,0 2,0; c -19,0.5 2,0.5; u 2,-9 2,9"), snap)
+  expect found.join_count == 1 and found.junctions.size == 2
+}
+
+test "an end joins a crack, though another joins it just out of reach" {
+  expect branches(measure(sketch("u -9,0 9,0; a 0,9 0,0.3; b 1.01,9 1.01,0"), snap)) == [3, 3]
 }
 
 // The stroke crosses at a shallow angle and runs on beside the crack, and then hooks back toward
