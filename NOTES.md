@@ -13,7 +13,8 @@ An end in an `apart` circle wasn't meant to meet anything, and counts as reporte
 
 1. Shuffling the rulings, or shuffling or reversing the segments, never changes the report or the worksheet.
 2. Ends that were meant to meet are joined, and no end is moved farther than the snapping distance.
-3. Two cracks that run close beside each other stay separate.
+3. Two cracks that run close beside each other stay separate, also where they turn together or one
+   branches, within README.md's limit. Ordinary gaps, at Ts, Ys and flakes, still close.
 4. A chain of near neighbors never collapses into one point.
 5. A join that's ambiguous is left open, and the report says where it is. Every loose end with another
    crack or end in reach is joined or reported, unless it's a spur or a lone speck. So is
@@ -40,6 +41,9 @@ An end in an `apart` circle wasn't meant to meet anything, and counts as reporte
   join never makes another possible.
 - A crack that wobbles out of an end's reach and back, but keeps its course, is one crack and not two.
 - An end that runs beside a crack stays off it, also when it crossed that crack a little way back.
+- An end that has overshot a crack is trimmed even if the two stay close, since they're connected already.
+- An end isn't joined to a branch in front of it, if that leads to a crack that the end stays close to.
+- A gap at the wide end of a long, thin flake is left open if the flake's sides stay close.
 - An end that has gone past the tip or the corner of a parallel crack is side by side with it once that
   tip or corner is out of its reach, however short the overlap.
 - An end that already touches a crack isn't loose, so two traced junctions are never merged.

@@ -74,7 +74,8 @@ straight to the meeting point, and changes nothing else.
 2. Ends that point the same way, to within about 27°, or that are drawing apart, are side by side,
    and are left open. So is an end that only runs along another crack, or is heading away from it,
    unless it's a spur that starts on that crack. Either the tails or the courses can show that two
-   cracks are side by side, so a hook of a pixel or two doesn't join them.
+   cracks are side by side, so a hook of a pixel or two doesn't join them. Whatever their directions,
+   an end is also side by side with a crack that its own *stays close* to, as described below.
 3. Ends that stop short of another crack, or overshoot it, join it: at its junction if one is in
    reach, and otherwise at its nearest point to their average. If two cracks or junctions compete,
    they're left open. In an average, an end that overshoots counts as being where it crossed.
@@ -85,9 +86,20 @@ straight to the meeting point, and changes nothing else.
 6. In a group that's left open, two neighboring ends with the same stroke label are still joined to
    each other, if rules 2 and 5 allow it and no third end of that stroke competes.
 
-**Shaky and pixel tracings.** Two parallel cracks stay apart if they run side by side for three times
-the snapping distance, don't touch as traced, and each strays less than a third of that distance
-from a straight line. Rounding to whole pixels strays by up to 0.7, so for a tracing in pixels, with
+**Cracks that turn or branch.** Two cracks *stay close* if they're still within the snapping distance of
+each other both two and three times that distance from the end, along any of their branches. The tracing
+can't show whether such cracks meet, so the end is left open. That doesn't apply to two ends that face
+each other, or to cracks that are connected within four snapping distances of the end, as around a flake.
+
+So **parallel cracks stay apart round a curve, or a corner of up to 135°, if they're no more than the
+snapping distance apart, and run together, unconnected, until they're four times that distance from the
+end.** Past that limit, only their directions keep them apart, and they may be joined without a report.
+That takes in a sharper corner, a zigzag of several corners, a crack that crosses both near the end, and
+a wider pair that comes within reach only by a shake.
+
+**Shaky and pixel tracings.** Two parallel cracks stay apart, whatever branches they have, if they run side
+by side for three times the snapping distance, don't touch as traced, and each strays less than a third of
+that distance from a straight line. Rounding to whole pixels strays by up to 0.7, so for a tracing in pixels, with
 a shake of 0.4, that takes `--snap 4`. Below that, a shake can look just like a crack that turns to
 meet its neighbor, and may be joined without a report. It's rare: of 8,000 such pairs, 2.6 pixels
 apart, none met at `--snap 2.5` or `3`, and one did at `--snap 2`.
@@ -173,8 +185,8 @@ With rulings, the rules on ends, joins and islands apply after your meets, and b
   the one above on every run, and leaves open a join that breaks one. What's proved is that no join can
   skip the checks. Finding each end's tail, course and crossings is only tested.
 
-  **Keeping a loose end off a crack that it runs beside isn't proved, and can fail.** If a bent branch of
-  that crack passes in front of the end, the two may be joined with no report. See [REVIEWS.md](REVIEWS.md).
+  Keeping apart two cracks that turn together, and keeping an end off a crack that it runs beside, are only
+  tested, and hold within the limits under [The snapping rule](#the-snapping-rule).
 - **No loose end is forgotten.** Each is joined, left open, ruled `apart`, or judged to be a dead end.
   That a dead end really has nothing in reach, but its own crack and the one that it's a spur of, is only
   tested.
@@ -204,10 +216,11 @@ With rulings, the rules on ends, joins and islands apply after your meets, and b
 A program that joined nothing, and reported every end, would keep all of those. So the tests matter:
 
 - **Gaps are closed.** Shakily drawn grids get all their junctions and islands, and 400 cracks in whole
-  pixels each join the crack that they stop short of. A round flake that's outlined in one stroke is
+  pixels each join the crack that they stop short of. So do Ts, Ys and the corners of triangles. A round flake that's outlined in one stroke is
   closed if it's 1.5 snapping distances across or more, and a smaller one is closed or reported.
 - **Parallel cracks stay apart,** whether they're straight and staggered, in whole pixels, or as jagged
-  as the limit above allows, with any labels, and with side branches that lead away from the other crack.
+  as the limit above allows, with any labels, and with side branches that lead away from the other crack
+  or bend in front of its end. So they do wherever they stop on a curve, or near a corner of up to 135°.
   An end also stays off a crack that it runs beside after crossing it.
 - **Crowded tracings** are drawn by the thousand, and compared with two plain models. By one, each loose
   end with anything in reach is joined once, reported once, or a dead end by the rules in NOTES.md. By

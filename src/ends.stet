@@ -32,6 +32,10 @@ pub fn Tail.chord(self) -> Segment { Segment { from: @cut, to: @tip } }
 
 pub fn Tail.heading(self) -> Offset { @chord().offset() }
 
+pub fn Tail.faces(self, other: Tail) -> Bool {
+  @heading().is_aligned_with(other.chord().reversed().offset())
+}
+
 // Returns true if the crack comes this way, over a longer stretch than the tail.
 pub fn Tail.has_course(self, direction: Offset) -> Bool {
   @origins.any(origin => origin.offset_to(@tip).is_aligned_with(direction))

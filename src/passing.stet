@@ -1,7 +1,7 @@
 // Finds the other cracks that pass near some loose ends, and how each end lies toward them.
 import ./ends { Tail }
 import ./geometry { Distance, Point, Segment }
-import ./joins { Hub }
+import ./joins { Hub, Join }
 import ./network { Network }
 
 // Edges near the ends that are connected there. Two cracks that only meet farther off are two of
@@ -65,6 +65,30 @@ fn flood(
 pub fn linked_within(network: Network, start: Size, center: Point, radius: Distance) -> List<Size> {
   var seen = Set<Size>()
   flood(network, start, edit seen, node => network.point(node).is_within(radius, center))
+}
+
+// Returns some edges, and those that are linked to them by the nodes that `is_link` accepts. It
+// leaves out those in `avoided`, and doesn't go along them.
+pub fn linked_to(
+  network: Network,
+  starts: [Size],
+  avoided: [Size],
+  is_link: fn(Size) -> Bool,
+) -> List<Size> {
+  var seen = Set.of(avoided), found = List<Size>()
+  for start in starts {
+    if not seen.has(start) { found.append(flood(network, start, edit seen, is_link)) }
+  }
+
+  found
+}
+
+// Returns the edges that a join brings together, which are those of its tails and those at its hub.
+pub fn landing(network: Network, join: Join) -> List<Size> {
+  var edges = join.meeting.tails.flat_map(tail => tail.edges)
+  edges.append(edges_in_reach(network, join.hub.point, 0))
+  if join.hub.edge is some(edge) { edges.push(edge) }
+  edges
 }
 
 pub fn edges_in_reach(network: Network, tip: Point, snap: Distance) -> List<Size> {
@@ -136,15 +160,15 @@ pub fn Crack.is_crossed_by(self, network: Network, tail: Tail) -> Bool {
   tail.crossings.any(node => network.nodes[node].edges.any(edge => @edges.has(edge)))
 }
 
-// Returns true if a branch of the crack runs back the way that the tail came. Their directions are
-// compared as soon as the branch is out of reach, and then over a longer stretch, where a last
-// pixel's hook counts for little.
-fn Crack.runs_beside(self, network: Network, tail: Tail, snap: Distance) -> Bool {
-  foot = @nearest_point(network, tail.tip)
+// Returns true if a branch of the crack, around its nearest point to `near`, runs back the way that
+// the tail came. Their directions are compared as soon as the branch is out of reach, and then over
+// a longer stretch, where a last pixel's hook counts for little.
+pub fn Crack.runs_beside(self, network: Network, tail: Tail, near: Point, snap: Distance) -> Bool {
+  foot = @nearest_point(network, near)
   var seen = Set.of(tail.approach(network, snap))
   own = ends.stretch(network, tail.nodes[0], tail.edges[0], tail.tip, snap)
   (own_nodes, own_edges) = (Set.of(own.nodes), Set.of(own.edges))
-  nearest = @nearest_edge(network, tail.tip)
+  nearest = @nearest_edge(network, near)
   for edge in flood(
     network,
     nearest,
@@ -179,7 +203,7 @@ fn Crack.runs_beside(self, network: Network, tail: Tail, snap: Distance) -> Bool
 pub type Bearing = toward | beside | away
 
 pub fn Crack.bearing(self, network: Network, tail: Tail, snap: Distance) -> Bearing {
-  if @runs_beside(network, tail, snap) { return :beside }
+  if @runs_beside(network, tail, tail.tip, snap) { return :beside }
   if @is_crossed_by(network, tail) { return :toward }
 
   from_cut = @nearest_point(network, tail.cut).squared_distance(tail.cut)

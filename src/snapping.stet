@@ -1,5 +1,6 @@
 // Decides, for each group of loose ends, whether to join them and where. Every decision is made on
 // the network as it was traced, so that one join never leads to another.
+import ./alongside
 import ./dead_ends { has_nothing_to_meet, is_alone, nearly_closes_a_loop }
 import ./ends { End, Tail }
 import ./geometry { Distance, Point, average }
@@ -52,8 +53,7 @@ fn find_target(network: Network, meeting: Meeting) -> Crack? {
 // make every such crack too short.
 fn corner(meeting: Meeting) -> Point? {
   [a, b] = meeting.tails else return none
-  is_head_on = a.heading().is_aligned_with(b.chord().reversed().offset())
-  if is_head_on or not a.crossings.is_empty() { return none }
+  if a.faces(b) or not a.crossings.is_empty() { return none }
 
   point = try a.chord().extended_crossing(b.chord())
   if meeting.tails.all(tail => joins.can_reach(tail, point, meeting.snap)) { point } else { none }
@@ -87,7 +87,9 @@ fn join_to(network: Network, take meeting: Meeting, target: Crack?) -> Join {
 
   if cuts_off_a_crack(network, meeting.tails, target) { fail Reason.blocked }
   hub = choose_hub(network, meeting, target)
-  Join(network, meeting, hub)
+  join = Join(network, meeting, hub)
+  if alongside.joins_neighbors(network, join, target) { fail Reason.side_by_side }
+  join
 }
 
 // Fails unless these ends, which can't be joined, are simply where a crack stops.
