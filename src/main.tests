@@ -1087,3 +1087,112 @@ test "an end stays off the crack beside it, though a bent branch passes in front
     expect run_command("- --scale 1 --snap 4", input: input) == CommandResult { stdout: expected }
   })
 }
+
+test "a gap that's closed in another crack doesn't hide a close corner" with scenarios {
+  input = header + """
+    f,10.4,10,20,10
+    f,20,10,20,0
+    f,20,0,0,0
+    f,0,0,0,10
+    f,0,10,10.2,10
+    p,5,0,10,9.9
+    q,10,9.9,15,0
+
+    """
+  expected = """
+    Crack length: 82.182 mm (81.982 mm as traced)
+    Junctions: 2 (2 with 3 branches)
+    Islands: 2 (200.000000 mm² in all)
+    Joins made: 1
+    Places left open: 1
+
+    Junctions
+      (5, 0): 3 branches
+      (15, 0): 3 branches
+
+    Islands
+      (0, 0) to (20, 10): 150.500000 mm²
+      (5, 0) to (15, 9.9): 49.500000 mm²
+
+    Left open
+      a corner is close to another crack:
+        (10, 9.9): end of p and q
+
+    """
+  with_tool(() => {
+    expect run_command("- --scale 1 --snap 1", input: input) == CommandResult { stdout: expected }
+  })
+}
+
+test "nor does an end that's ruled apart" with scenarios {
+  input = header + """
+    f,-9,0,-9,9
+    f,-9,9,9,9
+    f,9,9,9,0
+    u,-9,0,0.6,0
+    c,-5,9,0,0.4
+    d,5,9,0,0.4
+
+    """
+  expected = """
+    Crack length: 65.496 mm (65.496 mm as traced)
+    Junctions: 2 (2 with 3 branches)
+    Islands: 1 (43.000000 mm² in all)
+    Joins made: 0
+    Joins stopped: 0
+    Meetings ruled: 0
+    Places left open: 1
+    Places accepted: 1
+
+    Junctions
+      (-5, 9): 3 branches
+      (5, 9): 3 branches
+
+    Islands
+      (-5, 0.4) to (5, 9): 43.000000 mm²
+
+    Left open
+      a corner is close to another crack:
+        (0, 0.4): end of c and d
+
+    """
+  with_tool(() => {
+    expect run_ruled(input, "apart,0.6,0,0.1\n") == CommandResult { stdout: expected }
+  })
+}
+
+test "an end that's listed stands for the corner in its reach" with scenarios {
+  input = header + """
+    f,-9,0,-9,9
+    f,-9,9,9,9
+    f,9,9,9,0
+    u,-9,0,0.6,0
+    c,-5,9,0,0.4
+    d,5,9,0,0.4
+
+    """
+  expected = """
+    Crack length: 65.496 mm (65.496 mm as traced)
+    Junctions: 2 (2 with 3 branches)
+    Islands: 1 (43.000000 mm² in all)
+    Joins made: 0
+    Places left open: 1
+
+    Junctions
+      (-5, 9): 3 branches
+      (5, 9): 3 branches
+
+    Islands
+      (-5, 0.4) to (5, 9): 43.000000 mm²
+
+    Left open
+      an end is near a crack, but heading away from it:
+        (0.6, 0): end of u
+
+    """
+  with_tool(() => {
+    expect run_command("- --scale 1 --snap 1", input: input) == CommandResult { stdout: expected }
+    expect run_ruled(input, "accept,0.6,0,0.1\n").stdout
+      .contains("Places left open: 0\nPlaces accepted: 1\n")
+  })
+}
