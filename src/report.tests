@@ -5,15 +5,18 @@ import math { pi }
 import random
 import ./crowds { as_sketch, circles_apart, circles_near_ends, crowds }
 import ./geometry { Distance, Segment }
-import ./network { Network }
+import ./network { Network, Node }
 import ./rulings
 import ./sketches { SmallSegment, at, segment, separate_strokes, sketch }
 import ./snapping
+import ./stopping { RuledPlan }
 import ./tracing { Traced, Tracing }
 
 const unit = steps_per_unit
 
-fn report_on(tracing: Tracing, snap: Distance) -> Text { text(measure.measure(tracing, snap), 1.0) }
+fn report_on(tracing: Tracing, snap: Distance, aparts: [Circle] = []) -> Text {
+  text(measure.measure(tracing, snap, aparts), 1.0)
+}
 
 // Returns the line that comes after each use of a heading.
 fn lines_under(heading: Str, report: Str) -> List<Text> {
@@ -42,33 +45,63 @@ fn strokes_of_corner(network: Network, id: Size) -> List<Text>? {
   if edges.size == 1 or is_straight or stopping.size < 2 { none } else { stopping.sorted() }
 }
 
-fn is_near_another_crack(network: Network, id: Size, snap: Distance) -> Bool {
-  center = network.point(id)
-  var linked = graph.UnionFind.new(), excused = copy network.nodes[id].edges
+// Gives one number to the edges that are linked by the nodes that `is_link` accepts.
+fn numbered_by(network: Network, is_link: fn(Node) -> Bool) -> List<Size> {
+  var linked = graph.UnionFind.new()
   for node in network.nodes {
-    if not node.point.is_within(snap, center) { continue }
+    if not is_link(node) { continue }
     for edge in node.edges { _ = linked.union(node.edges[0], edge) }
-    if node.edges is [loose] { excused.push(loose) }
   }
 
-  cracks = linked.labels(network.edges.size)
+  linked.labels(network.edges.size)
+}
+
+// Returns the edges of the crack that an end is joined to, up to the first junction each way.
+fn joined_to(network: Network, plan: RuledPlan, tip: Point, snap: Distance) -> List<Size> {
+  join =
+    plan.joins.first_where(join => join.meeting.tails.any(tail => tail.tip == tip)) else return []
+  runs = numbered_by(network, node => node.edges.size == 2 and node.point.is_within(2 * snap, tip))
+  own = join.meeting.tails.filter(tail => tail.tip == tip).flat_map(tail => tail.edges)
+  others = List.filled_by(network.edges.size, edge => Size(edge)).filter(edge => not own.has(edge))
+  met = others.filter(edge => {
+    [network.segment(edge).from, network.segment(edge).to].has(join.hub.point)
+      or join.hub.edge == edge
+      or join.meeting.tails.any(tail => tail.edges.has(edge))
+  })
+
+  others.filter(edge => met.any(other => runs[other] == runs[edge]))
+}
+
+fn is_near_another_crack(network: Network, plan: RuledPlan, id: Size, snap: Distance) -> Bool {
+  center = network.point(id)
+  cracks = numbered_by(network, node => node.point.is_within(snap, center))
+  own = cracks[network.nodes[id].edges[0]]
+  var excused = Set.of([own])
+  for Node { point, edges } in network.nodes {
+    if edges.size != 1 or not point.is_within(snap, center) { continue }
+    is_listed = plan.openings.any(opening => opening.ends.any(end => end.tip == point))
+    if is_listed or joined_to(network, plan, point, snap).any(edge => cracks[edge] == own) {
+      excused.add(cracks[edges[0]])
+    }
+  }
+
   for edge, segment in network.segments() {
-    is_excused = excused.any(other => cracks[other] == cracks[edge])
     is_in_reach = [segment.from, segment.nearest_to(center), segment.to].any(
       point => point.is_within(snap, center)
     )
-    if is_in_reach and not is_excused { return true }
+    if is_in_reach and not excused.has(cracks[edge]) { return true }
   }
 
   false
 }
 
-fn corners_by_the_rule(tracing: Tracing, snap: Distance) -> List<Text> {
+fn corners_by_the_rule(tracing: Tracing, snap: Distance, aparts: [Circle] = []) -> List<Text> {
   network = Network(tracing)
+  plan = stopping.plan(network, snap, stopping.tips_in(network, aparts))
   var lines = List<Text>()
   for id, node in network.nodes {
     strokes = strokes_of_corner(network, id) else continue
-    if snap > 0 and is_near_another_crack(network, id, snap) {
+    if snap > 0 and is_near_another_crack(network, plan, id, snap) {
       lines.push("{place_text(node.point)}: end of {strokes.join(" and ")}")
     }
   }
@@ -92,6 +125,18 @@ test "in a crowd, each corner that's close to another crack is listed once, and 
   snap = snap_for(seed)
   wrong = crowds_with_corners(seed).filter(crowd => {
     lines_under(close_corner, report_on(crowd, snap)) != corners_by_the_rule(crowd, snap)
+  })
+
+  expect wrong.map(as_sketch) == []
+}
+
+test "so it is when some ends are ruled apart" (seed: u64) {
+  set_time_limit(120s)
+  var rng = random.new(seed)
+  wrong = crowds_with_corners(seed).filter(crowd => {
+    aparts = circles_near_ends(edit rng, crowd)
+    lines_under(close_corner, report_on(crowd, unit, aparts))
+      != corners_by_the_rule(crowd, unit, aparts)
   })
 
   expect wrong.map(as_sketch) == []
@@ -135,6 +180,19 @@ test "strokes that stop short of a crack never lose an island without a word" (s
   expect report.contains("Islands: 3 ") or not report.contains("Places left open: 0\n")
 }
 
+test "nor do they where that crack has a gap, a spur, or an end that's ruled apart" (seed: u64) {
+  var rng = random.new(seed)
+  (x, gap, y) = (9.0 + 2.0 * rng.float(), 0.01 + 0.3 * rng.float(), 0.01 + 0.9 * rng.float())
+  frame = each(
+    "f {x + gap},0 20,0 20,10 0,10 0,0 {x},0",
+    "f {x - gap},0 20,0 20,10 0,10 0,0; g 0,0 {x - 2.0 * gap},0",
+    "f 0,0 20,0 20,10 0,10 0,0; s {x},0 {x},{-gap}",
+  )
+  aparts: List<Circle> = each([], [Circle { center: at(10, 0), radius: 3 * unit }])
+  report = report_on(sketch("{frame}; a 5,10 10,{y}; b 15,10 10,{y}"), unit, aparts)
+  expect report.contains("Islands: 3 ") or not report.contains("Places left open: 0\n")
+}
+
 const vee = "a -5,9 0,0; b 5,9 0,0"
 
 test "a crack that's exactly the snapping distance from a corner is close to it" {
@@ -163,6 +221,12 @@ test "a loose end in reach excuses its own crack, and no other" {
   expect corners_in("{vee}; u -9,-0.5 0.800001,-0.6") == ["(0, 0): end of a and b"]
   expect corners_in("{vee}; u -9,-0.5 9,-0.5; g 0,9 0,0.9") == ["(0, 0): end of a and b"]
   expect corners_in("{vee}; u -9,-0.5 9,-0.5; g 0,-9 0,-0.4") == []
+}
+
+test "an end that's joined to a corner's own crack excuses it, however finely that was traced" {
+  own = each("b 0,0 9,0", "b 0,0 0.5,0 1.05,0 1.1,0 9,0")
+  strokes = "a -9,9 0,0; {own}; " + each("g 0.5,-9 0.5,-0.2", "g 7.3,-4 0.7,0.4")
+  expect report_on(sketch(strokes), unit).contains("Joins made: 1\nPlaces left open: 0\n")
 }
 
 test "a corner names only the strokes that stop there, in alphabetical order" {
