@@ -81,9 +81,11 @@ An end in an `apart` circle wasn't meant to meet anything, and counts as reporte
 - Ends that are left open stay as they were traced, so an overshoot there counts as a branch.
 - A stroke stops at a corner if just one of its branches is there. Whether a crack goes straight on is
   judged by the straight pieces that meet at that point, however short they are.
-- Cracks that are connected within a corner's reach are one crack, so a loose end in reach on any of
+- Cracks that are connected within a corner's reach are one crack, so a loose end that excuses any of
   them excuses them all. One that's connected only farther off is another crack, even if it's one of the
   corner's own strokes.
+- An end is joined to a corner's own crack also if the meeting point is just out of the corner's reach, so
+  long as the crack gets there with no junction on the way, within twice the snapping distance of the end.
 - A corner's strokes are sorted by their characters' codes, with capitals taken as small letters.
 - A segment of no length is ignored.
 - Junctions and open places are listed by x and then y, and islands from the largest down. A place goes

@@ -110,10 +110,11 @@ among the places left open. With `--snap 0`, none is listed.
 
 **A corner is close to another crack.** A *corner* is a point, other than a loose end, where two or more
 strokes stop and no crack goes straight on to within about 27°. It's listed, with those strokes, if
-another crack is within the snapping distance and isn't connected to it within that distance. A crack with
-a loose end in that reach doesn't count. All this is judged before the snapping. A bend within one stroke
-is taken as drawn, so one that stops just short of a crack isn't reported, and two islands may then be
-measured as one.
+another crack is within the snapping distance and isn't connected to it within that distance. All this
+is judged before the snapping. A loose end in that reach excuses its crack, but only if the snapping joins
+that end to the corner's own crack, or the end is listed as open. An end that's ruled `apart` is neither.
+A bend within one stroke is taken as drawn, so one that stops just short of a crack isn't reported, and
+two islands may then be measured as one.
 
 **An island is so small that it may be a slip.** Three cracks that just miss one crossing fence off a
 sliver, and so does a corner that pokes past a crack. It's measured like any island, and also listed if its
@@ -146,7 +147,9 @@ corrected tracing, with an accepted place counting as reported.
 
 **`accept`: I've looked, and it's right as measured.** After the snapping, a place isn't listed or counted
 as open if one `accept` circle holds every point that the report would show for it. It changes no
-measurement. It may overlap any circle, or hold nothing.
+measurement. It may overlap any circle, or hold nothing. An end that's listed stands for any close corner
+in its reach, even once it's accepted. So **look at everything within the snapping distance of a place
+before you accept it.**
 
 **`apart`: the loose ends in this circle are where the cracks really stop.** A join isn't made if it would
 move or trim an end whose tip is in the circle. Every other join is made as before, and no new one is. It
@@ -228,7 +231,8 @@ A program that joined nothing, and reported every end, would keep all of those. 
   length, junctions and number of islands are just what the joins call for. That last comparison is
   skipped where a piece that a join has shifted passes within rounding of another crack.
 - **Near misses.** In those crowds the printed corners and small islands are just those of a plain model,
-  each once and in order. So are the corners in honeycombs. That listing them changes no length, junction,
+  each once and in order. So are the corners in honeycombs, and in crowds with aparts. A gap, a spur or an
+  `apart` in the crack that a corner stops short of never leaves an island lost with no place open. That listing them changes no length, junction,
   join or count of islands is tested by the models above.
 - **Meets.** What a `meet` draws is only tested. In those crowds its lines, and when it's refused for too
   few points, are those of a plain model. Every end, bend and junction outside the circles stays as it was,

@@ -104,7 +104,7 @@ fn measure_network(take traced: Network, snap: Distance, aparts: [Circle]) -> Me
   apart = stopping.tips_in(traced, aparts)
   plan = stopping.plan(traced, snap, apart)
   traced_length = traced.length()
-  close_corners = corners.close_to_a_crack(traced, snap)
+  close_corners = corners.close_to_a_crack(traced, plan, snap)
 
   // A join shifts a crack by rounding, and that mustn't catch an end that's ruled apart.
   network = if plan.joins.is_empty() { traced } else { Network(closed(traced, plan.joins), apart) }
