@@ -1196,3 +1196,31 @@ test "an end that's listed stands for the corner in its reach" with scenarios {
       .contains("Places left open: 0\nPlaces accepted: 1\n")
   })
 }
+
+test "a stroke that overshoots itself by a diagonal pixel is trimmed" with scenarios {
+  input = header + """
+    a,0,-20,0,20
+    a,0,20,20,20
+    a,20,20,20,0
+    a,20,0,0,0
+    a,0,0,-1,1
+
+    """
+  expected = """
+    Crack length: 100.000 mm (101.414 mm as traced)
+    Junctions: 1 (1 with 3 branches)
+    Islands: 1 (400.000000 mm² in all)
+    Joins made: 1
+    Places left open: 0
+
+    Junctions
+      (0, 0): 3 branches
+
+    Islands
+      (0, 0) to (20, 20): 400.000000 mm²
+
+    """
+  with_tool(() => {
+    expect run_command("- --scale 1 --snap 4", input: input) == CommandResult { stdout: expected }
+  })
+}

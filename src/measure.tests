@@ -32,6 +32,16 @@ test "so is one that runs past its start in nearly the same direction" {
   expect found.islands.size == 1 and found.junctions.is_empty() and found.openings.is_empty()
 }
 
+test "two strokes that overshoot onto one pixel make a bend" {
+  found = measure(sketch("a -20,20 0,0 1,0; b 0,-20 0,0 1,0"), 4 * snap)
+  expect found.junctions.is_empty() and found.openings.is_empty() and found.join_count == 1
+}
+
+test "an outline that overshoots its own start, or a pixel that it shares with itself, is reported" {
+  strokes = each("a 0,0 20,0 20,20 0,20 0,0 -1,-1", "a 0,-20 0,20 20,20 20,-1 0,-1 0,0 -1,1")
+  expect measure(sketch(strokes), 4 * snap).openings.map(opening => opening.reason) == [:too_short]
+}
+
 test "a small flake is closed, whether its stroke stops short or runs past its start" {
   found = measure(sketch(each("a 0.1,0 2,0 2,2 0,2 0,0.1", "a -0.3,0 2,0 2,2 0,2 0,-0.3")), snap)
   expect areas(found) == [4.0] and found.junctions.is_empty() and found.openings.is_empty()
