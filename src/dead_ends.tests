@@ -22,15 +22,32 @@ fn run_from(network: Network, tip: Size) -> Run {
   Run { edges, stop }
 }
 
+fn branches_of(network: Network, stroke: Text, node: Size) -> List<Size> {
+  network.nodes[node].edges.filter(edge => network.edges[edge].strokes.has(stroke))
+}
+
+// A stroke goes on through a junction if its branches there pair off. It does so too if it has
+// several, and stops in at most two places, since it's then one line that ends at the tip.
+fn goes_through(network: Network, stroke: Text, junction: Size) -> Bool {
+  var linked = graph.UnionFind.new(), stops = List<Size>()
+  for id in 0..network.nodes.size {
+    branches = branches_of(network, stroke, id)
+    for edge in branches { _ = linked.union(branches[0], edge) }
+    if branches is [only] { stops.push(only) }
+  }
+
+  (pieces, here) = (linked.labels(network.edges.size), branches_of(network, stroke, junction))
+  here.size % 2 == 0
+    or (here.size > 1 and stops.count(edge => pieces[edge] == pieces[here[0]]) <= 2)
+}
+
 // Returns the edges that are linked to a spur's root, no farther from its tip than the root or the
 // snapping distance. There are none if the run isn't a spur.
 fn around_root(network: Network, tip: Size, run: Run) -> List<Size> {
   last = run.edges[run.edges.size - 1]
-  same_stroke = network.nodes[run.stop].edges.count(edge => {
-    network.edges[edge].strokes.any(stroke => network.edges[last].strokes.has(stroke))
-  })
-
-  if same_stroke == 2 { return [] }  // The stroke goes on through the junction.
+  if network.edges[last].strokes.any(stroke => goes_through(network, stroke, run.stop)) {
+    return []
+  }
 
   center = network.point(tip)
   limit = max(center.squared_distance(network.point(run.stop)), i128(snap) * snap)

@@ -571,6 +571,72 @@ test "400 cracks in whole pixels still join the crack that they stop short of" {
   }
 }
 
+// Returns the pixels that a straight line passes, up to the last but not including it.
+fn Pen.pixels(self, x1: F64, y1: F64, x2: F64, y2: F64) -> List<Point> {
+  (from, to) = (@place(x1, y1), @place(x2, y2))
+  run = from.offset_to(to)
+  count = max(run.x.abs(), run.y.abs()).ceil_div(steps_per_unit)
+  List.filled_by(count, i => {
+    (x, y) = (from.x + run.x * i / count, from.y + run.y * i / count)
+    at((F64(x) / 1e6).round(), (F64(y) / 1e6).round())
+  })
+}
+
+// Draws a P in one stroke, pixel by pixel, which may have no stem. It runs on past its own line.
+fn overshot_loop(seed: u64) -> List<Point> {
+  var pen = Pen(seed)
+  (stem, slant) = (if pen.rng.chance(0.3) { 0.0 } else { -20.0 }, pen.between(-0.6, 0.6))
+  past = pen.between(2, 4)
+  var points = pen.pixels(0, stem, 0, 30)
+    + pen.pixels(0, 30, 20, 30)
+    + pen.pixels(20, 30, 20, 20.0 * slant)
+    + pen.pixels(20, 20.0 * slant, 0, 0)
+    + pen.pixels(0, 0, -past, -past * slant)
+  points.dedup()
+  points
+}
+
+test "a loop in pixels that overshoots itself is trimmed or reported" (seed: u64) {
+  set_time_limit(120s)
+  for i in 0..10 {
+    var pen = Pen(0)
+    points = overshot_loop(seed +% u64(i))
+    pen.polyline("a", points)
+    (network, tip) = (Network(Tracing(pen.traced)), points[points.size - 1])
+    plan = snapping.plan(network, 4 * snap)
+    is_loose = network.nodes.any(node => node.point == tip and node.edges.size == 1)
+    is_joined = plan.joins.any(join => join.meeting.tails.any(tail => tail.tip == tip))
+    is_listed = plan.openings.any(opening => opening.ends.any(end => end.tip == tip))
+    expect is_joined or is_listed or not is_loose
+  }
+}
+
+test "a stroke that crosses itself is trimmed as two would be, whichever way it overshoots" (
+  seed: u64,
+) {
+  var pen = Pen(seed)
+  (angle, past) = (pen.between(-70, 70).to_radians(), pen.between(0.05, 0.9))
+  tip = (-past * angle.cos(), past * angle.sin())
+  outline = [
+    (0.0, -9.0),
+    (0.0, 0.0),
+    (pen.between(-2, 2), 9.0),
+    (9.0, 9.0),
+    (9.0, 0.0),
+    (0.0, 0.0),
+    tip,
+  ]
+  pen.polyline("a", outline.map(((x, y)) => pen.place(x, y)))
+  found = measure(Tracing(pen.traced), snap)
+  expect branches(found) == [3] and found.join_count == 1 and found.openings.is_empty()
+}
+
+test "a spur is left alone, though it has the label of the crack that it starts on" {
+  crack = each("a -9,0 9,0", "a -9,0 0,0 0,-9", "f -9,-9 -9,9 9,9 9,-9; a -9,0 9,0")
+  found = measure(sketch("{crack}; a 0,0 " + each("0.4,0.4", "0.3,0.5", "0.6,0.9")), snap)
+  expect found.length == found.traced_length and found.openings.is_empty()
+}
+
 test "a crack that runs beside another and then turns squarely into it is joined" {
   found = measure(sketch("u -9,0 9,0; a -9,2 0,2 0,0.5"), snap)
   expect found.junctions.map(junction => junction.point) == [at(0, 0)]
