@@ -17,8 +17,8 @@ An end in an `apart` circle wasn't meant to meet anything, and counts as reporte
    branches, within README.md's limit. Ordinary gaps, at Ts, Ys and flakes, still close.
 4. A chain of near neighbors never collapses into one point.
 5. A join that's ambiguous is left open, and the report says where it is. Every loose end with another
-   crack or end in reach is joined or reported, unless it's a spur or a lone speck. So is
-   every end that nearly closes a loop, however small.
+   crack or end in reach is joined or reported, unless it's a true spur or a lone speck. So
+   is every end that nearly closes a loop, however small.
 6. A dead-end crack adds length, and never an island.
 7. No paint is counted twice, even where one island lies inside another.
 8. Closing the gaps changes only the tails of the joined ends. It cuts off no crack, leaves no new
@@ -51,10 +51,14 @@ An end in an `apart` circle wasn't meant to meet anything, and counts as reporte
 - An overshoot is trimmed only where its stroke goes on through the junction, and only by the
   snapping distance. A longer one is reported if its tip is still in reach of the crack.
 - Where a stroke crosses itself, it goes on by the straightest branch, if just one is straightest and
-  that's within about 27°.
+  that's within about 27°. Otherwise, if it has an even number of branches there, it goes on by the
+  opposite one. Where two strokes share an end and then part, it goes on by the one that turns less.
 - A spur is a crack whose stroke starts on another. Its end is a dead end, and isn't reported, if all
   that's in reach is connected to its root, it's heading away from that or has no direction, and it
   doesn't nearly close a loop.
+- An end whose stroke goes on through the junction is no spur. It's trimmed, or reported if that's in
+  doubt. A stroke may start on its own label, but that's in doubt if it stops in at most two places, and
+  so could be one line, or if it has another junction within the snapping distance.
 - Any other end that's heading away from the cracks in its reach is reported.
 - A crack that lies wholly within the snapping distance of its own end has no direction, and is never
   joined. It's reported if another crack or end is in reach, unless it's a spur. A speck, whose two

@@ -78,7 +78,9 @@ straight to the meeting point, and changes nothing else.
    an end is also side by side with a crack that its own *stays close* to, as described below.
 3. Ends that stop short of another crack, or overshoot it, join it: at its junction if one is in
    reach, and otherwise at its nearest point to their average. If two cracks or junctions compete,
-   they're left open. In an average, an end that overshoots counts as being where it crossed.
+   they're left open. In an average, an end that overshoots counts as being where it crossed. A stroke
+   may overshoot itself too. Where that can't be told from a spur, the end is left open, so give a spur a
+   label of its own.
 4. With no crack to join, two ends at an angle meet at the corner that they're heading for, if it's
    in reach. Any others meet at their average.
 5. A join is left open if it would move an end farther than the snapping distance, or run into or
@@ -221,6 +223,8 @@ A program that joined nothing, and reported every end, would keep all of those. 
 - **Gaps are closed.** Shakily drawn grids get all their junctions and islands, and 400 cracks in whole
   pixels each join the crack that they stop short of. So do Ts, Ys and the corners of triangles. A round flake that's outlined in one stroke is
   closed if it's 1.5 snapping distances across or more, and a smaller one is closed or reported.
+- **Overshoots aren't taken for spurs.** A loop that crosses itself is trimmed at any angle, and one that's
+  drawn pixel by pixel is trimmed or reported.
 - **Parallel cracks stay apart,** whether they're straight and staggered, in whole pixels, or as jagged
   as the limit above allows, with any labels, and with side branches that lead away from the other crack
   or bend in front of its end. So they do wherever they stop on a curve, or near a corner of up to 135°.

@@ -60,9 +60,29 @@ pub fn find(network: Network, snap: Distance) -> List<End> {
 
 fn share_a_stroke(a: [Text], b: [Text]) -> Bool { a.any(stroke => b.has(stroke)) }
 
+fn branches_of(network: Network, stroke: Text, node: Size) -> List<Size> {
+  network.nodes[node].edges.filter(edge => network.edges[edge].strokes.has(stroke))
+}
+
+// A stroke with an even number of branches at a node goes on through it, so this returns the one
+// that lies opposite `edge`. If several of the edge's strokes go on, it takes the least turn.
+fn opposite_edge(network: Network, edge: Size, node: Size) -> Size? {
+  var opposites = List<(F64, Size)>()
+  for stroke in network.edges[edge].strokes {
+    others = branches_of(network, stroke, node).filter(other => other != edge)
+    if others.size % 2 == 0 { continue }
+    arriving = network.leaving(node, edge).reversed().offset()
+    turns = others.map(other => (arriving.angle_to(network.leaving(node, other).offset()), other))
+    opposites.push(turns.sorted_by(((turn, _)) => turn)[others.size / 2])
+  }
+
+  (_, opposite) = try opposites.min_by(((turn, other)) => (turn.abs(), other))
+  opposite
+}
+
 // Returns the edge by which a crack goes on, once it has come along `edge` to `node`. At a junction
-// that's the one from the same stroke. If the stroke crosses itself there, it's the straightest
-// of those that go straight on.
+// that's the one from the same stroke. If there are several, it's the straightest of those that go
+// straight on, or else the opposite one.
 fn next_edge(network: Network, edge: Size, node: Size) -> Size? {
   var choices = network.nodes[node].edges.filter(other => other != edge)
   if choices.size > 1 {
@@ -79,7 +99,7 @@ fn next_edge(network: Network, edge: Size, node: Size) -> Size? {
     choices = turns.filter_map(((other, turn)) => if turn == least { other } else { none })
   }
 
-  if choices is [only] { only } else { none }
+  if choices is [only] { only } else { opposite_edge(network, edge, node) }
 }
 
 // If the walk left its circle, it did so along its last edge.
@@ -211,6 +231,46 @@ fn tail_of(network: Network, node: Size, snap: Distance) -> Tail? {
   Tail { tip, cut, origins, aim, nodes, edges, crossings }
 }
 
+// Returns true if the stroke along an edge stops in more than two places, and so isn't one line.
+fn is_branched(network: Network, stroke: Text, edge: Size) -> Bool {
+  var nodes: List<Size> = [network.edges[edge].from], seen = Set.of(nodes), done = 0, stops = 0
+  while done < nodes.size and stops <= 2 {
+    node = nodes[done]
+    done += 1
+    branches = branches_of(network, stroke, node)
+    if branches.size == 1 { stops += 1 }
+    for branch in branches {
+      next = network.edges[branch].other_end(node)
+      if seen.has(next) { continue }
+      seen.add(next)
+      nodes.push(next)
+    }
+  }
+
+  stops > 2
+}
+
+// A stroke that crosses itself along a shared pixel has a junction at each end of that pixel.
+fn forks_again(network: Network, stroke: Text, junction: Size, snap: Distance) -> Bool {
+  center = network.point(junction)
+  network.index.near(Segment.dot(center), margin: snap).any(edge => {
+    [network.edges[edge].from, network.edges[edge].to].any(node => {
+      node != junction
+        and network.point(node).is_within(snap, center)
+        and branches_of(network, stroke, node).size >= 3
+    })
+  })
+}
+
+// Returns true if an edge's strokes all start at this junction. One that has other branches there
+// may have started on itself, but that's in doubt if it's one line, or may be crossing itself.
+fn starts_at(network: Network, edge: Size, junction: Size, snap: Distance) -> Bool {
+  network.edges[edge].strokes.all(stroke => {
+    branches_of(network, stroke, junction).size == 1
+      or (is_branched(network, stroke, edge) and not forks_again(network, stroke, junction, snap))
+  })
+}
+
 // The stretch from a tip back to its first junction. That's its root, if the stroke starts there.
 pub data Stem { edges: List<Size>, root: Size? }
 
@@ -218,7 +278,8 @@ pub fn stem(network: Network, tip: Size, snap: Distance) -> Stem {
   Walk { nodes, edges, .. } = walk_back(network, tip, look_back * snap)
   at = nodes.find_where(node => network.nodes[node].is_junction())
     else return Stem { edges, root: none }
-  Stem { edges: edges[..at], root: if at == edges.size { nodes[at] } else { none } }
+  is_root = at == edges.size and starts_at(network, edges[at - 1], nodes[at], snap)
+  Stem { edges: edges[..at], root: if is_root { nodes[at] } else { none } }
 }
 
 // Returns the edges that a tail's own crack comes along, for as long as each leads farther from the

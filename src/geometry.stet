@@ -114,6 +114,9 @@ pub fn Offset.is_aligned_with(self, other: Offset) -> Bool { 2 * @cross(other).a
 // Returns the slope of the angle between two offsets that point the same way.
 pub fn Offset.turn_to(self, other: Offset) -> F64 { F64(@cross(other).abs()) / F64(@dot(other)) }
 
+// Returns the angle in radians, from -π to π, by which `other` turns left from this offset.
+pub fn Offset.angle_to(self, other: Offset) -> F64 { F64(@cross(other)).atan2(F64(@dot(other))) }
+
 // Returns the last grid point of the segment that's inside a circle, in which it starts.
 pub fn Segment.last_point_within(self, radius: Distance, center: Point) -> Point {
   require @from.is_within(radius, center), not @to.is_within(radius, center)

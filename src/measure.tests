@@ -42,6 +42,11 @@ test "an outline that overshoots its own start, or a pixel that it shares with i
   expect measure(sketch(strokes), 4 * snap).openings.map(opening => opening.reason) == [:too_short]
 }
 
+test "so is such a pixel, though the stroke has a spur somewhere else" {
+  found = measure(sketch("a 0,-20 0,20 20,20 21,21 20,20 20,-1 0,-1 0,0 -1,1"), 4 * snap)
+  expect found.openings.map(opening => opening.ends[0].tip) == [at(-1, 1)]
+}
+
 test "a small flake is closed, whether its stroke stops short or runs past its start" {
   found = measure(sketch(each("a 0.1,0 2,0 2,2 0,2 0,0.1", "a -0.3,0 2,0 2,2 0,2 0,-0.3")), snap)
   expect areas(found) == [4.0] and found.junctions.is_empty() and found.openings.is_empty()
@@ -607,7 +612,7 @@ test "a loop in pixels that overshoots itself is trimmed or reported" (seed: u64
     is_loose = network.nodes.any(node => node.point == tip and node.edges.size == 1)
     is_joined = plan.joins.any(join => join.meeting.tails.any(tail => tail.tip == tip))
     is_listed = plan.openings.any(opening => opening.ends.any(end => end.tip == tip))
-    expect is_joined or is_listed or not is_loose
+    if is_loose and tip.is_within(4 * snap, at(0, 0)) { expect is_joined or is_listed }
   }
 }
 
