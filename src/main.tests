@@ -1224,3 +1224,26 @@ test "a stroke that overshoots itself by a diagonal pixel is trimmed" with scena
     expect run_command("- --scale 1 --snap 4", input: input) == CommandResult { stdout: expected }
   })
 }
+
+test "an option that takes a value is refused if it's given twice" with scenarios {
+  (name, again) = each(
+    ("--rulings", "--rulings b.csv"),
+    ("--rulings", "--rulings=a.csv"),
+    ("--scale", "--scale 2"),
+    ("--snap", "--snap 1"),
+  )
+  with_tool(() => {
+    write_file("t.csv", frame + "a,10,0,10,9.5\n")
+    write_file("a.csv", "ruling,x,y,radius\napart,10,9.5,0.2\n")
+    write_file("b.csv", "ruling,x,y,radius\naccept,0,0,1\n")
+    outcome = run_command("t.csv --scale 1 --snap 1 --rulings a.csv {again}")
+    expect outcome.exit_code == 2 and outcome.stdout == "" and outcome.stderr.contains(name)
+  })
+}
+
+test "a flag may be given twice" with scenarios {
+  with_tool(() => {
+    expect run_command("- --scale 1 --snap 1 --worksheet --worksheet", input: header)
+      == CommandResult { stdout: "ruling,x,y,radius,reason\n" }
+  })
+}
