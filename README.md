@@ -38,6 +38,8 @@ Left open
 - `--rulings` names a file of your own decisions about open places and joins, and `--worksheet` prints one
   to fill in. See [Rulings](#rulings).
 
+An option that takes a value is refused if it's given twice.
+
 Places are given in the tracing's units, and an island by the corners of its bounding box. An island's
 area leaves out any islands inside it. The exit code is 0 even if places were left open, 1 for a bad
 tracing or bad rulings, 2 for a bad option or an unreadable file, and 3 if the report couldn't be written.

@@ -37,7 +37,7 @@ fn read_rulings(file: cli.FileOrDash?) -> Rulings? {
 }
 
 fn main() -> u8 {
-  options = cli.read<Options>("craquelure") catch e { return cli.report(e) }
+  options = cli.read<Options>("craquelure", reject_repeats: true) catch e { return cli.report(e) }
   if options.file.path() is none and options.rulings is some(file) and file.path() is none {
     return cli.report(cli.invalid("craquelure", "FILE and --rulings can't both be standard input"))
   }
