@@ -1,10 +1,8 @@
 # Notes
 
 ## Open questions
-- An `apart` circle may hold just one of the ends of a join. Should the others be listed? The ticket
-  doesn't say. They are, by rule 5, since nobody has looked at them.
-- `apart` circles may hold every end of an open place. Should that place be counted? The ticket only says
-  that it isn't listed. It counts under "Places accepted", by rule 14.
+- A short stub on a closed outline with the same label may be a true spur, or the outline's overshoot of
+  its own start. The segments are the same either way. Should it be listed? It is, as being in doubt.
 
 ## Rules that must always hold
 With rulings, rules 2 to 10 hold for the tracing as the `meet` rows have corrected it, and an accepted
