@@ -86,7 +86,7 @@ pub fn linked_to(
 // Returns the edges that a join brings together, which are those of its tails and those at its hub.
 pub fn landing(network: Network, join: Join) -> List<Size> {
   var edges = join.meeting.tails.flat_map(tail => tail.edges)
-  edges.append(edges_in_reach(network, join.hub.point, 0))
+  if join.hub.is_on_a_crack() { edges.append(edges_in_reach(network, join.hub.point, 0)) }
   if join.hub.edge is some(edge) { edges.push(edge) }
   edges
 }

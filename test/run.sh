@@ -75,6 +75,17 @@ awk 'BEGIN {
 timeout 60 "$PROGRAM" dense.csv --scale 1 --snap 30000 > report
 grep -qx '  (150000, 0): 3 branches' report
 
+# So it is when each of those points is a corner. The joined end excuses its crack for them all.
+awk 'BEGIN {
+  print "stroke,x1,y1,x2,y2"
+  for (x = 0; x < 300000; x++) print "zig" x "," x "," x % 2 "," x + 1 "," (x + 1) % 2
+  print "stem,150000,100,150000,200000"
+}' > zigzag.csv
+
+timeout 60 "$PROGRAM" zigzag.csv --scale 1 --snap 30000 > report
+grep -qx 'Joins made: 1' report
+grep -qx 'Places left open: 0' report
+
 # A honeycomb that's traced from junction to junction has a corner at each. It's quick even when they're
 # all in reach of each other. Only a flake that lies apart is another crack to them.
 awk 'BEGIN {
