@@ -95,17 +95,17 @@ each other both two and three times that distance from the end, along any of the
 can't show whether such cracks meet, so the end is left open. That doesn't apply to two ends that face
 each other, or to cracks that are connected within four snapping distances of the end, as around a flake.
 
-So **parallel cracks stay apart round a curve, or a corner of up to 135°, if they're no more than the
-snapping distance apart, and run together, unconnected, until they're four times that distance from the
-end.** Past that limit, only their directions keep them apart, and they may be joined without a report.
-That takes in a sharper corner, a zigzag of several corners, a crack that crosses both near the end, and
-a wider pair that comes within reach only by a shake.
+So **parallel cracks stay apart through a turn of up to 135°, on a curve or at a corner, if they're no more
+than the snapping distance apart, and run together, unconnected, until they're four times that distance
+from the end.** Past that limit they may be joined without a report, though most aren't. That takes in a
+sharper turn, a zigzag of several corners, a crack that crosses both near the end, and a wider pair that
+comes within reach only by a shake.
 
 **Shaky and pixel tracings.** Two parallel cracks stay apart, whatever branches they have, if they run side
 by side for three times the snapping distance, don't touch as traced, and each strays less than a third of
-that distance from a straight line. Rounding to whole pixels strays by up to 0.7, so for a tracing in pixels, with
-a shake of 0.4, that takes `--snap 4`. Below that, a shake can look just like a crack that turns to
-meet its neighbor, and may be joined without a report. It's rare: of 8,000 such pairs, 2.6 pixels
+that distance from a straight line. Rounding to whole pixels strays by up to 0.7, so for a tracing in
+pixels, with a shake of 0.4, that takes `--snap 4`. Below that, a shake can look just like a crack that turns
+to meet its neighbor, and may be joined without a report. It's rare: of 8,000 such pairs, 2.6 pixels
 apart, none met at `--snap 2.5` or `3`, and one did at `--snap 2`.
 
 ## Near misses
@@ -223,13 +223,14 @@ With rulings, the rules on ends, joins and islands apply after your meets, and b
 A program that joined nothing, and reported every end, would keep all of those. So the tests matter:
 
 - **Gaps are closed.** Shakily drawn grids get all their junctions and islands, and 400 cracks in whole
-  pixels each join the crack that they stop short of. So do Ts, Ys and the corners of triangles. A round flake that's outlined in one stroke is
-  closed if it's 1.5 snapping distances across or more, and a smaller one is closed or reported.
+  pixels each join the crack that they stop short of. Gaps at Ts, Ys and the corners of triangles are closed.
+  A round flake that's outlined in one stroke is closed if it's 1.5 snapping distances across or more, and a
+  smaller one is closed or reported.
 - **Overshoots aren't taken for spurs.** A loop that crosses itself is trimmed at any angle, and one that's
   drawn pixel by pixel is trimmed or reported.
 - **Parallel cracks stay apart,** whether they're straight and staggered, in whole pixels, or as jagged
   as the limit above allows, with any labels, and with side branches that lead away from the other crack
-  or bend in front of its end. So they do wherever they stop on a curve, or near a corner of up to 135°.
+  or bend in front of its end. So they do wherever they stop near a turn of up to 135°.
   An end also stays off a crack that it runs beside after crossing it.
 - **Crowded tracings** are drawn by the thousand, and compared with two plain models. By one, each loose
   end with anything in reach is joined once, reported once, or a dead end by the rules in NOTES.md. By
@@ -238,8 +239,8 @@ A program that joined nothing, and reported every end, would keep all of those. 
   skipped where a piece that a join has shifted passes within rounding of another crack.
 - **Near misses.** In those crowds the printed corners and small islands are just those of a plain model,
   each once and in order. So are the corners in honeycombs, and in crowds with aparts. A gap, a spur or an
-  `apart` in the crack that a corner stops short of never leaves an island lost with no place open. That listing them changes no length, junction,
-  join or count of islands is tested by the models above.
+  `apart` in the crack that a corner stops short of never leaves an island lost with no place open. That
+  listing them changes no length, junction, join or count of islands is tested by the models above.
 - **Meets.** What a `meet` draws is only tested. In those crowds its lines, and when it's refused for too
   few points, are those of a plain model. Every end, bend and junction outside the circles stays as it was,
   unless two cracks ran within rounding of each other. Overlaps are compared with a check of every pair.
