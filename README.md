@@ -226,8 +226,8 @@ A program that joined nothing, and reported every end, would keep all of those. 
   pixels each join the crack that they stop short of. Gaps at Ts, Ys and the corners of triangles are closed.
   A round flake that's outlined in one stroke is closed if it's 1.5 snapping distances across or more, and a
   smaller one is closed or reported.
-- **Overshoots aren't taken for spurs.** A loop that crosses itself is trimmed at any angle, and one that's
-  drawn pixel by pixel is trimmed or reported.
+- **Overshoots aren't taken for spurs.** A loop that crosses itself is trimmed, even if it turns by 70° as it
+  does so. One that's drawn pixel by pixel is trimmed or reported.
 - **Parallel cracks stay apart,** whether they're straight and staggered, in whole pixels, or as jagged
   as the limit above allows, with any labels, and with side branches that lead away from the other crack
   or bend in front of its end. So they do wherever they stop near a turn of up to 135°.
