@@ -1,12 +1,41 @@
 // These tests run the real main on a simulated machine.
 import server/scenarios { CommandResult, run_command, write_file }
+import ./sketches { as_csv, as_rows, header }
 
-const header = "stroke,x1,y1,x2,y2\n"
+const rulings_header = "ruling,x,y,radius\n"
 
 const panel: Str = embed "../examples/panel.csv"
 const panel_report: Str = embed "../examples/panel.txt"
 
+const frame = "f 0,0 20,0 20,10 0,10 0,0"
+
+// A crack that stops just short of cutting the frame in two.
+const short_divider = "{frame}; a 10,0 10,9.5"
+
+// Two ends that stop short of one point, from opposite sides, and are out of each other's reach.
+const chain = "{frame}; u 0,5 20,5; a 10,0 10,4.3; b 10,10 10,5.7"
+
+// From left to right, these are a chain, a close corner, a small island and an end that heads away.
+const four_places = "u -9,0 9,0; a 0,9 0,0.7; b 0,-9 0,-0.7;"
+  + "v 11,0 29,0; c 15,9 20,0.4; d 25,9 20,0.4;"
+  + "p 31,0 49,0; q 40,-9 40,9; r 31,-8.7 49,9.3;"
+  + "w 51,0 69,0; e 56,-4 60.9,0.9"
+
+// The corner of `c` and `d` is close to `u`, which ends in its reach.
+const end_by_a_corner = "f -9,0 -9,9 9,9 9,0; u -9,0 0.6,0; c -5,9 0,0.4; d 5,9 0,0.4"
+
 fn with_tool(scene: fn()) { scenarios.run(main, autostart: false, scene) }
+
+// Runs the command on a sketch, at a scale of 1.
+fn run_on(strokes: Str, options: Str = "--snap 1") -> CommandResult {
+  run_command("- --scale 1 {options}", input: as_csv(strokes))
+}
+
+// Runs it with a rulings file that has these rows.
+fn run_ruled(strokes: Str, rows: Str, options: Str = "--snap 1") -> CommandResult {
+  write_file("r.csv", rulings_header + rows)
+  run_on(strokes, "--rulings r.csv {options}")
+}
 
 test "the example in the README" with scenarios {
   with_tool(() => {
@@ -16,7 +45,7 @@ test "the example in the README" with scenarios {
 }
 
 test "a file and standard input give the same report" with scenarios {
-  input = header + "a,0,0,4,0\nb,1.5,-1,1.5,1\nc,3,0,3,1\nc,3,1,1.5,1\n"
+  input = as_csv("a 0,0 4,0; b 1.5,-1 1.5,1; c 3,0 3,1 1.5,1")
   expected = """
     Crack length: 4.250 mm (4.250 mm as traced)
     Junctions: 2 (1 with 3 branches, 1 with 4 branches)
@@ -40,15 +69,7 @@ test "a file and standard input give the same report" with scenarios {
 }
 
 test "the report says what was joined, and where ends were left open" with scenarios {
-  input = header + """
-    a,0,0,10,0
-    a,10,0,10,10
-    a,10,10,0,10
-    a,0,10,0,0.4
-    b,3,3,7,3
-    c,3,3.2,7,3.2
-
-    """
+  strokes = "a 0,0 10,0 10,10 0,10 0,0.4; b 3,3 7,3; c 3,3.2 7,3.2"
   expected = """
     Crack length: 96.000 mm (95.200 mm as traced)
     Junctions: 0
@@ -69,21 +90,14 @@ test "the report says what was joined, and where ends were left open" with scena
 
     """
   with_tool(() => {
-    expect run_command("- --scale 2 --snap 1", input: input) == CommandResult { stdout: expected }
+    expect run_command("- --scale 2 --snap 1", input: as_csv(strokes))
+      == CommandResult { stdout: expected }
   })
 }
 
 test "every open place is listed with all its ends, by x and then y" with scenarios {
-  input = header + """
-    a,45,0,40.8,0
-    b,40,5,40,0
-    c,35,0,39.2,0
-    u,-9,20,9,20
-    v,-4,16,0.9,20.9
-    w,-9,0,9,0
-    x,0.9,0.2,7,0.2
-
-    """
+  strokes = "a 45,0 40.8,0; b 40,5 40,0; c 35,0 39.2,0; u -9,20 9,20; v -4,16 0.9,20.9; w -9,0 9,0;"
+    + "x 0.9,0.2 7,0.2"
   expected = """
     Left open
       cracks run side by side:
@@ -99,21 +113,13 @@ test "every open place is listed with all its ends, by x and then y" with scenar
 
     """
   with_tool(() => {
-    report = run_command("- --scale 1 --snap 1", input: input).stdout
+    report = run_on(strokes).stdout
     expect report.contains("Places left open: 4\n") and report.ends_with(expected)
   })
 }
 
 test "two strokes that end together, just short of a crack, are reported" with scenarios {
-  input = header + """
-    f,0,0,20,0
-    f,20,0,20,10
-    f,20,10,0,10
-    f,0,10,0,0
-    a,5,10,10,0.4
-    b,15,10,10,0.4
-
-    """
+  strokes = "{frame}; a 5,10 10,0.4; b 15,10 10,0.4"
   expected = """
     Crack length: 81.648 mm (81.648 mm as traced)
     Junctions: 2 (2 with 3 branches)
@@ -134,20 +140,11 @@ test "two strokes that end together, just short of a crack, are reported" with s
         (10, 0.4): end of a and b
 
     """
-  with_tool(() => {
-    expect run_command("- --scale 1 --snap 1", input: input) == CommandResult { stdout: expected }
-  })
+  with_tool(() => { expect run_on(strokes) == CommandResult { stdout: expected } })
 }
 
 test "two corners that nearly touch are a place each" with scenarios {
-  input = header + """
-    b,-9,9,0,0.5
-    a,9,9,0,0.5
-    e,-9,-9,0,-0.5
-    d,9,-9,0,-0.5
-    c,0,-9,0,-0.5
-
-    """
+  strokes = "b -9,9 0,0.5; a 9,9 0,0.5; e -9,-9 0,-0.5; d 9,-9 0,-0.5; c 0,-9 0,-0.5"
   expected = """
     Crack length: 58.018 mm (58.018 mm as traced)
     Junctions: 1 (1 with 3 branches)
@@ -165,28 +162,13 @@ test "two corners that nearly touch are a place each" with scenarios {
         (0, 0.5): end of a and b
 
     """
-  with_tool(() => {
-    expect run_command("- --scale 1 --snap 1", input: input) == CommandResult { stdout: expected }
-  })
+  with_tool(() => { expect run_on(strokes) == CommandResult { stdout: expected } })
 }
 
 test "a bend in one stroke, a straight seam, a far crack and a loose end make no place"
     with scenarios {
-  input = header + """
-    u,-9,0,60,0
-    v,-5,9,0,0.4
-    v,0,0.4,5,9
-    a,10,9,14,0.6
-    a,14,0.6,20,0.6
-    b,20,0.6,26,0.6
-    b,26,0.6,30,9
-    c,35,9,40,1.01
-    d,45,9,40,1.01
-    e,-9,29,0,20
-    f,9,29,0,20
-    g,0,11,0,19.5
-
-    """
+  strokes = "u -9,0 60,0; v -5,9 0,0.4 5,9; a 10,9 14,0.6 20,0.6; b 20,0.6 26,0.6 30,9;"
+    + "c 35,9 40,1.01; d 45,9 40,1.01; e -9,29 0,20; f 9,29 0,20; g 0,11 0,19.5"
   expected = """
     Crack length: 172.810 mm (172.310 mm as traced)
     Junctions: 1 (1 with 3 branches)
@@ -198,18 +180,11 @@ test "a bend in one stroke, a straight seam, a far crack and a loose end make no
       (0, 20): 3 branches
 
     """
-  with_tool(() => {
-    expect run_command("- --scale 1 --snap 1", input: input) == CommandResult { stdout: expected }
-  })
+  with_tool(() => { expect run_on(strokes) == CommandResult { stdout: expected } })
 }
 
 test "the sliver between three cracks through one point is reported" with scenarios {
-  input = header + """
-    a,-9,0,9,0
-    b,0,-9,0,9
-    c,-9,-8.7,9,9.3
-
-    """
+  strokes = "a -9,0 9,0; b 0,-9 0,9; c -9,-8.7 9,9.3"
   expected = """
     Crack length: 61.456 mm (61.456 mm as traced)
     Junctions: 3 (3 with 4 branches)
@@ -230,29 +205,13 @@ test "the sliver between three cracks through one point is reported" with scenar
         (-0.3, 0) to (0, 0.3): 0.045000 mm²
 
     """
-  with_tool(() => {
-    expect run_command("- --scale 1 --snap 1", input: input) == CommandResult { stdout: expected }
-  })
+  with_tool(() => { expect run_on(strokes) == CommandResult { stdout: expected } })
 }
 
 test "small islands go by the units of the tracing, and are sorted with the other places"
     with scenarios {
-  input = header + """
-    u,0,0,20,0
-    a,6,9.5,10,-0.5
-    b,14,9.5,10,-0.5
-    p,0,20,1,20
-    p,1,20,1,21
-    p,1,21,0,21
-    p,0,21,0,20
-    q,20,20,21,20
-    q,21,20,21,21.01
-    q,21,21.01,20,21.01
-    q,20,21.01,20,20
-    s,5,30,15,30
-    t,5,30.4,15,30.4
-
-    """
+  strokes = "u 0,0 20,0; a 6,9.5 10,-0.5; b 14,9.5 10,-0.5; p 0,20 1,20 1,21 0,21 0,20;"
+    + "q 20,20 21,20 21,21.01 20,21.01 20,20; s 5,30 15,30; t 5,30.4 15,30.4"
   expected = """
     Crack length: 695.607 mm (695.607 mm as traced)
     Junctions: 2 (2 with 4 branches)
@@ -283,20 +242,13 @@ test "small islands go by the units of the tracing, and are sorted with the othe
 
     """
   with_tool(() => {
-    expect run_command("- --scale 10 --snap 1", input: input) == CommandResult { stdout: expected }
+    expect run_command("- --scale 10 --snap 1", input: as_csv(strokes))
+      == CommandResult { stdout: expected }
   })
 }
 
 test "with no snapping distance, no corner and no island is reported" with scenarios {
-  input = header + """
-    a,-9,0,9,0
-    b,0,-9,0,9
-    c,-9,-8.7,9,9.3
-    u,20,0,40,0
-    d,25,10,30,0.4
-    e,35,10,30,0.4
-
-    """
+  strokes = "a -9,0 9,0; b 0,-9 0,9; c -9,-8.7 9,9.3; u 20,0 40,0; d 25,10 30,0.4; e 35,10 30,0.4"
   expected = """
     Crack length: 103.104 mm (103.104 mm as traced)
     Junctions: 3 (3 with 4 branches)
@@ -314,17 +266,12 @@ test "with no snapping distance, no corner and no island is reported" with scena
 
     """
   with_tool(() => {
-    expect run_command("- --scale 1 --snap 0", input: input) == CommandResult { stdout: expected }
+    expect run_on(strokes, "--snap 0") == CommandResult { stdout: expected }
   })
 }
 
 test "an end stays off a crack that it crossed, and now runs beside" with scenarios {
-  input = header + """
-    u,-9,0,9,0
-    a,-8,-3,-0.8,0.6
-    a,-0.8,0.6,0,0.1
-
-    """
+  strokes = "u -9,0 9,0; a -8,-3 -0.8,0.6 0,0.1"
   expected = """
     Crack length: 26.993 mm (26.993 mm as traced)
     Junctions: 1 (1 with 4 branches)
@@ -340,19 +287,11 @@ test "an end stays off a crack that it crossed, and now runs beside" with scenar
         (0, 0.1): end of a
 
     """
-  with_tool(() => {
-    expect run_command("- --scale 1 --snap 1", input: input) == CommandResult { stdout: expected }
-  })
+  with_tool(() => { expect run_on(strokes) == CommandResult { stdout: expected } })
 }
 
 test "two ends that are drawing apart stay open" with scenarios {
-  input = header + """
-    a,0,-9,0,0
-    a,0,0,1.6,0.5
-    b,0,9,0,0
-    b,0,0,1.3,-0.3
-
-    """
+  strokes = "a 0,-9 0,0 1.6,0.5; b 0,9 0,0 1.3,-0.3"
   expected = """
     Crack length: 21.010 mm (21.010 mm as traced)
     Junctions: 1 (1 with 4 branches)
@@ -369,9 +308,7 @@ test "two ends that are drawing apart stay open" with scenarios {
         (1.6, 0.5): end of a
 
     """
-  with_tool(() => {
-    expect run_command("- --scale 1 --snap 1", input: input) == CommandResult { stdout: expected }
-  })
+  with_tool(() => { expect run_on(strokes) == CommandResult { stdout: expected } })
 }
 
 test "a label can't break the report's lines or control the terminal" with scenarios {
@@ -430,20 +367,6 @@ test "a missing or impossible snapping distance exits with 2" with scenarios {
 }
 
 test "the worksheet has a circle and a reason for each open place" with scenarios {
-  input = header + """
-    u,-9,0,9,0
-    a,0,9,0,0.7
-    b,0,-9,0,-0.7
-    v,11,0,29,0
-    c,15,9,20,0.4
-    d,25,9,20,0.4
-    p,31,0,49,0
-    q,40,-9,40,9
-    r,31,-8.7,49,9.3
-    w,51,0,69,0
-    e,56,-4,60.9,0.9
-
-    """
   expected = """
     ruling,x,y,radius,reason
     ,0,0,1.7,a chain of near neighbors
@@ -453,8 +376,7 @@ test "the worksheet has a circle and a reason for each open place" with scenario
 
     """
   with_tool(() => {
-    expect run_command("- --scale 1 --snap 1 --worksheet", input: input)
-      == CommandResult { stdout: expected }
+    expect run_on(four_places, "--snap 1 --worksheet") == CommandResult { stdout: expected }
   })
 }
 
@@ -466,21 +388,7 @@ test "with no place open, the worksheet is just its header" with scenarios {
 }
 
 test "a meet gathers a chain into one junction" with scenarios {
-  input = header + """
-    f,0,0,20,0
-    f,20,0,20,10
-    f,20,10,0,10
-    f,0,10,0,0
-    u,0,5,20,5
-    a,10,0,10,4.3
-    b,10,10,10,5.7
-
-    """
-  rulings = """
-    ruling,x,y,radius
-    meet,10,5,1.7
-
-    """
+  rows = "meet,10,5,1.7\n"
   expected = """
     Crack length: 90.000 mm (88.600 mm as traced)
     Junctions: 5 (4 with 3 branches, 1 with 4 branches)
@@ -505,23 +413,13 @@ test "a meet gathers a chain into one junction" with scenarios {
 
     """
   with_tool(() => {
-    write_file("r.csv", rulings)
-    expect run_command("- --scale 1 --snap 1 --rulings r.csv", input: input)
-      == CommandResult { stdout: expected }
+    expect run_ruled(chain, rows) == CommandResult { stdout: expected }
   })
 }
 
 test "meets gather a sliver and a corner, and only the snapping counts as joins" with scenarios {
-  input = header + """
-    a,-9,0,9,0
-    b,0,-9,0,9
-    c,-9,-8,8,9
-    v,20,0,40,0
-    d,24,11,30,3
-    e,36,11,30,3
-    g,38,9,38,0.5
-
-    """
+  strokes = "a -9,0 9,0; b 0,-9 0,9; c -9,-8 8,9; v 20,0 40,0; d 24,11 30,3; e 36,11 30,3;"
+    + "g 38,9 38,0.5"
   rulings = """
     x,y,radius,note,ruling
     30,0,3,\"seen in raking light, twice\",meet
@@ -547,30 +445,14 @@ test "meets gather a sliver and a corner, and only the snapping counts as joins"
     """
   with_tool(() => {
     write_file("r.csv", rulings)
-    expect run_command("- --scale 0.5 --snap 1 --rulings r.csv", input: input)
+    expect run_command("- --scale 0.5 --snap 1 --rulings r.csv", input: as_csv(strokes))
       == CommandResult { stdout: expected }
   })
 }
 
 test "a place is accepted if one circle holds all of it, and is counted once" with scenarios {
-  input = header + """
-    border,0.3,0,40,0
-    border,40,0,40,20
-    border,40,20,0,20
-    border,0,20,0,0.4
-    divider,20,0.5,20,20.6
-    flake,5,5,15,5
-    flake,15,5,10,15
-    flake,10,15,5,5
-    twin-1,25,10,35,10
-    twin-2,25,10.4,35,10.4
-    chip,30,15,31,15
-    chip,31,15,30,16
-    chip,30,16,30,15
-
-    """
-  rulings = """
-    ruling,x,y,radius
+  input = panel + as_rows("chip 30,15 31,15 30,16 30,15")
+  rows = """
     accept,25,10.2,0.2
     accept,35,10,0.3
     accept,35,10.4,0.3
@@ -605,28 +487,15 @@ test "a place is accepted if one circle holds all of it, and is counted once" wi
 
     """
   with_tool(() => {
-    write_file("r.csv", rulings)
+    write_file("r.csv", rulings_header + rows)
     expect run_command("- --scale 0.5 --snap 1 --rulings r.csv", input: input)
       == CommandResult { stdout: expected }
   })
 }
 
 test "meets are drawn with no snapping distance too" with scenarios {
-  input = header + """
-    a,0,3,16,3
-    b,0,-3,16,-3
-    c,25,0,40,0
-    u,50,0,70,0
-    d,60,9,60,3
-    s,19,1,21,1
-
-    """
-  rulings = """
-    ruling,x,y,radius
-    meet,20,0,5
-    meet,60,2,2
-
-    """
+  strokes = "a 0,3 16,3; b 0,-3 16,-3; c 25,0 40,0; u 50,0 70,0; d 60,9 60,3; s 19,1 21,1"
+  rows = "meet,20,0,5\nmeet,60,2,2\n"
   expected = """
     Crack length: 91.000 mm (75.000 mm as traced)
     Junctions: 2 (2 with 3 branches)
@@ -642,34 +511,12 @@ test "meets are drawn with no snapping distance too" with scenarios {
 
     """
   with_tool(() => {
-    write_file("r.csv", rulings)
-    expect run_command("- --scale 1 --snap 0 --rulings r.csv", input: input)
-      == CommandResult { stdout: expected }
+    expect run_ruled(strokes, rows, "--snap 0") == CommandResult { stdout: expected }
   })
 }
 
 test "the worksheet leaves out the places that the rulings have settled" with scenarios {
-  input = header + """
-    u,-9,0,9,0
-    a,0,9,0,0.7
-    b,0,-9,0,-0.7
-    v,11,0,29,0
-    c,15,9,20,0.4
-    d,25,9,20,0.4
-    p,31,0,49,0
-    q,40,-9,40,9
-    r,31,-8.7,49,9.3
-    w,51,0,69,0
-    e,56,-4,60.9,0.9
-
-    """
-  rulings = """
-    ruling,x,y,radius
-    meet,0,0,1.7
-    accept,39.85,0.15,1.212133
-    accept,0,0,3
-
-    """
+  rows = "meet,0,0,1.7\naccept,39.85,0.15,1.212133\naccept,0,0,3\n"
   expected = """
     ruling,x,y,radius,reason
     ,20,0.4,1,a corner is close to another crack
@@ -677,22 +524,10 @@ test "the worksheet leaves out the places that the rulings have settled" with sc
 
     """
   with_tool(() => {
-    write_file("r.csv", rulings)
-    expect run_command("- --scale 1 --snap 1 --rulings r.csv --worksheet", input: input)
+    expect run_ruled(four_places, rows, "--snap 1 --worksheet")
       == CommandResult { stdout: expected }
   })
 }
-
-const chain = header + """
-  f,0,0,20,0
-  f,20,0,20,10
-  f,20,10,0,10
-  f,0,10,0,0
-  u,0,5,20,5
-  a,10,0,10,4.3
-  b,10,10,10,5.7
-
-  """
 
 test "bad rulings exit with 1 and give their lines, and nothing is printed" with scenarios {
   (rows, message) = each(
@@ -710,15 +545,14 @@ test "bad rulings exit with 1 and give their lines, and nothing is printed" with
   )
   output = each("", "--worksheet")
   with_tool(() => {
-    write_file("r.csv", "ruling,x,y,radius\n{rows}")
-    expect run_command("- --scale 1 --snap 1 --rulings r.csv {output}", input: chain)
+    expect run_ruled(chain, rows, "--snap 1 {output}")
       == CommandResult { exit_code: 1, stderr: "craquelure: bad rulings: {message}\n" }
   })
 }
 
 test "a missing rulings file exits with 2" with scenarios {
   with_tool(() => {
-    expect run_command("- --scale 1 --snap 1 --rulings r.csv", input: chain) == CommandResult {
+    expect run_on(chain, "--snap 1 --rulings r.csv") == CommandResult {
       exit_code: 2,
       stderr: "craquelure: can't read the rulings: \"r.csv\": no such file or folder\n",
     }
@@ -737,20 +571,12 @@ test "a worksheet that isn't filled in only adds two lines to the summary" with 
 
 test "the tracing and the rulings can't both come from standard input" with scenarios {
   with_tool(() => {
-    outcome = run_command("- --scale 1 --snap 1 --rulings -", input: chain)
+    outcome = run_on(chain, "--snap 1 --rulings -")
     expect outcome.exit_code == 2 and outcome.stdout == "" and outcome.stderr.contains("--rulings")
   })
 }
 
-const frame = header + "f,0,0,20,0\nf,20,0,20,10\nf,20,10,0,10\nf,0,10,0,0\n"
-
-fn run_ruled(input: Str, rows: Str, options: Str = "--snap 1") -> CommandResult {
-  write_file("r.csv", "ruling,x,y,radius\n{rows}")
-  run_command("- --scale 1 --rulings r.csv {options}", input: input)
-}
-
 test "an apart keeps a crack from cutting an island in two" with scenarios {
-  input = frame + "a,10,0,10,9.5\n"
   rows = "apart,10,9.5,0.2\n"
   expected = """
     Crack length: 69.500 mm (69.500 mm as traced)
@@ -770,12 +596,12 @@ test "an apart keeps a crack from cutting an island in two" with scenarios {
 
     """
   with_tool(() => {
-    expect run_ruled(input, rows) == CommandResult { stdout: expected }
+    expect run_ruled(short_divider, rows) == CommandResult { stdout: expected }
   })
 }
 
 test "an apart goes by an end's tip, and its rim counts" with scenarios {
-  input = frame + "a,5,0,5,9.5\nb,10,0,10,9.5\nc,16,0,16,9.5\n"
+  strokes = "{frame}; a 5,0 5,9.5; b 10,0 10,9.5; c 16,0 16,9.5"
   rows = "apart,5.3,9.1,0.5\napart,10,10,0.4\napart,16,9,0.4\n"
   expected = """
     Crack length: 89.500 mm (88.500 mm as traced)
@@ -801,12 +627,12 @@ test "an apart goes by an end's tip, and its rim counts" with scenarios {
 
     """
   with_tool(() => {
-    expect run_ruled(input, rows) == CommandResult { stdout: expected }
+    expect run_ruled(strokes, rows) == CommandResult { stdout: expected }
   })
 }
 
 test "an overshoot in two apart circles isn't trimmed, and counts once" with scenarios {
-  input = frame + "a,8,-0.4,8,10.6\n"
+  strokes = "{frame}; a 8,-0.4 8,10.6"
   rows = "apart,8,10.6,1\napart,8,11,2\n"
   expected = """
     Crack length: 70.600 mm (71.000 mm as traced)
@@ -828,19 +654,12 @@ test "an overshoot in two apart circles isn't trimmed, and counts once" with sce
 
     """
   with_tool(() => {
-    expect run_ruled(input, rows) == CommandResult { stdout: expected }
+    expect run_ruled(strokes, rows) == CommandResult { stdout: expected }
   })
 }
 
 test "a join with both its ends ruled apart counts once" with scenarios {
-  input = header + """
-    k,5.3,0,10,0
-    k,10,0,10,10
-    k,10,10,0,10
-    k,0,10,0,0
-    k,0,0,4.7,0
-
-    """
+  strokes = "k 5.3,0 10,0 10,10 0,10 0,0 4.7,0"
   rows = "apart,4.7,0,0.1\napart,5.3,0,0.1\n"
   expected = """
     Crack length: 39.400 mm (39.400 mm as traced)
@@ -854,20 +673,12 @@ test "a join with both its ends ruled apart counts once" with scenarios {
 
     """
   with_tool(() => {
-    expect run_ruled(input, rows) == CommandResult { stdout: expected }
+    expect run_ruled(strokes, rows) == CommandResult { stdout: expected }
   })
 }
 
 test "an apart goes by the tracing as the meets have corrected it" with scenarios {
-  input = frame + """
-    u,0,5,20,5
-    a,10,0,10,4.3
-    b,10,10,10,5.7
-    c,5,0,5,4.5
-    p,13,2,18,2
-    q,13,2.4,18,2.4
-
-    """
+  strokes = "{chain}; c 5,0 5,4.5; p 13,2 18,2; q 13,2.4 18,2.4"
   rows = "apart,10,5,1\nmeet,10,5,1.7\naccept,13,2.2,1.2\napart,5,4.5,1\n"
   expected = """
     Crack length: 104.500 mm (103.100 mm as traced)
@@ -900,21 +711,13 @@ test "an apart goes by the tracing as the meets have corrected it" with scenario
 
     """
   with_tool(() => {
-    expect run_ruled(input, rows) == CommandResult { stdout: expected }
+    expect run_ruled(strokes, rows) == CommandResult { stdout: expected }
   })
 }
 
 test "corners and small islands stay on the worksheet, though an apart holds them" with scenarios {
-  input = header + """
-    v,11,0,29,0
-    c,15,9,20,0.4
-    d,25,9,20,0.4
-    g,27,9,27,0.5
-    p,31,0,49,0
-    q,40,-9,40,9
-    r,31,-8.7,49,9.3
-
-    """
+  strokes = "v 11,0 29,0; c 15,9 20,0.4; d 25,9 20,0.4; g 27,9 27,0.5; p 31,0 49,0; q 40,-9 40,9;"
+    + "r 31,-8.7 49,9.3"
   rows = "apart,20,0.4,1\napart,27,0.5,1\napart,39.85,0.15,2\n"
   expected = """
     ruling,x,y,radius,reason
@@ -923,12 +726,11 @@ test "corners and small islands stay on the worksheet, though an apart holds the
 
     """
   with_tool(() => {
-    expect run_ruled(input, rows, "--snap 1 --worksheet") == CommandResult { stdout: expected }
+    expect run_ruled(strokes, rows, "--snap 1 --worksheet") == CommandResult { stdout: expected }
   })
 }
 
 test "the stopped joins are counted even if there are none" with scenarios {
-  input = frame + "a,10,0,10,9.5\n"
   rows = "apart,10,9.5,0.2\n"
   expected = """
     Crack length: 69.500 mm (69.500 mm as traced)
@@ -948,22 +750,21 @@ test "the stopped joins are counted even if there are none" with scenarios {
 
     """
   with_tool(() => {
-    expect run_ruled(input, rows, "--snap 0") == CommandResult { stdout: expected }
+    expect run_ruled(short_divider, rows, "--snap 0") == CommandResult { stdout: expected }
   })
 }
 
 test "an apart with a bad radius is refused" with scenarios {
-  input = frame + "a,10,0,10,9.5\n"
   rows = "apart,10,9.5,0.2\napart,10,9.5,0\n"
   message = "radius: must be above 0, once rounded, and at most 3000000, on line 3"
   with_tool(() => {
-    expect run_ruled(input, rows)
+    expect run_ruled(short_divider, rows)
       == CommandResult { exit_code: 1, stderr: "craquelure: bad rulings: {message}\n" }
   })
 }
 
 test "the other end of a stopped join is listed, until it's accepted" with scenarios {
-  input = header + "a,-5,0,-0.3,0\nb,0.3,0,5,0\n"
+  strokes = "a -5,0 -0.3,0; b 0.3,0 5,0"
   rows = "apart,-0.3,0,0.1\n"
   expected = """
     Crack length: 9.400 mm (9.400 mm as traced)
@@ -981,16 +782,16 @@ test "the other end of a stopped join is listed, until it's accepted" with scena
 
     """
   with_tool(() => {
-    expect run_ruled(input, rows) == CommandResult { stdout: expected }
-    expect run_ruled(input, rows, "--snap 1 --worksheet").stdout
+    expect run_ruled(strokes, rows) == CommandResult { stdout: expected }
+    expect run_ruled(strokes, rows, "--snap 1 --worksheet").stdout
       == "ruling,x,y,radius,reason\n,0.3,0,1,its join was stopped by an apart ruling\n"
-    expect run_ruled(input, "{rows}accept,0.3,0,0.1\n").stdout
+    expect run_ruled(strokes, "{rows}accept,0.3,0,0.1\n").stdout
       .ends_with("Places left open: 0\nPlaces accepted: 1\n")
   })
 }
 
 test "a place whose ends are all ruled apart counts as accepted, once" with scenarios {
-  input = header + "p,0,0,9,0\nq,0,0.4,9,0.4\n"
+  strokes = "p 0,0 9,0; q 0,0.4 9,0.4"
   rows = "apart,0,0,0.1\napart,0,0.4,0.1\napart,9,0,0.1\n" + each("", "accept,0,0,1\n")
   expected = """
     Joins stopped: 0
@@ -1003,18 +804,11 @@ test "a place whose ends are all ruled apart counts as accepted, once" with scen
         (9, 0.4): end of q
 
     """
-  with_tool(() => { expect run_ruled(input, rows).stdout.ends_with(expected) })
+  with_tool(() => { expect run_ruled(strokes, rows).stdout.ends_with(expected) })
 }
 
 test "parallel cracks that turn a corner together stay open" with scenarios {
-  input = header + """
-    a,3,-40,3,3
-    a,3,3,-5,3
-    b,0,-40,0,0
-    b,0,0,-3,0
-    floor,0,-40,3,-40
-
-    """
+  strokes = "a 3,-40 3,3 -5,3; b 0,-40 0,0 -3,0; floor 0,-40 3,-40"
   expected = """
     Crack length: 97.000 mm (97.000 mm as traced)
     Junctions: 0
@@ -1029,19 +823,12 @@ test "parallel cracks that turn a corner together stay open" with scenarios {
 
     """
   with_tool(() => {
-    expect run_command("- --scale 1 --snap 4", input: input) == CommandResult { stdout: expected }
+    expect run_on(strokes, "--snap 4") == CommandResult { stdout: expected }
   })
 }
 
 test "so they do where one of them goes on" with scenarios {
-  input = header + """
-    a,3,-40,3,4
-    a,3,4,-3,2.5
-    b,0,-40,0,0
-    b,0,0,-40,-10
-    floor,0,-40,3,-40
-
-    """
+  strokes = "a 3,-40 3,4 -3,2.5; b 0,-40 0,0 -40,-10; floor 0,-40 3,-40"
   expected = """
     Crack length: 134.416 mm (134.416 mm as traced)
     Junctions: 0
@@ -1055,19 +842,12 @@ test "so they do where one of them goes on" with scenarios {
 
     """
   with_tool(() => {
-    expect run_command("- --scale 1 --snap 4", input: input) == CommandResult { stdout: expected }
+    expect run_on(strokes, "--snap 4") == CommandResult { stdout: expected }
   })
 }
 
 test "an end stays off the crack beside it, though a bent branch passes in front" with scenarios {
-  input = header + """
-    a,0,-20,0,0
-    b,3,-20,3,20
-    x,3,2,0,2
-    x,0,2,-20,-18
-    floor,0,-20,3,-20
-
-    """
+  strokes = "a 0,-20 0,0; b 3,-20 3,20; x 3,2 0,2 -20,-18; floor 0,-20 3,-20"
   expected = """
     Crack length: 94.284 mm (94.284 mm as traced)
     Junctions: 1 (1 with 3 branches)
@@ -1084,21 +864,12 @@ test "an end stays off the crack beside it, though a bent branch passes in front
 
     """
   with_tool(() => {
-    expect run_command("- --scale 1 --snap 4", input: input) == CommandResult { stdout: expected }
+    expect run_on(strokes, "--snap 4") == CommandResult { stdout: expected }
   })
 }
 
 test "a gap that's closed in another crack doesn't hide a close corner" with scenarios {
-  input = header + """
-    f,10.4,10,20,10
-    f,20,10,20,0
-    f,20,0,0,0
-    f,0,0,0,10
-    f,0,10,10.2,10
-    p,5,0,10,9.9
-    q,10,9.9,15,0
-
-    """
+  strokes = "f 10.4,10 20,10 20,0 0,0 0,10 10.2,10; p 5,0 10,9.9; q 10,9.9 15,0"
   expected = """
     Crack length: 82.182 mm (81.982 mm as traced)
     Junctions: 2 (2 with 3 branches)
@@ -1119,21 +890,10 @@ test "a gap that's closed in another crack doesn't hide a close corner" with sce
         (10, 9.9): end of p and q
 
     """
-  with_tool(() => {
-    expect run_command("- --scale 1 --snap 1", input: input) == CommandResult { stdout: expected }
-  })
+  with_tool(() => { expect run_on(strokes) == CommandResult { stdout: expected } })
 }
 
 test "nor does an end that's ruled apart" with scenarios {
-  input = header + """
-    f,-9,0,-9,9
-    f,-9,9,9,9
-    f,9,9,9,0
-    u,-9,0,0.6,0
-    c,-5,9,0,0.4
-    d,5,9,0,0.4
-
-    """
   expected = """
     Crack length: 65.496 mm (65.496 mm as traced)
     Junctions: 2 (2 with 3 branches)
@@ -1157,20 +917,11 @@ test "nor does an end that's ruled apart" with scenarios {
 
     """
   with_tool(() => {
-    expect run_ruled(input, "apart,0.6,0,0.1\n") == CommandResult { stdout: expected }
+    expect run_ruled(end_by_a_corner, "apart,0.6,0,0.1\n") == CommandResult { stdout: expected }
   })
 }
 
 test "an end that's listed stands for the corner in its reach" with scenarios {
-  input = header + """
-    f,-9,0,-9,9
-    f,-9,9,9,9
-    f,9,9,9,0
-    u,-9,0,0.6,0
-    c,-5,9,0,0.4
-    d,5,9,0,0.4
-
-    """
   expected = """
     Crack length: 65.496 mm (65.496 mm as traced)
     Junctions: 2 (2 with 3 branches)
@@ -1191,21 +942,14 @@ test "an end that's listed stands for the corner in its reach" with scenarios {
 
     """
   with_tool(() => {
-    expect run_command("- --scale 1 --snap 1", input: input) == CommandResult { stdout: expected }
-    expect run_ruled(input, "accept,0.6,0,0.1\n").stdout
+    expect run_on(end_by_a_corner) == CommandResult { stdout: expected }
+    expect run_ruled(end_by_a_corner, "accept,0.6,0,0.1\n").stdout
       .contains("Places left open: 0\nPlaces accepted: 1\n")
   })
 }
 
 test "a stroke that overshoots itself by a diagonal pixel is trimmed" with scenarios {
-  input = header + """
-    a,0,-20,0,20
-    a,0,20,20,20
-    a,20,20,20,0
-    a,20,0,0,0
-    a,0,0,-1,1
-
-    """
+  strokes = "a 0,-20 0,20 20,20 20,0 0,0 -1,1"
   expected = """
     Crack length: 100.000 mm (101.414 mm as traced)
     Junctions: 1 (1 with 3 branches)
@@ -1221,7 +965,7 @@ test "a stroke that overshoots itself by a diagonal pixel is trimmed" with scena
 
     """
   with_tool(() => {
-    expect run_command("- --scale 1 --snap 4", input: input) == CommandResult { stdout: expected }
+    expect run_on(strokes, "--snap 4") == CommandResult { stdout: expected }
   })
 }
 
@@ -1233,9 +977,9 @@ test "an option that takes a value is refused if it's given twice" with scenario
     ("--snap", "--snap 1"),
   )
   with_tool(() => {
-    write_file("t.csv", frame + "a,10,0,10,9.5\n")
-    write_file("a.csv", "ruling,x,y,radius\napart,10,9.5,0.2\n")
-    write_file("b.csv", "ruling,x,y,radius\naccept,0,0,1\n")
+    write_file("t.csv", as_csv(short_divider))
+    write_file("a.csv", rulings_header + "apart,10,9.5,0.2\n")
+    write_file("b.csv", rulings_header + "accept,0,0,1\n")
     outcome = run_command("t.csv --scale 1 --snap 1 --rulings a.csv {again}")
     expect outcome.exit_code == 2 and outcome.stdout == "" and outcome.stderr.contains(name)
   })

@@ -35,6 +35,21 @@ pub fn sketch(strokes: Str) -> Tracing {
   Tracing(traced)
 }
 
+pub const header = "stroke,x1,y1,x2,y2\n"
+
+// Writes a sketch as the rows of a tracing file, in the order and the direction that it's drawn.
+pub fn as_rows(strokes: Str) -> Text {
+  var rows = ""
+  for stroke in strokes.split(';') {
+    words = stroke.words().list()
+    for i in 2..words.size { rows.add("{words[0]},{words[i - 1]},{words[i]}\n") }
+  }
+
+  rows
+}
+
+pub fn as_csv(strokes: Str) -> Text { header + as_rows(strokes) }
+
 // Makes each segment a stroke of its own.
 pub fn separate_strokes(segments: [Segment]) -> Tracing {
   Tracing(List.filled_by(segments.size, i => Traced { stroke: "s{i}", segment: segments[i] }))

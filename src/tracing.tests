@@ -1,6 +1,4 @@
-import ./sketches { segment }
-
-const header = "stroke,x1,y1,x2,y2\n"
+import ./sketches { header, segment }
 
 fn problem(text: Str) -> Text {
   _ = parse(text) catch e { return "{e}" }
