@@ -60,6 +60,31 @@ test "a file and standard input give the same report" with scenarios {
   })
 }
 
+test "islands that lie one inside another are each counted once" with scenarios {
+  strokes =
+    "a 0,0 20,0 20,20 0,20 0,0; b 4,4 16,4 16,16 4,16 4,4; c 8,8 12,8 12,11 8,8;" + "d 0,10 2,10"
+  expected = """
+    Crack length: 71.000 mm (71.000 mm as traced)
+    Junctions: 1 (1 with 3 branches)
+    Islands: 3 (100.000000 mm² in all)
+    Joins made: 0
+    Places left open: 0
+
+    Junctions
+      (0, 10): 3 branches
+
+    Islands
+      (0, 0) to (20, 20): 64.000000 mm²
+      (4, 4) to (16, 16): 34.500000 mm²
+      (8, 8) to (12, 11): 1.500000 mm²
+
+    """
+  with_tool(() => {
+    expect run_command("- --scale 0.5 --snap 1", input: as_csv(strokes))
+      == CommandResult { stdout: expected }
+  })
+}
+
 test "an empty tracing measures nothing" with scenarios {
   with_tool(() => {
     expect run_command("- --scale 1 --snap 1", input: header).stdout.lines() == [
@@ -89,6 +114,13 @@ test "a bad tracing exits with 1, and prints no report" with scenarios {
     write_file("photo", [u8(0xff), 0xd8])
     expect run_command("photo --scale 1 --snap 1")
       == CommandResult { exit_code: 1, stderr: "craquelure: the tracing isn't UTF-8 text\n" }
+  })
+}
+
+test "a coordinate that's out of range exits with 1, and gives its line" with scenarios {
+  with_tool(() => {
+    outcome = run_on("a 0,0 1,1 1000000.1,1")
+    expect outcome.exit_code == 1 and outcome.stdout == "" and outcome.stderr.contains("line 3")
   })
 }
 

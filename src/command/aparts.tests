@@ -1,6 +1,7 @@
 // Runs the command with `apart` rulings.
-import server/scenarios { CommandResult }
-import ../main { chain, frame, run_ruled, short_divider, with_tool }
+import server/scenarios { CommandResult, run_command, write_file }
+import ../main { chain, frame, rulings_header, run_ruled, short_divider, with_tool }
+import ../sketches { as_csv }
 
 test "an apart keeps a crack from cutting an island in two" with scenarios {
   rows = "apart,10,9.5,0.2\n"
@@ -189,6 +190,31 @@ test "the other end of a stopped join is listed, until it's accepted" with scena
       == "ruling,x,y,radius,reason\n,0.3,0,1,its join was stopped by an apart ruling\n"
     expect run_ruled(strokes, "{rows}accept,0.3,0,0.1\n").stdout
       .ends_with("Places left open: 0\nPlaces accepted: 1\n")
+  })
+}
+
+test "an apart may come from standard input" with scenarios {
+  strokes = "a -9,0 -0.3,0; b 0.3,0 9,0"
+  rulings = rulings_header + "apart,-0.3,0,0.1\n"
+  expected = """
+    Crack length: 17.400 mm (17.400 mm as traced)
+    Junctions: 0
+    Islands: 0
+    Joins made: 0
+    Joins stopped: 1
+    Meetings ruled: 0
+    Places left open: 1
+    Places accepted: 0
+
+    Left open
+      its join was stopped by an apart ruling:
+        (0.3, 0): end of b
+
+    """
+  with_tool(() => {
+    write_file("t.csv", as_csv(strokes))
+    expect run_command("t.csv --scale 1 --snap 1 --rulings -", input: rulings)
+      == CommandResult { stdout: expected }
   })
 }
 
