@@ -5,6 +5,7 @@ import ./geometry { Distance, Point, Segment }
 import ./joins { Join }
 import ./network { Network }
 import ./passing
+import ./searching { linked_to }
 
 // The cracks are compared at these multiples of the snapping distance from an end. Straight ones
 // that meet at more than about 20° are out of each other's reach by the farther one.
@@ -35,11 +36,11 @@ fn exits(crack: [Segment], center: Point, radius: Distance) -> List<Point> {
 fn stays_in_reach(network: Network, join: Join, tail: Tail) -> Bool {
   (tip, snap) = (tail.tip, join.meeting.snap)
   radius = flake_width * snap
-  behind = passing.linked_to(network, tail.edges, [], node => {
+  behind = linked_to(network, tail.edges, [], node => {
     network.point(node).is_within(radius, tip) and not tail.nodes.has(node)
   })
 
-  ahead = passing.linked_to(network, passing.landing(network, join), behind, node => {
+  ahead = linked_to(network, join.landing(network), behind, node => {
     network.point(node).is_within(radius, tip)
   })
 

@@ -6,7 +6,7 @@ import ./ends { Tail }
 import ./geometry { Distance, Point, Segment, average, rounding_slack }
 import ./joins { Join }
 import ./network { Network, Node }
-import ./passing
+import ./searching { linked_to }
 import ./spatial { Bounds, Index }
 import ./stopping { RuledPlan }
 
@@ -39,7 +39,7 @@ fn met_by(network: Network, join: Join, tail: Tail, corners: [Size]) -> List<Siz
   snap = join.meeting.snap
 
   // The hub may be just out of a corner's reach, so the crack is followed from there by its bends.
-  met = Set.of(passing.linked_to(network, passing.landing(network, join), tail.edges, node => {
+  met = Set.of(linked_to(network, join.landing(network), tail.edges, node => {
     network.nodes[node].edges.size == 2 and network.point(node).is_within(2 * snap, tail.tip)
   }))
 
@@ -54,7 +54,9 @@ fn met_by(network: Network, join: Join, tail: Tail, corners: [Size]) -> List<Siz
     Node { point, edges } = network.nodes[corner]
     edges.any(edge => met.has(edge)) or forks.any(fork => {
       network.point(fork).is_within(snap, point)
-        and passing.linked_within(network, network.nodes[fork].edges[0], point, snap).has(edges[0])
+        and linked_to(network, network.nodes[fork].edges, [], node => {
+          network.point(node).is_within(snap, point)
+        }).has(edges[0])
     })
   })
 }

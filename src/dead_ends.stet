@@ -2,7 +2,7 @@
 import ./ends { End }
 import ./geometry { Distance, Segment }
 import ./network { Network }
-import ./passing
+import ./searching { edges_in_reach, linked_to }
 
 // Returns true if all that's in reach of an end is its own crack, and the one that it's a spur of.
 pub fn is_alone(network: Network, node: Size, snap: Distance) -> Bool {
@@ -11,10 +11,12 @@ pub fn is_alone(network: Network, node: Size, snap: Distance) -> Bool {
   if stem.root is some(root) {
     to_root = Segment { from: tip, to: network.point(root) }.length().ceil()
     radius = max(snap, to_root.to_int() else panic("a length is finite"))
-    own.extend(passing.linked_within(network, network.nodes[root].edges[0], tip, radius))
+    own.extend(linked_to(network, network.nodes[root].edges[..1], [], other => {
+      network.point(other).is_within(radius, tip)
+    }))
   }
 
-  passing.edges_in_reach(network, tip, snap).all(edge => own.has(edge))
+  edges_in_reach(network, tip, snap).all(edge => own.has(edge))
 }
 
 // An outline is nearly closed if it's more than this many times as wide as its gap.
@@ -24,7 +26,7 @@ const width_to_gap = 3
 pub fn nearly_closes_a_loop(network: Network, node: Size, snap: Distance) -> Bool {
   (tip, stem) = (network.point(node), ends.stem(network, node, snap))
   own = Set.of(stem.edges)
-  others = passing.edges_in_reach(network, tip, snap).filter(edge => not own.has(edge))
+  others = edges_in_reach(network, tip, snap).filter(edge => not own.has(edge))
   var squared_width: i128 = 0
   for edge in stem.edges + others {
     line = network.segment(edge)

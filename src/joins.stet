@@ -4,6 +4,7 @@ import ./ends { Tail }
 import ./geometry { Distance, Point, Segment, rounding_slack }
 import ./meeting { Meeting, Reason, is_close, may_meet_at }
 import ./network { Network }
+import ./searching { edges_in_reach }
 import ./spatial { Index }
 
 // If the ends join a passing crack, the point is either a node of it, or on its edge `edge`.
@@ -110,6 +111,14 @@ fn is_clear(network: Network, tails: [Tail], hub: Hub) -> Bool {
   }
 
   true
+}
+
+// Returns the edges that a join brings together, which are those of its tails and those at its hub.
+pub fn Join.landing(self, network: Network) -> List<Size> {
+  var edges = @meeting.tails.flat_map(tail => tail.edges)
+  if @hub.is_on_a_crack() { edges.append(edges_in_reach(network, @hub.point, 0)) }
+  if @hub.edge is some(edge) { edges.push(edge) }
+  edges
 }
 
 // Returns all that a join erases or draws.

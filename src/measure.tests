@@ -3,9 +3,9 @@ import math { tau }
 import random
 import ./crowds { as_sketch, crowds }
 import ./geometry { Point, Segment, steps_per_unit }
+import ./searching
 import ./sketches { SmallSegment, at, segment, sketch }
 import ./tracing { Traced }
-import ./passing
 
 const snap = steps_per_unit
 
@@ -486,7 +486,7 @@ test "an end stays off a shaky crack beside it, whatever branch of that passes i
 
     network = Network(Tracing(pen.traced))
     for join in snapping.plan(network, snap).joins {
-      near = passing.edges_in_reach(network, join.hub.point, geometry.rounding_slack)
+      near = searching.edges_in_reach(network, join.hub.point, geometry.rounding_slack)
       expect not near.any(edge => network.edges[edge].strokes.has("u"))
     }
   }

@@ -1,8 +1,9 @@
 // Finds the other cracks that pass near some loose ends, and how each end lies toward them.
 import ./ends { Tail }
-import ./geometry { Distance, Point, Segment }
-import ./joins { Hub, Join }
+import ./geometry { Distance, Point }
+import ./joins { Hub }
 import ./network { Network }
+import ./searching { edges_in_reach, flood }
 
 // Edges near the ends that are connected there. Two cracks that only meet farther off are two of
 // these, since an end between them could have been meant for either.
@@ -33,67 +34,6 @@ fn Neighborhood.links_at(self, network: Network, node: Size) -> Bool {
   from = ends.stretch(network, node, back, point, @radius).farthest
   to = ends.stretch(network, node, ahead, point, @radius).farthest
   from.offset_to(point).is_aligned_with(point.offset_to(to))
-}
-
-// Returns the edges that are linked to `start` by the nodes that `is_link` accepts, and adds them
-// to `seen`. It doesn't go along any that are already there.
-fn flood(
-  network: Network,
-  start: Size,
-  edit seen: Set<Size>,
-  is_link: fn(Size) -> Bool,
-) -> List<Size> {
-  var found: List<Size> = [start], done = 0
-  seen.add(start)
-  while done < found.size {
-    edge = network.edges[found[done]]
-    done += 1
-    for node in [edge.from, edge.to] {
-      if network.nodes[node].edges.all(other => seen.has(other)) or not is_link(node) { continue }
-      for other in network.nodes[node].edges {
-        if seen.has(other) { continue }
-        seen.add(other)
-        found.push(other)
-      }
-    }
-  }
-
-  found
-}
-
-// Returns the edges that are linked to `start` by nodes within `radius` of a point.
-pub fn linked_within(network: Network, start: Size, center: Point, radius: Distance) -> List<Size> {
-  var seen = Set<Size>()
-  flood(network, start, edit seen, node => network.point(node).is_within(radius, center))
-}
-
-// Returns some edges, and those that are linked to them by the nodes that `is_link` accepts. It
-// leaves out those in `avoided`, and doesn't go along them.
-pub fn linked_to(
-  network: Network,
-  starts: [Size],
-  avoided: [Size],
-  is_link: fn(Size) -> Bool,
-) -> List<Size> {
-  var seen = Set.of(avoided), found = List<Size>()
-  for start in starts {
-    if not seen.has(start) { found.append(flood(network, start, edit seen, is_link)) }
-  }
-
-  found
-}
-
-// Returns the edges that a join brings together, which are those of its tails and those at its hub.
-pub fn landing(network: Network, join: Join) -> List<Size> {
-  var edges = join.meeting.tails.flat_map(tail => tail.edges)
-  if join.hub.is_on_a_crack() { edges.append(edges_in_reach(network, join.hub.point, 0)) }
-  if join.hub.edge is some(edge) { edges.push(edge) }
-  edges
-}
-
-pub fn edges_in_reach(network: Network, tip: Point, snap: Distance) -> List<Size> {
-  network.index.near(Segment.dot(tip), margin: snap + 1)
-    .filter(edge => network.segment(edge).is_within(snap, tip))
 }
 
 // Returns the cracks within `snap` of any of the tips, apart from those that the tails lead into.
