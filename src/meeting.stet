@@ -1,4 +1,5 @@
-// Decides whether a group of ends may meet, going only by the ends themselves.
+// Decides whether a group of ends may meet, going only by the ends themselves. Whether an end is
+// side by side with a crack that passes it is decided in alongside.stet.
 import ./ends { Tail }
 import ./geometry { Distance, Point }
 

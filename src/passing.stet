@@ -1,4 +1,4 @@
-// Finds the other cracks that pass near some loose ends, and how each end lies toward them.
+// Finds the other cracks that pass near some loose ends, and the points of them to join.
 import ./ends { Tail }
 import ./geometry { Distance, Point }
 import ./joins { Hub }
@@ -63,7 +63,7 @@ pub fn find(network: Network, tips: [Point], tails: [Tail], snap: Distance) -> L
   cracks
 }
 
-fn Crack.nearest_edge(self, network: Network, point: Point) -> Size {
+pub fn Crack.nearest_edge(self, network: Network, point: Point) -> Size {
   nearest = @edges.min_by(edge => {
     foot = network.segment(edge).nearest_to(point)
     (foot.squared_distance(point), foot)
@@ -72,7 +72,7 @@ fn Crack.nearest_edge(self, network: Network, point: Point) -> Size {
   nearest else panic("a crack has an edge")
 }
 
-fn Crack.nearest_point(self, network: Network, point: Point) -> Point {
+pub fn Crack.nearest_point(self, network: Network, point: Point) -> Point {
   network.segment(@nearest_edge(network, point)).nearest_to(point)
 }
 
@@ -98,55 +98,4 @@ pub fn Crack.landmarks(self, network: Network, tails: [Tail]) -> List<Point> {
 
 pub fn Crack.is_crossed_by(self, network: Network, tail: Tail) -> Bool {
   tail.crossings.any(node => network.nodes[node].edges.any(edge => @edges.has(edge)))
-}
-
-// Returns true if a branch of the crack, around its nearest point to `near`, runs back the way that
-// the tail came. Their directions are compared as soon as the branch is out of reach, and then over
-// a longer stretch, where a last pixel's hook counts for little.
-pub fn Crack.runs_beside(self, network: Network, tail: Tail, near: Point, snap: Distance) -> Bool {
-  foot = @nearest_point(network, near)
-  var seen = Set.of(tail.approach(network, snap))
-  own = ends.stretch(network, tail.nodes[0], tail.edges[0], tail.tip, snap)
-  (own_nodes, own_edges) = (Set.of(own.nodes), Set.of(own.edges))
-  nearest = @nearest_edge(network, near)
-  for edge in flood(
-    network,
-    nearest,
-    edit seen,
-    node => network.point(node).is_within(snap, foot),
-  ) {
-    for start in [network.edges[edge].from, network.edges[edge].to] {
-      end = network.leaving(start, edge).to
-      if end.is_within(snap, foot) and end.is_within(snap, tail.tip) { continue }
-      if tail.heading().is_aligned_with(end.offset_to(foot)) { return true }
-      if end.is_within(snap, foot) { continue }
-
-      // A branch that leads into the tail's own crack is a small loop, and not a neighbor.
-      branch = ends.stretch(network, start, edge, foot, snap)
-      if branch.edges.any(step => own_edges.has(step)) { continue }
-
-      // Where the two touch, each could go straight on along the other, so only strokes count.
-      is_parallel = if branch.nodes.any(node => own_nodes.has(node)) {
-        own.farthest.offset_to(tail.tip).is_aligned_with(branch.farthest.offset_to(foot))
-      } else {
-        origins = ends.straight_on(network, start, edge, foot, snap) + [branch.farthest]
-        origins.any(origin => tail.has_course(origin.offset_to(foot)))
-      }
-
-      if is_parallel { return true }
-    }
-  }
-
-  false
-}
-
-pub type Bearing = toward | beside | away
-
-pub fn Crack.bearing(self, network: Network, tail: Tail, snap: Distance) -> Bearing {
-  if @runs_beside(network, tail, tail.tip, snap) { return :beside }
-  if @is_crossed_by(network, tail) { return :toward }
-
-  from_cut = @nearest_point(network, tail.cut).squared_distance(tail.cut)
-  from_tip = @nearest_point(network, tail.tip).squared_distance(tail.tip)
-  if from_cut < from_tip { :away } else { :toward }
 }

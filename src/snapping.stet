@@ -35,7 +35,7 @@ fn find_target(network: Network, meeting: Meeting) -> Crack? {
   (tails, snap) = (meeting.tails, meeting.snap)
   var target: Crack? = none, is_beside_a_crack = false
   for crack in passing.find(network, tails.map(tail => tail.tip), tails, snap) {
-    bearings = tails.map(tail => crack.bearing(network, tail, snap))
+    bearings = tails.map(tail => alongside.bearing(network, crack, tail, snap))
     if bearings.has(:toward) {
       if bearings.has(:beside) { fail Reason.side_by_side }
       if bearings.has(:away) or target is not none { fail Reason.several_cracks }
@@ -88,7 +88,7 @@ fn join_to(network: Network, take meeting: Meeting, target: Crack?) -> Join {
   if cuts_off_a_crack(network, meeting.tails, target) { fail Reason.blocked }
   hub = choose_hub(network, meeting, target)
   join = Join(network, meeting, hub)
-  if alongside.joins_neighbors(network, join, target) { fail Reason.side_by_side }
+  if alongside.would_merge_cracks(network, join, target) { fail Reason.side_by_side }
   join
 }
 
