@@ -5,7 +5,8 @@
 //    snapping picks the crack to join, if any.
 // 3. Once a join has its hub, `would_merge_cracks` has the last word. It compares the directions
 //    again at the hub, and then how close the cracks stay, which still shows when they turn.
-import ./ends { Stretch, Tail }
+import ./ends { Tail }
+import ./following { Stretch }
 import ./geometry { Distance, Point, Segment }
 import ./joins { Join }
 import ./network { Network }
@@ -23,7 +24,7 @@ data Comparison {
 }
 
 fn Comparison.new(network: Network, tail: Tail, foot: Point, snap: Distance) -> Comparison {
-  own = ends.stretch(network, tail.nodes[0], tail.edges[0], tail.tip, snap)
+  own = following.stretch(network, tail.nodes[0], tail.edges[0], tail.tip, snap)
   Comparison { tail, own_nodes: Set.of(own.nodes), own_edges: Set.of(own.edges), own, foot, snap }
 }
 
@@ -40,7 +41,7 @@ fn Comparison.matches_course(self, network: Network, start: Size, edge: Size) ->
   if network.leaving(start, edge).to.is_within(@snap, @foot) { return false }
 
   // A branch that leads into the tail's own crack is a small loop, and not a second crack.
-  branch = ends.stretch(network, start, edge, @foot, @snap)
+  branch = following.stretch(network, start, edge, @foot, @snap)
   if branch.edges.any(step => @own_edges.has(step)) { return false }
 
   // Where the two touch, each could go straight on along the other, so only strokes count.
@@ -48,7 +49,7 @@ fn Comparison.matches_course(self, network: Network, start: Size, edge: Size) ->
     return @own.farthest.offset_to(@tail.tip).is_aligned_with(branch.farthest.offset_to(@foot))
   }
 
-  origins = ends.straight_on(network, start, edge, @foot, @snap) + [branch.farthest]
+  origins = following.straight_on(network, start, edge, @foot, @snap) + [branch.farthest]
   origins.any(origin => @tail.has_course(origin.offset_to(@foot)))
 }
 

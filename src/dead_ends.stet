@@ -1,12 +1,64 @@
 // Decides which loose ends are simply where a crack stops, so that nothing needs saying about them.
 import ./ends { End }
+import ./following { Walk, look_back, walk_back }
 import ./geometry { Distance, Segment }
 import ./network { Network }
 import ./searching { edges_in_reach, linked_to }
 
+// Returns true if the stroke along an edge stops in more than two places, and so isn't one line.
+fn is_branched(network: Network, stroke: Text, edge: Size) -> Bool {
+  var nodes: List<Size> = [network.edges[edge].from], seen = Set.of(nodes), done = 0, stops = 0
+  while done < nodes.size and stops <= 2 {
+    node = nodes[done]
+    done += 1
+    branches = following.branches_of(network, stroke, node)
+    if branches.size == 1 { stops += 1 }
+    for branch in branches {
+      next = network.edges[branch].other_end(node)
+      if seen.has(next) { continue }
+      seen.add(next)
+      nodes.push(next)
+    }
+  }
+
+  stops > 2
+}
+
+// A stroke that crosses itself along a shared pixel has a junction at each end of that pixel.
+fn forks_again(network: Network, stroke: Text, junction: Size, snap: Distance) -> Bool {
+  center = network.point(junction)
+  network.index.near(Segment.dot(center), margin: snap).any(edge => {
+    [network.edges[edge].from, network.edges[edge].to].any(node => {
+      node != junction
+        and network.point(node).is_within(snap, center)
+        and following.branches_of(network, stroke, node).size >= 3
+    })
+  })
+}
+
+// Returns true if an edge's strokes all start at this junction. One that has other branches there
+// may have started on itself, but that's in doubt if it's one line, or may be crossing itself.
+fn starts_at(network: Network, edge: Size, junction: Size, snap: Distance) -> Bool {
+  network.edges[edge].strokes.all(stroke => {
+    following.branches_of(network, stroke, junction).size == 1
+      or (is_branched(network, stroke, edge) and not forks_again(network, stroke, junction, snap))
+  })
+}
+
+// The stretch from a tip back to its first junction. That's its root, if the stroke starts there.
+data Stem { edges: List<Size>, root: Size? }
+
+fn stem_of(network: Network, tip: Size, snap: Distance) -> Stem {
+  Walk { nodes, edges, .. } = walk_back(network, tip, look_back * snap)
+  at = nodes.find_where(node => network.nodes[node].is_junction())
+    else return Stem { edges, root: none }
+  is_root = at == edges.size and starts_at(network, edges[at - 1], nodes[at], snap)
+  Stem { edges: edges[..at], root: if is_root { nodes[at] } else { none } }
+}
+
 // Returns true if all that's in reach of an end is its own crack, and the one that it's a spur of.
 pub fn is_alone(network: Network, node: Size, snap: Distance) -> Bool {
-  (tip, stem) = (network.point(node), ends.stem(network, node, snap))
+  (tip, stem) = (network.point(node), stem_of(network, node, snap))
   var own = Set.of(stem.edges)
   if stem.root is some(root) {
     to_root = Segment { from: tip, to: network.point(root) }.length().ceil()
@@ -24,7 +76,7 @@ const width_to_gap = 3
 
 // Returns true if an end has curled back to its own crack, or to the one that it's a spur of.
 pub fn nearly_closes_a_loop(network: Network, node: Size, snap: Distance) -> Bool {
-  (tip, stem) = (network.point(node), ends.stem(network, node, snap))
+  (tip, stem) = (network.point(node), stem_of(network, node, snap))
   own = Set.of(stem.edges)
   others = edges_in_reach(network, tip, snap).filter(edge => not own.has(edge))
   var squared_width: i128 = 0
@@ -43,7 +95,7 @@ pub fn nearly_closes_a_loop(network: Network, node: Size, snap: Distance) -> Boo
 
 // Returns true for the two ends of a crack that's too short to have tails, and touches nothing.
 fn is_speck(network: Network, a: End, b: End, snap: Distance) -> Bool {
-  a.tail is none and b.tail is none and ends.stem(network, a.node, snap).root is none
+  a.tail is none and b.tail is none and stem_of(network, a.node, snap).root is none
 }
 
 // Returns true if a group of ends has nothing in reach that it could have been meant to meet.

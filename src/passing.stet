@@ -1,5 +1,6 @@
 // Finds the other cracks that pass near some loose ends, and the points of them to join.
 import ./ends { Tail }
+import ./following
 import ./geometry { Distance, Point }
 import ./joins { Hub }
 import ./network { Network }
@@ -31,8 +32,8 @@ fn Neighborhood.links_at(self, network: Network, node: Size) -> Bool {
   )
   if not is_at_border { return true }
 
-  from = ends.stretch(network, node, back, point, @radius).farthest
-  to = ends.stretch(network, node, ahead, point, @radius).farthest
+  from = following.stretch(network, node, back, point, @radius).farthest
+  to = following.stretch(network, node, ahead, point, @radius).farthest
   from.offset_to(point).is_aligned_with(point.offset_to(to))
 }
 

@@ -4,6 +4,7 @@ import ./alongside
 import ./dead_ends { has_nothing_to_meet, is_alone, nearly_closes_a_loop }
 import ./ends { End, Tail }
 import ./geometry { Distance, Point, average }
+import ./grouping
 import ./joins { Hub, Join }
 import ./meeting { Meeting, Reason }
 import ./network { Network }
@@ -138,7 +139,7 @@ fn mend_strokes(network: Network, group: [End], snap: Distance) -> List<Proposal
   claim every mend in result { mend.join.meeting.snap == snap }
 
   var mends = List<Proposal>()
-  for pair in ends.group_by_stroke(group, snap) {
+  for pair in grouping.group_by_stroke(group, snap) {
     invariant every mend in mends { mend.join.meeting.snap == snap }
 
     tails = pair.filter_map(end => end.tail)
@@ -223,7 +224,7 @@ pub fn plan(network: Network, snap: Distance) -> Plan {
   }
 
   var proposals = List<Proposal>(), openings = List<Opening>()
-  groups = ends.group(ends.find(network, snap), snap)
+  groups = grouping.group(ends.find(network, snap), snap)
   for at, group in groups {
     invariant every i in 0..at {
       every end in groups[i] {
