@@ -5,13 +5,17 @@ import ./geometry { Distance, Segment }
 import ./network { Network }
 import ./searching { edges_in_reach, linked_to }
 
+fn stroke_edges_at(network: Network, stroke: Text, node: Size) -> List<Size> {
+  network.nodes[node].edges.filter(edge => network.edges[edge].strokes.has(stroke))
+}
+
 // Returns true if the stroke along an edge stops in more than two places, and so isn't one line.
 fn is_branched(network: Network, stroke: Text, edge: Size) -> Bool {
   var nodes: List<Size> = [network.edges[edge].from], seen = Set.of(nodes), done = 0, stops = 0
   while done < nodes.size and stops <= 2 {
     node = nodes[done]
     done += 1
-    branches = following.branches_of(network, stroke, node)
+    branches = stroke_edges_at(network, stroke, node)
     if branches.size == 1 { stops += 1 }
     for branch in branches {
       next = network.edges[branch].other_end(node)
@@ -31,7 +35,7 @@ fn forks_again(network: Network, stroke: Text, junction: Size, snap: Distance) -
     [network.edges[edge].from, network.edges[edge].to].any(node => {
       node != junction
         and network.point(node).is_within(snap, center)
-        and following.branches_of(network, stroke, node).size >= 3
+        and stroke_edges_at(network, stroke, node).size >= 3
     })
   })
 }
@@ -40,7 +44,7 @@ fn forks_again(network: Network, stroke: Text, junction: Size, snap: Distance) -
 // may have started on itself, but that's in doubt if it's one line, or may be crossing itself.
 fn starts_at(network: Network, edge: Size, junction: Size, snap: Distance) -> Bool {
   network.edges[edge].strokes.all(stroke => {
-    following.branches_of(network, stroke, junction).size == 1
+    stroke_edges_at(network, stroke, junction).size == 1
       or (is_branched(network, stroke, edge) and not forks_again(network, stroke, junction, snap))
   })
 }

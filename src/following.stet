@@ -1,49 +1,61 @@
 // Follows a crack through the network, by its stroke or straight on, to see where it comes from.
-import ./geometry { Distance, Point, Segment, rounding_slack }
+import ./geometry { Distance, Offset, Point, Segment, rounding_slack }
 import ./network { Network }
 
-fn share_a_stroke(a: [Text], b: [Text]) -> Bool { a.any(stroke => b.has(stroke)) }
+// A crack that has come to a node, along an edge with these strokes. Its ways on are the other
+// edges there that have any of them.
+data Arrival { node: Size, heading: Offset, strokes: [Text], ways: List<Size> }
 
-pub fn branches_of(network: Network, stroke: Text, node: Size) -> List<Size> {
-  network.nodes[node].edges.filter(edge => network.edges[edge].strokes.has(stroke))
+fn Arrival.new(network: Network, edge: Size, node: Size) -> Arrival {
+  strokes = network.edges[edge].strokes[..]
+  ways = network.nodes[node].edges.filter(other => {
+    other != edge and network.edges[other].strokes.any(stroke => strokes.has(stroke))
+  })
+
+  Arrival { node, heading: network.leaving(node, edge).reversed().offset(), strokes, ways }
 }
 
-// A stroke with an even number of branches at a node goes on through it, so this returns the one
-// that lies opposite `edge`. If several of the edge's strokes go on, it takes the least turn.
-fn opposite_edge(network: Network, edge: Size, node: Size) -> Size? {
+fn Arrival.direction(self, network: Network, way: Size) -> Offset {
+  network.leaving(@node, way).offset()
+}
+
+// Returns the straightest of the ways that go straight on, unless there's a tie. This compares
+// slopes, since the angles that `opposite_way` needs round differently, and would tie more often.
+fn Arrival.straightest_way(self, network: Network) -> Size? {
+  slopes = @ways
+    .filter(way => @heading.is_aligned_with(@direction(network, way)))
+    .map(way => (@heading.slope_to(@direction(network, way)), way))
+  (least, straightest) = try slopes.min_by(((slope, _)) => slope)
+  if slopes.count(((slope, _)) => slope == least) == 1 { straightest } else { none }
+}
+
+// A stroke with an odd number of ways on goes through the junction, by the middle one from right
+// to left. If several strokes do, this takes the one that turns least.
+fn Arrival.opposite_way(self, network: Network) -> Size? {
   var opposites = List<(F64, Size)>()
-  for stroke in network.edges[edge].strokes {
-    others = branches_of(network, stroke, node).filter(other => other != edge)
-    if others.size % 2 == 0 { continue }
-    arriving = network.leaving(node, edge).reversed().offset()
-    turns = others.map(other => (arriving.angle_to(network.leaving(node, other).offset()), other))
-    opposites.push(turns.sorted_by(((turn, _)) => turn)[others.size / 2])
+  for stroke in @strokes {
+    angles = @ways
+      .filter(way => network.edges[way].strokes.has(stroke))
+      .map(way => (@heading.angle_to(@direction(network, way)), way))
+    if angles.size % 2 == 1 {
+      opposites.push(angles.sorted_by(((angle, _)) => angle)[angles.size / 2])
+    }
   }
 
-  (_, opposite) = try opposites.min_by(((turn, other)) => (turn.abs(), other))
+  (_, opposite) = try opposites.min_by(((angle, way)) => (angle.abs(), way))
   opposite
 }
 
-// Returns the edge by which a crack goes on, once it has come along `edge` to `node`. At a junction
-// that's the one from the same stroke. If there are several, it's the straightest of those that go
-// straight on, or else the opposite one.
+// Returns the edge by which a crack goes on, once it has come along `edge` to `node`. At a bend
+// that's the other edge, whatever its strokes. At a junction the crack keeps to its own stroke.
 fn next_edge(network: Network, edge: Size, node: Size) -> Size? {
-  var choices = network.nodes[node].edges.filter(other => other != edge)
-  if choices.size > 1 {
-    choices.retain(
-      other => share_a_stroke(network.edges[edge].strokes, network.edges[other].strokes)
-    )
+  if network.nodes[node].edges is [a, b] {
+    return if a == edge { b } else { a }
   }
 
-  if choices.size > 1 {
-    arriving = network.leaving(node, edge).reversed().offset()
-    choices.retain(other => arriving.is_aligned_with(network.leaving(node, other).offset()))
-    turns = choices.map(other => (other, arriving.turn_to(network.leaving(node, other).offset())))
-    least = turns.map(((_, turn)) => turn).min()
-    choices = turns.filter_map(((other, turn)) => if turn == least { other } else { none })
-  }
-
-  if choices is [only] { only } else { opposite_edge(network, edge, node) }
+  arrival = Arrival(network, edge, node)
+  if arrival.ways is [only] { return only }
+  arrival.straightest_way(network) else arrival.opposite_way(network)
 }
 
 // If the walk left its circle, it did so along its last edge.

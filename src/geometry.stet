@@ -112,7 +112,7 @@ pub fn Point.is_within(self, radius: Distance, other: Point) -> Bool {
 pub fn Offset.is_aligned_with(self, other: Offset) -> Bool { 2 * @cross(other).abs() < @dot(other) }
 
 // Returns the slope of the angle between two offsets that point the same way.
-pub fn Offset.turn_to(self, other: Offset) -> F64 { F64(@cross(other).abs()) / F64(@dot(other)) }
+pub fn Offset.slope_to(self, other: Offset) -> F64 { F64(@cross(other).abs()) / F64(@dot(other)) }
 
 // Returns the angle in radians, from -π to π, by which `other` turns left from this offset.
 pub fn Offset.angle_to(self, other: Offset) -> F64 { F64(@cross(other)).atan2(F64(@dot(other))) }
