@@ -1,6 +1,6 @@
 // Circles on the grid. A circle's rim belongs to it, and what it holds is worked out exactly.
 import big
-import ./geometry { Distance, Point, Segment, average, max_steps }
+import ./geometry { Distance, Point, Segment, floor_steps, max_steps }
 import ./meeting { is_close }
 import ./spatial { Bounds }
 
@@ -28,8 +28,7 @@ fn distance_rounded_up(a: Point, b: Point) -> Distance {
   claim is_close(a, b, result)
 
   // A float is off by far less than a step, so the search starts at the answer or just below it.
-  var distance =
-    Segment { from: a, to: b }.length().floor().to_int() else panic("a length is finite")
+  var distance = floor_steps(a.distance_to(b))
   while not a.is_within(distance, b) { distance += 1 }
   distance
 }
@@ -39,10 +38,7 @@ fn distance_rounded_up(a: Point, b: Point) -> Distance {
 pub fn Circle.around(points: [Point], margin: Distance) -> Circle {
   claim every point in points { is_close(point, result.center, result.radius) }
 
-  var bounds = Bounds.of(Segment.dot(points[0]))
-  for point in points { bounds = bounds.with_point(point) }
-
-  center = average([bounds.low, bounds.high])
+  center = Bounds.around(points).middle()
   var reach = 0
   for point in points { reach = max(reach, distance_rounded_up(point, center)) }
   Circle { center, radius: reach + margin }

@@ -3,7 +3,7 @@
 import graph
 import unicode
 import ./ends { Tail }
-import ./geometry { Distance, Point, Segment, average, rounding_slack }
+import ./geometry { Distance, Point, Segment, ceil_steps, rounding_slack }
 import ./joins { Join }
 import ./network { Network, Node }
 import ./searching { linked_to }
@@ -29,7 +29,7 @@ fn strokes_that_stop(network: Network, node: Size) -> List<Text> {
 }
 
 fn is_corner(network: Network, node: Size) -> Bool {
-  network.nodes[node].edges.size > 1
+  not network.nodes[node].is_loose_end()
     and not goes_straight_on(network, node)
     and strokes_that_stop(network, node).size >= 2
 }
@@ -40,7 +40,7 @@ fn met_by(network: Network, join: Join, tail: Tail, corners: [Size]) -> List<Siz
 
   // The hub may be just out of a corner's reach, so the crack is followed from there by its bends.
   met = Set.of(linked_to(network, join.landing(network), tail.edges, node => {
-    network.nodes[node].edges.size == 2 and network.point(node).is_within(2 * snap, tail.tip)
+    network.nodes[node].is_bend() and network.point(node).is_within(2 * snap, tail.tip)
   }))
 
   var forks = Set<Size>()
@@ -98,12 +98,9 @@ fn Excuses.has(self, node: Size) -> Bool { @listed.has(node) or @joined.has(node
 data Huddle { bounds: Bounds, center: Point, spread: Distance, inner: Distance, outer: Distance }
 
 fn Huddle.new(corners: [Point], snap: Distance) -> Huddle {
-  var bounds = Bounds.of(Segment.dot(corners[0]))
-  for corner in corners { bounds = bounds.with_point(corner) }
-
-  center = average([bounds.low, bounds.high])
-  radius = Segment { from: center, to: bounds.low }.length().ceil().to_int()
-    else panic("a length is finite")
+  bounds = Bounds.around(corners)
+  center = bounds.middle()
+  radius = ceil_steps(center.distance_to(bounds.low))
   spread = if corners.size == 1 { 0 } else { radius + rounding_slack }
   Huddle { bounds, center, spread, inner: snap - spread, outer: snap + spread }
 }

@@ -1,7 +1,7 @@
 // Decides which loose ends are simply where a crack stops, so that nothing needs saying about them.
 import ./ends { End }
 import ./following { Walk, look_back, walk_back }
-import ./geometry { Distance, Segment }
+import ./geometry { Distance, Segment, ceil_steps }
 import ./network { Network }
 import ./searching { edges_in_reach, linked_to }
 
@@ -65,8 +65,7 @@ pub fn is_alone(network: Network, node: Size, snap: Distance) -> Bool {
   (tip, stem) = (network.point(node), stem_of(network, node, snap))
   var own = Set.of(stem.edges)
   if stem.root is some(root) {
-    to_root = Segment { from: tip, to: network.point(root) }.length().ceil()
-    radius = max(snap, to_root.to_int() else panic("a length is finite"))
+    radius = max(snap, ceil_steps(tip.distance_to(network.point(root))))
     own.extend(linked_to(network, network.nodes[root].edges[..1], [], other => {
       network.point(other).is_within(radius, tip)
     }))

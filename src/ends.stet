@@ -1,6 +1,6 @@
 // Finds the loose ends of the cracks, and the tail that shows where each was heading.
 import ./following { Walk, look_back, walk_back }
-import ./geometry { Distance, Offset, Point, Segment }
+import ./geometry { Distance, Offset, Point, Segment, floor_steps }
 import ./network { Network }
 
 // The last stretch of a crack, which is all that a join may redraw. It goes back from the tip as
@@ -49,8 +49,8 @@ pub fn find(network: Network, snap: Distance) -> List<End> {
 
   var ends = List<End>()
   for id, node in network.nodes {
-    if node.edges is [edge] {
-      strokes = network.edges[edge].strokes
+    if node.is_loose_end() {
+      strokes = network.edges[node.edges[0]].strokes
       ends.push(End { node: id, tip: node.point, strokes, tail: tail_of(network, id, snap) })
     }
   }
@@ -62,14 +62,15 @@ pub fn find(network: Network, snap: Distance) -> List<End> {
 // would overlap.
 fn tail_reach(network: Network, tip: Size, snap: Distance) -> Distance {
   walk = walk_back(network, tip, 2 * snap)
-  if walk.has_left or network.nodes[walk.nodes[walk.nodes.size - 1]].edges.size > 1 { return snap }
+  stop = network.nodes[walk.nodes[walk.nodes.size - 1]]
+  if walk.has_left or not stop.is_loose_end() { return snap }
 
   var extent = 0.0
   for node in walk.nodes {
-    extent = max(extent, Segment { from: network.point(tip), to: network.point(node) }.length())
+    extent = max(extent, network.point(tip).distance_to(network.point(node)))
   }
 
-  (extent / 3.0).to_int() else panic("a length is finite")
+  floor_steps(extent / 3.0)
 }
 
 // Returns true if a stroke goes around a small flake, and stops in reach of its own tip. Both its

@@ -100,6 +100,13 @@ pub fn Segment.passes_through(self, point: Point) -> Bool {
 // A distance in steps. It has room for a few times the largest snapping distance.
 pub type Distance = Int where 0 <= it <= 5 * max_steps
 
+// These round a length to whole steps.
+pub fn floor_steps(length: F64) -> Int { length.floor().to_int() else panic("a length is finite") }
+
+pub fn ceil_steps(length: F64) -> Int { floor_steps(length.ceil()) }
+
+pub fn Point.distance_to(self, other: Point) -> F64 { Segment { from: self, to: other }.length() }
+
 pub fn Point.squared_distance(self, other: Point) -> i128 {
   @offset_to(other).dot(@offset_to(other))
 }

@@ -171,6 +171,10 @@ pub fn Network.segments(self) -> List<Segment> {
 // Returns the length of all the cracks, in steps.
 pub fn Network.length(self) -> F64 { math.exact_sum(@segments().map(segment => segment.length())) }
 
+pub fn Node.is_loose_end(self) -> Bool { @edges.size == 1 }
+
+pub fn Node.is_bend(self) -> Bool { @edges.size == 2 }
+
 pub fn Node.is_junction(self) -> Bool { @edges.size >= 3 }
 
 pub data Junction { point: Point, branches: Size }

@@ -1,5 +1,5 @@
 // Finds the segments that are near another one, without looking at them all.
-import ./geometry { Offset, Point, Segment }
+import ./geometry { Offset, Point, Segment, average }
 
 const leaf_size = 8
 
@@ -15,6 +15,14 @@ pub fn Bounds.with_point(self, point: Point) -> Bounds {
     high: Point { x: max(@high.x, point.x), y: max(@high.y, point.y) },
   }
 }
+
+pub fn Bounds.around(points: [Point]) -> Bounds {
+  var bounds = Bounds.of(Segment.dot(points[0]))
+  for point in points { bounds = bounds.with_point(point) }
+  bounds
+}
+
+pub fn Bounds.middle(self) -> Point { average([@low, @high]) }
 
 // Returns true if the segment enters this box, once the box has grown by `margin` on each side.
 fn Bounds.is_near(self, segment: Segment, margin: Int) -> Bool {

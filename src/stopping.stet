@@ -6,7 +6,7 @@ import ./ends { End }
 import ./geometry { Distance, Point, Segment }
 import ./joins { Join }
 import ./meeting { is_close }
-import ./network { Network, Node }
+import ./network { Network }
 import ./snapping { Opening, is_joined, is_reported }
 import ./spatial { Index }
 
@@ -26,8 +26,9 @@ pub fn tips_in(network: Network, aparts: [Circle]) -> Set<Point> {
 
   index = Index(aparts.map(circle => circle.diagonal()))
   var tips = Set<Point>()
-  for Node { point, edges } in network.nodes {
-    if edges.size != 1 { continue }
+  for node in network.nodes {
+    if not node.is_loose_end() { continue }
+    point = node.point
     if index.find_near(Segment.dot(point), 0, id => aparts[id].holds(point)) is not none {
       tips.add(point)
     }

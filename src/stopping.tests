@@ -4,6 +4,7 @@ import ./crowds { as_sketch, circles_near_ends, crowds }
 import ./geometry { steps_per_unit }
 import ./measure { measure }
 import ./meeting { Reason }
+import ./network { Node }
 import ./sketches { at, segment, separate_strokes, sketch }
 import ./tracing { Tracing }
 
