@@ -1,10 +1,11 @@
 // Carries out the `accept` rulings. They only choose among the places, once all is measured.
 import ./circles { Circle }
 import ./geometry { Segment }
-import ./measure { Place }
+import ./measure { Measurements, Place }
 import ./meeting { is_close }
 import ./spatial { Index }
 
+// A place also counts as accepted if all its ends were ruled apart.
 pub data Places { open: List<Place>, accepted_count: Size }
 
 spec fn is_held(place: Place, accepts: [Circle]) -> Bool {
@@ -22,13 +23,14 @@ fn is_accepted(place: Place, accepts: [Circle], index: Index) -> Bool {
 }
 
 // Takes out each place whose points all lie in one of the circles. The rest stay in their order.
-pub fn apply(places: [Place], accepts: [Circle]) -> Places {
+pub fn apply(found: Measurements, accepts: [Circle]) -> Places {
   // A place is taken out only if one circle holds it, and each that's taken out is counted.
-  claim every place in places { result.open.has(place) or is_held(place, accepts) }
-  claim every place in result.open { places.has(place) }
-  claim result.open.size + result.accepted_count == places.size
+  claim every place in found.places() { result.open.has(place) or is_held(place, accepts) }
+  claim every place in result.open { found.places().has(place) }
+  claim result.open.size + result.accepted_count == found.places().size + found.settled_count
 
+  places = found.places()
   index = Index(accepts.map(circle => circle.diagonal()))
   open = places.filter(place => not is_accepted(place, accepts, index))
-  Places { open, accepted_count: places.size - open.size }
+  Places { open, accepted_count: places.size - open.size + found.settled_count }
 }

@@ -7,7 +7,7 @@ import ./sketches { at, sketch }
 const unit = steps_per_unit
 
 fn count_accepted(strokes: Str, accepts: [Circle]) -> Int {
-  apply(measure.measure(sketch(strokes), unit).places(), accepts).accepted_count
+  apply(measure.measure(sketch(strokes), unit), accepts).accepted_count
 }
 
 test "one circle has to hold every end of a place, and its rim counts" {
@@ -35,7 +35,8 @@ test "in a crowd, a place is taken out if one circle holds it, and otherwise sta
   set_time_limit(120s)
   var rng = random.new(seed)
   for crowd in crowds(seed)[..30] {
-    places = measure.measure(crowd, unit).places()
+    found = measure.measure(crowd, unit)
+    places = found.places()
     accepts = List.filled_by(rng.below(30), _ => Circle {
       center: at(F64(rng.between(-8, 8)) / 2.0, F64(rng.between(-8, 8)) / 2.0),
       radius: rng.between(1, 3) * unit / 2,
@@ -48,6 +49,6 @@ test "in a crowd, a place is taken out if one circle holds it, and otherwise sta
       }))
     })
 
-    expect apply(places, accepts) == Places { open, accepted_count: places.size - open.size }
+    expect apply(found, accepts) == Places { open, accepted_count: places.size - open.size }
   }
 }

@@ -4,7 +4,7 @@ import system
 import ./geometry
 import ./measure
 import ./report
-import ./rulings { Rulings }
+import ./rulings { Rulings, no_rulings }
 import ./tracing
 
 type Snap = F64 where 0 <= it <= F64(geometry.max_units), "must be from 0 to 1000000"
@@ -31,8 +31,8 @@ fn complain(exit_code: u8, message: Str) -> u8 {
   io.report(exit_code, "craquelure: {system.unquoted_line(message)}")
 }
 
-fn read_rulings(file: cli.FileOrDash?) -> Rulings? {
-  given = try file
+fn read_rulings(file: cli.FileOrDash?) -> Rulings {
+  given = file else return no_rulings
   rulings.parse(io.reader_or_stdin(given.path()).read_all())
 }
 
@@ -54,12 +54,7 @@ fn main() -> u8 {
   text = bytes.utf8() else return complain(bad_input, "the tracing isn't UTF-8 text")
   traced = tracing.parse(text) catch e { return complain(bad_input, "{e}") }
   snap = tracing.to_steps(options.snap)
-  found = measure.with_rulings(
-    traced,
-    if ruled is some(given) { given.meets } else { [] },
-    if ruled is some(given) { given.aparts } else { [] },
-    snap,
-  ) catch e {
+  found = measure.with_rulings(traced, ruled.meets, ruled.aparts, snap) catch e {
     return complain(bad_input, "bad rulings: {e}")
   }
 

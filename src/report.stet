@@ -2,13 +2,13 @@
 // tracing's own units, so that they can be found in it.
 import csv
 import printf
-import ./accepting { Places }
+import ./accepting
 import ./circles { Circle }
 import ./geometry { Distance, Point, steps_per_unit }
 import ./islands { Island }
 import ./measure { Measurements, Place }
 import ./network { Junction }
-import ./rulings { Rulings }
+import ./rulings { Rulings, no_rulings }
 
 // Millimeters of painting to one unit of the tracing.
 pub type Scale = F64 where 0 < it <= 1_000_000, "must be above 0, and at most 1000000"
@@ -87,12 +87,8 @@ fn place_lines(place: Place, scale: Scale) -> List<Text> {
   under(reason_text(place), details)
 }
 
-fn places_after(found: Measurements, rulings: Rulings?) -> Places {
-  accepting.apply(found.places(), if rulings is some(given) { given.accepts } else { [] })
-}
-
-pub fn text(found: Measurements, scale: Scale, rulings: Rulings? = none) -> Text {
-  places = places_after(found, rulings)
+pub fn text(found: Measurements, scale: Scale, rulings: Rulings = no_rulings) -> Text {
+  places = accepting.apply(found, rulings.accepts)
   var summary = """
     Crack length: {length_text(found.length, scale)} ({length_text(found.traced_length, scale)} as traced)
     Junctions: {junction_summary(found.junctions)}
@@ -100,15 +96,10 @@ pub fn text(found: Measurements, scale: Scale, rulings: Rulings? = none) -> Text
     Joins made: {found.join_count}
 
     """
-  if rulings is some(given) and not given.aparts.is_empty() {
-    summary.add("Joins stopped: {found.stopped_count}\n")
-  }
-
-  if rulings is some(given) { summary.add("Meetings ruled: {given.meets.size}\n") }
+  if not rulings.aparts.is_empty() { summary.add("Joins stopped: {found.stopped_count}\n") }
+  if rulings.is_given { summary.add("Meetings ruled: {rulings.meets.size}\n") }
   summary.add("Places left open: {places.open.size}\n")
-  if rulings is not none {
-    summary.add("Places accepted: {places.accepted_count + found.settled_count}\n")
-  }
+  if rulings.is_given { summary.add("Places accepted: {places.accepted_count}\n") }
 
   summary
     + section("Junctions", found.junctions.map(junction_line))
@@ -117,10 +108,10 @@ pub fn text(found: Measurements, scale: Scale, rulings: Rulings? = none) -> Text
 }
 
 // Returns a rulings file to fill in, with a circle around each open place.
-pub fn worksheet(found: Measurements, snap: Distance, rulings: Rulings?) -> Text {
+pub fn worksheet(found: Measurements, snap: Distance, rulings: Rulings) -> Text {
   var sheet = csv.Writer.for_programs(',', line_ending: :lf)
   sheet.write_row(["ruling", "x", "y", "radius", "reason"])
-  for place in places_after(found, rulings).open {
+  for place in accepting.apply(found, rulings.accepts).open {
     Circle { center, radius } = Circle.around(place.points(), snap)
     (x, y) = (units_text(center.x), units_text(center.y))
     sheet.write_row(["", x, y, units_text(radius), reason_text(place)])

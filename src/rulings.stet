@@ -10,10 +10,13 @@ pub data Meet { circle: Circle, line: Int }
 
 // No two of the meets overlap or touch.
 pub type Rulings {
+  pub readonly is_given: Bool,  // false if there was no rulings file, not even an empty one
   pub readonly meets: List<Meet>,
   pub readonly accepts: List<Circle>,
   pub readonly aparts: List<Circle>,
 }
+
+pub const no_rulings = Rulings { is_given: false, meets: [], accepts: [], aparts: [] }
 
 // Each holds the lines that are at fault.
 pub type Problem = not_utf8(Int) | missing_column(Text, Int) | unknown(Int) | overlap(Int, Int)
@@ -45,7 +48,7 @@ pub fn Rulings.new(
     }
   }
 
-  Rulings { meets, accepts, aparts }
+  Rulings { is_given: true, meets, accepts, aparts }
 }
 
 type Radius = F64
