@@ -54,7 +54,7 @@ fn main() -> u8 {
   text = bytes.utf8() else return complain(bad_input, "the tracing isn't UTF-8 text")
   traced = tracing.parse(text) catch e { return complain(bad_input, "{e}") }
   snap = tracing.to_steps(options.snap)
-  found = measure.with_rulings(traced, ruled.meets, ruled.aparts, snap) catch e {
+  found = measure.measure(traced, snap, ruled) catch e {
     return complain(bad_input, "bad rulings: {e}")
   }
 

@@ -8,7 +8,7 @@ import ./islands { Island }
 import ./joins { Join }
 import ./meeting { is_close }
 import ./network { Junction, Network }
-import ./rulings { Meet }
+import ./rulings { Rulings, no_rulings }
 import ./snapping { Opening }
 import ./stopping { RuledPlan }
 import ./tracing { Tracing }
@@ -75,8 +75,13 @@ spec fn plan_for(network: Network, snap: Distance, aparts: [Circle]) -> RuledPla
   stopping.plan(network, snap, stopping.tips_in(network, aparts))
 }
 
-fn measure_network(take traced: Network, snap: Distance, aparts: [Circle]) -> Measurements
-    uses nothing {
+// Closes a network's gaps and measures it. The length as traced is only passed on.
+fn measure_network(
+  take traced: Network,
+  traced_length: F64,
+  snap: Distance,
+  aparts: [Circle],
+) -> Measurements uses nothing {
   // No end is moved too far, and no ends that are a chain, parallel or drawing apart are drawn to
   // one point, whether by one join or by several.
   claim before closing.apply(_, made) {
@@ -103,7 +108,6 @@ fn measure_network(take traced: Network, snap: Distance, aparts: [Circle]) -> Me
 
   apart = stopping.tips_in(traced, aparts)
   plan = stopping.plan(traced, snap, apart)
-  traced_length = traced.length()
   close_corners = corners.close_to_a_crack(traced, plan, snap)
 
   // A join shifts a crack by rounding, and that mustn't catch an end that's ruled apart.
@@ -124,45 +128,28 @@ fn measure_network(take traced: Network, snap: Distance, aparts: [Circle]) -> Me
   }
 }
 
-pub fn measure(tracing: Tracing, snap: Distance, aparts: [Circle] = []) -> Measurements
-    uses nothing {
-  // What's reported, and what's carried out, is the plan for this tracing.
-  claim result.openings == plan_for(Network(tracing), snap, aparts).openings
-  claim before closing.apply(_, made) { made == plan_for(Network(tracing), snap, aparts).joins }
-  claim plan_for(Network(tracing), snap, aparts).joins.is_empty() or closing.apply called
-
-  claim identical(result, measure_network(Network(tracing), snap, aparts))
-  claim lists_its_small_islands(result, snap)
-
-  measure_network(Network(tracing), snap, aparts)
-}
-
 // Measures a tracing as if it had been drawn the way that the meets correct it.
-pub fn with_rulings(
-  tracing: Tracing,
-  meets: [Meet],
-  aparts: [Circle],
-  snap: Distance,
-) -> Measurements uses nothing {
-  // The claims on measuring a network hold for the corrected one, or for the traced one if that's
-  // all.
-  claim if meets.is_empty() {
-    succeeds and identical(result, measure(tracing, snap, aparts))
+pub fn measure(tracing: Tracing, snap: Distance, rulings: Rulings = no_rulings) -> Measurements
+    uses nothing {
+  // The claims on measuring a network hold for the corrected one, or for the traced one if there's
+  // no meet. Only a meet can be refused.
+  claim succeeds or not rulings.meets.is_empty()
+  claim if succeeds {
+    traced = Network(tracing)
+    network = if rulings.meets.is_empty() {
+      traced
+    } else {
+      correcting.apply(traced, rulings.meets)
+    }
+
+    identical(result, measure_network(network, traced.length(), snap, rulings.aparts))
   }
 
-  claim if succeeds and not meets.is_empty() {
-    identical(result, Measurements {
-      ..measure_network(correcting.apply(Network(tracing), meets), snap, aparts),
-      traced_length: Network(tracing).length(),
-    })
-  }
-
-  // These are the figures that are reported, with or without a meet.
+  claim if succeeds { identical(result.traced_length, Network(tracing).length()) }
   claim if succeeds { lists_its_small_islands(result, snap) }
-
-  if meets.is_empty() { return measure(tracing, snap, aparts) }
 
   traced = Network(tracing)
   traced_length = traced.length()
-  Measurements { ..measure_network(correcting.apply(traced, meets), snap, aparts), traced_length }
+  network = if rulings.meets.is_empty() { traced } else { correcting.apply(traced, rulings.meets) }
+  measure_network(network, traced_length, snap, rulings.aparts)
 }

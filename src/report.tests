@@ -15,7 +15,7 @@ import ./tracing { Traced, Tracing }
 const unit = steps_per_unit
 
 fn report_on(tracing: Tracing, snap: Distance, aparts: [Circle] = []) -> Text {
-  text(measure.measure(tracing, snap, aparts), 1.0)
+  text(measure.measure(tracing, snap, Rulings([], [], aparts)), 1.0)
 }
 
 // Returns the line that comes after each use of a heading.
@@ -326,7 +326,7 @@ test "in a crowd, every kind of place is counted and sorted, and none hides anot
 // Returns the report and the worksheet, by way of the rows of a rulings file.
 fn ruled(tracing: Tracing, rows: [Text], snap: Distance) -> (Text, Text) {
   given = rulings.parse("ruling,x,y,radius,reason\n{rows.join("\n")}")
-  found = measure.with_rulings(tracing, given.meets, given.aparts, snap)
+  found = measure.measure(tracing, snap, given)
   (text(found, 1.0, given), worksheet(found, snap, given))
 }
 

@@ -5,6 +5,7 @@ import ./geometry { steps_per_unit }
 import ./measure { measure }
 import ./meeting { Reason }
 import ./network { Node }
+import ./rulings { Rulings }
 import ./sketches { at, segment, separate_strokes, sketch }
 import ./tracing { Tracing }
 
@@ -158,6 +159,6 @@ test "a crack that another join shifts by rounding doesn't catch an end that's r
   expect caught_ends(separate_strokes(lines), 3) == []
 
   tracing = sketch("f 0,0 30,10 0,10 0,0; a 10,10 10,3.333334; b 12,10 12,4.500005")
-  found = measure(tracing, unit, [Circle { center: at(10, 3), radius: unit }])
+  found = measure(tracing, unit, Rulings([], [], [Circle { center: at(10, 3), radius: unit }]))
   expect (found.join_count, found.stopped_count, found.islands.size) == (1, 1, 2)
 }
