@@ -1,10 +1,8 @@
 import random
 import ./crowds { crowds }
-import ./geometry { Point, max_steps, steps_per_unit }
+import ./geometry { Point, max_steps }
 import ./measure
-import ./sketches { at, sketch }
-
-const unit = steps_per_unit
+import ./sketches { at, sketch, unit }
 
 fn count_accepted(strokes: Str, accepts: [Circle]) -> Int {
   apply(measure.measure(sketch(strokes), unit), accepts).accepted_count

@@ -1,14 +1,12 @@
-import ./geometry { steps_per_unit }
 import ./passing
-import ./sketches { at, sketch }
+import ./sketches { at, sketch, unit }
 
 // Returns how the end at the origin lies toward each crack within 1 of it.
 pub fn bearings(strokes: Str) -> List<Bearing> {
   network = Network(sketch(strokes))
-  end = ends.find(network, steps_per_unit).first_where(end => end.tip == at(0, 0))
+  end = ends.find(network, unit).first_where(end => end.tip == at(0, 0))
   tail = end?.tail else panic("there's an end at the origin")
-  passing.find(network, [tail.tip], [tail], steps_per_unit)
-    .map(crack => bearing(network, crack, tail, steps_per_unit))
+  passing.find(network, [tail.tip], [tail], unit).map(crack => bearing(network, crack, tail, unit))
 }
 
 pub const rightward = "a -5,0 -1.1,0 -0.5,0 0,0"

@@ -1,18 +1,16 @@
 // Checks that carrying out a plan does what its joins say, and nothing more. The model only links
 // points, and never asks where lines cross. So it disagrees with the real network if a spoke cuts
-// through a crack, runs along one, or misses its hub.
+// through a crack, runs along one, or misses its hub. The snapping distance is one unit.
 import graph
 import ./crowds { as_sketch, crowds }
 import ./ends { Tail }
-import ./geometry { Point, Segment, steps_per_unit }
+import ./geometry { Point, Segment }
 import ./joins { Join }
 import ./measure { measure }
 import ./network { Junction, Network }
-import ./sketches { sketch }
+import ./sketches { sketch, unit }
 import ./snapping
 import ./tracing { Tracing }
-
-const snap = steps_per_unit
 
 // Returns what should be left of an edge, which is none if a tail covers all of it.
 fn remains(traced: Network, edge: Size, made: [Join]) -> Segment? {
@@ -111,7 +109,7 @@ fn is_within_rounding(traced: Network, links: [Segment], made: [Join]) -> Bool {
 
 fn is_short(traced: Network, tail: Tail) -> Bool {
   (tail.nodes.map(node => traced.point(node)) + [tail.cut]).all(
-    point => point.is_within(snap, tail.tip)
+    point => point.is_within(unit, tail.tip)
   )
 }
 
@@ -124,7 +122,7 @@ fn has_a_stray_branch(join: Join, links: [Segment], made: [Join]) -> Bool {
 
 fn fault(tracing: Tracing) -> Str? {
   traced = Network(tracing)
-  made = snapping.plan(traced, snap).joins
+  made = snapping.plan(traced, unit).joins
   tails = made.flat_map(join => join.meeting.tails)
   links = planned_links(traced, made)
   unjoined = loose_ends(traced.segments()).filter(tip => not tails.any(tail => tail.tip == tip))
@@ -134,7 +132,7 @@ fn fault(tracing: Tracing) -> Str? {
   if made.any(join => has_a_stray_branch(join, links, made)) { return "a stray branch" }
   if is_within_rounding(traced, links, made) { return none }
 
-  found = measure(tracing, snap)
+  found = measure(tracing, unit)
   if found.junctions != points_where(links, count => count >= 3) { return "other junctions" }
   if found.islands.size != Linked(links).loops { return "other islands" }
   if (found.length - links.sum(link => link.length())).abs() > 1.0 { return "another length" }
@@ -161,9 +159,9 @@ test "a spoke doesn't run along a crack" {
 }
 
 test "a join doesn't land on a third end, or on a neighboring crack, by chance" {
-  expect measure(sketch("a -3.5,2 0,-0.5; a 0,0.5 8.5,2; b 0,0 1,0"), snap).join_count == 0
+  expect measure(sketch("a -3.5,2 0,-0.5; a 0,0.5 8.5,2; b 0,0 1,0"), unit).join_count == 0
 
-  found = measure(sketch("a -9,-0.2 -0.3,-0.2; b 0.3,0.2 9,0.2; u -9,0 0,0 9,0"), snap)
+  found = measure(sketch("a -9,-0.2 -0.3,-0.2; b 0.3,0.2 9,0.2; u -9,0 0,0 9,0"), unit)
   expect found.junctions.is_empty()
   expect found.openings.filter(opening => opening.ends.size == 2).size == 3
 }

@@ -1,7 +1,7 @@
 import graph
 import random
-import ./crowds { as_sketch, circles_apart, crowds }
-import ./sketches { SmallSegment, at, separate_strokes, sketch }
+import ./crowds { as_sketch, crowds, separate_circles }
+import ./sketches { SmallSegment, at, drawing, separate_strokes, sketch }
 import ./tracing { Tracing, to_steps }
 
 fn meet(x: F64, y: F64, radius: F64) -> Meet {
@@ -9,10 +9,6 @@ fn meet(x: F64, y: F64, radius: F64) -> Meet {
 }
 
 fn corrected(strokes: Str, meets: [Meet]) -> Network { apply(Network(sketch(strokes)), meets) }
-
-fn drawing(network: Network) -> List<(Segment, List<Text>)> {
-  List.filled_by(network.edges.size, id => (network.segment(id), network.edges[id].strokes))
-}
 
 fn is_redrawn(strokes: Str, meets: [Meet], by_hand: Str) -> Bool {
   drawing(corrected(strokes, meets)) == drawing(Network(sketch(by_hand)))
@@ -137,7 +133,7 @@ test "in a crowd, a meet draws just the lines that a plain model does, or is ref
   set_time_limit(120s)
   var rng = random.new(seed), wrong = List<Text>()
   for crowd in crowds(seed) {
-    circle = circles_apart(edit rng)[0]
+    circle = separate_circles(edit rng)[0]
     if not agrees_with_the_model(crowd, circle) { wrong.push("{as_sketch(crowd)} with {circle}") }
   }
 
@@ -172,7 +168,8 @@ test "in a crowd, meets change nothing outside their circles, and leave only spo
   set_time_limit(120s)
   var rng = random.new(seed)
   for crowd in crowds(seed) {
-    circles = circles_apart(edit rng).filter(circle => corrected_by_hand(crowd, circle) is not none)
+    circles =
+      separate_circles(edit rng).filter(circle => corrected_by_hand(crowd, circle) is not none)
     before = Network(crowd)
     after = apply(before, as_meets(circles))
     expect nodes_outside(after, circles) == nodes_outside(before, circles)

@@ -2,7 +2,8 @@
 // the origin, so at a snapping distance of 1 most of their ends have something in reach.
 import random
 import ./circles { Circle }
-import ./geometry { Point, Segment, steps_per_unit }
+import ./geometry { Point, Segment }
+import ./sketches { unit }
 import ./tracing { Traced, Tracing }
 
 // Points lie on a lattice. On a coarse one they often line up, coincide and tie.
@@ -13,7 +14,7 @@ fn Crowd.snapped(self, steps: F64) -> Int {
 }
 
 fn Crowd.step(edit self, from: Point, angle: F64, longest: F64) -> Point {
-  length = longest * @rng.float() * F64(steps_per_unit)
+  length = longest * @rng.float() * F64(unit)
   Point { x: from.x + @snapped(length * angle.cos()), y: from.y + @snapped(length * angle.sin()) }
 }
 
@@ -58,9 +59,9 @@ pub fn crowds(seed: u64) -> List<Tracing> {
 
 // Draws a few circles over a crowd, no two of which touch. On a lattice, cracks often graze their
 // rims or stop on them.
-pub fn circles_apart(edit rng: random.Rng) -> List<Circle> {
+pub fn separate_circles(edit rng: random.Rng) -> List<Circle> {
   lattice = [1, 250_000, 500_000][rng.below(3)]
-  reach = 3 * steps_per_unit / lattice
+  reach = 3 * unit / lattice
   var drawn = List<Circle>()
   for _ in 0..rng.between(1, 5) {
     (x, y) = (lattice * rng.between(-reach, reach), lattice * rng.between(-reach, reach))
@@ -77,7 +78,7 @@ pub fn circles_near_ends(edit rng: random.Rng, tracing: Tracing) -> List<Circle>
   List.filled_by(rng.between(1, 6), _ => {
     line = tracing.segments[rng.below(tracing.segments.size)].segment
     end = if rng.chance(0.5) { line.from } else { line.to }
-    radius = [1, 250_000, steps_per_unit][rng.below(3)]
+    radius = [1, 250_000, unit][rng.below(3)]
     Circle { center: Point { x: end.x + [0, radius, radius + 1][rng.below(3)], y: end.y }, radius }
   })
 }

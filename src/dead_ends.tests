@@ -1,12 +1,12 @@
 // Checks that no loose end is passed over in silence, unless NOTES.md calls it a dead end. The
 // model looks at every edge, and shares nothing with the code that finds tails and passing cracks.
+// The snapping distance is one unit.
 import graph
 import ./crowds { as_sketch, crowds }
-import ./geometry { Point, steps_per_unit }
+import ./geometry { Point }
+import ./sketches { unit }
 import ./snapping
 import ./tracing { Tracing }
-
-const snap = steps_per_unit
 
 // A crack from its tip to the first junction or end.
 data Run { edges: List<Size>, stop: Size }
@@ -50,7 +50,7 @@ fn around_root(network: Network, tip: Size, run: Run) -> List<Size> {
   }
 
   center = network.point(tip)
-  limit = max(center.squared_distance(network.point(run.stop)), i128(snap) * snap)
+  limit = max(center.squared_distance(network.point(run.stop)), i128(unit) * unit)
   var linked = graph.UnionFind.new()
   for node in network.nodes {
     if center.squared_distance(node.point) > limit { continue }
@@ -68,11 +68,11 @@ fn may_go_unmentioned(network: Network, tip: Size) -> Bool {
   own = run.edges + around_root(network, tip, run)
   for id, node in network.nodes {
     is_another_end = node.edges.size == 1 and id != tip and id != run.stop
-    if is_another_end and node.point.is_within(snap, network.point(tip)) { return false }
+    if is_another_end and node.point.is_within(unit, network.point(tip)) { return false }
   }
 
   for id, segment in network.segments() {
-    if segment.is_within(snap, network.point(tip)) and not own.has(id) { return false }
+    if segment.is_within(unit, network.point(tip)) and not own.has(id) { return false }
   }
 
   true
@@ -80,13 +80,13 @@ fn may_go_unmentioned(network: Network, tip: Size) -> Bool {
 
 // A speck's other end counts, since the two are reported together.
 fn has_anything_in_reach(network: Network, tip: Point) -> Bool {
-  network.segments().count(segment => segment.is_within(snap, tip)) > 1
-    or network.nodes.count(node => node.edges.size == 1 and node.point.is_within(snap, tip)) > 1
+  network.segments().count(segment => segment.is_within(unit, tip)) > 1
+    or network.nodes.count(node => node.edges.size == 1 and node.point.is_within(unit, tip)) > 1
 }
 
 fn with_a_lost_end(tracing: Tracing) -> Text? {
   network = Network(tracing)
-  plan = snapping.plan(network, snap)
+  plan = snapping.plan(network, unit)
   mentioned = plan.joins.flat_map(join => join.meeting.tails.map(tail => tail.tip))
     + plan.openings.flat_map(opening => opening.ends.map(end => end.tip))
   for id, node in network.nodes {

@@ -1,8 +1,7 @@
-import ./geometry { steps_per_unit }
-import ./sketches { at, sketch }
+import ./sketches { at, sketch, unit }
 
 // The snapping distance is 1 in all of these.
-pub fn ends_of(strokes: Str) -> List<End> { find(Network(sketch(strokes)), steps_per_unit) }
+pub fn ends_of(strokes: Str) -> List<End> { find(Network(sketch(strokes)), unit) }
 
 fn tail_at(x: F64, y: F64, strokes: Str) -> Tail? {
   end = ends_of(strokes).first_where(end => end.tip == at(x, y)) else panic("there's no such end")

@@ -1,9 +1,8 @@
 import ./ends { ends_of }
-import ./geometry { steps_per_unit }
-import ./sketches { Small }
+import ./sketches { Small, unit }
 
 fn group_sizes(strokes: Str) -> List<Int> {
-  group(ends_of(strokes), steps_per_unit).map(members => members.size).sorted()
+  group(ends_of(strokes), unit).map(members => members.size).sorted()
 }
 
 expect group_sizes("a 0,0 5,0; b 6,0 9,0") == [1, 1, 2]

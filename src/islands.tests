@@ -1,7 +1,6 @@
 import graph
 import random
-import ./geometry { steps_per_unit }
-import ./sketches { SmallSegment, at, segment, separate_strokes, sketch }
+import ./sketches { SmallSegment, at, segment, separate_strokes, sketch, unit }
 
 const square = "a 0,0 10,0 10,10 0,10 0,0"
 
@@ -82,7 +81,7 @@ fn flooded_areas(walls: Set<(Int, Int)>) -> List<Int> {
 
 // A shear slants the walls, and changes no area.
 fn sheared(x: Int, y: Int, shear: Int) -> Point {
-  Point { x: (x + shear * y) * steps_per_unit, y: (y + shear * (x + shear * y)) * steps_per_unit }
+  Point { x: (x + shear * y) * unit, y: (y + shear * (x + shear * y)) * unit }
 }
 
 test "areas agree with a flood fill" (seed: u64) {

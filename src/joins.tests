@@ -1,12 +1,11 @@
 import ./closing { apply }
 import ./ends
-import ./geometry { steps_per_unit }
-import ./sketches { at, sketch }
+import ./sketches { at, sketch, unit }
 
 // Joins the ends that have these tips, with a snapping distance of 1.
 fn join(network: Network, tips: [Point], hub: Hub) -> Join {
-  found = ends.find(network, steps_per_unit).filter(end => tips.has(end.tip))
-  Join(network, Meeting(found.filter_map(end => end.tail), steps_per_unit), hub)
+  found = ends.find(network, unit).filter(end => tips.has(end.tip))
+  Join(network, Meeting(found.filter_map(end => end.tail), unit), hub)
 }
 
 test "a join redraws the tails and nothing else" {

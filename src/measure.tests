@@ -2,12 +2,10 @@
 import math { tau }
 import random
 import ./crowds { as_sketch, crowds }
-import ./geometry { Point, Segment, steps_per_unit }
+import ./geometry { Point, Segment }
 import ./searching
-import ./sketches { SmallSegment, at, segment, sketch }
+import ./sketches { SmallSegment, at, segment, sketch, unit }
 import ./tracing { Traced }
-
-const snap = steps_per_unit
 
 fn areas(found: Measurements) -> List<F64> {
   found.islands.map(island => F64(island.twice_area) / 2e12)
@@ -18,37 +16,37 @@ fn branches(found: Measurements) -> List<Int> {
 }
 
 test "a square is whole again, however its corners were missed" {
-  found = measure(sketch("a 0.3,0 10.4,0; b 10,-0.2 10,9.5; c 10,10 -0.3,10; d 0,9.8 0,0.4"), snap)
+  found = measure(sketch("a 0.3,0 10.4,0; b 10,-0.2 10,9.5; c 10,10 -0.3,10; d 0,9.8 0,0.4"), unit)
   expect found.length == 40_000_000.0 and areas(found) == [100.0] and branches(found).is_empty()
 }
 
 test "a loop that runs past its own start is closed there" {
-  found = measure(sketch("a -0.5,0 10,0 10,10 0,10 0,-0.5"), snap)
+  found = measure(sketch("a -0.5,0 10,0 10,10 0,10 0,-0.5"), unit)
   expect areas(found) == [100.0] and branches(found).is_empty()
 }
 
-test "so is one that runs past its start in nearly the same direction" {
-  found = measure(sketch("a -0.3,-0.03 9,0.9 9,9 -9,9 -9,0 0.3,0"), snap)
+test "a loop that runs past its start in nearly the same direction is closed" {
+  found = measure(sketch("a -0.3,-0.03 9,0.9 9,9 -9,9 -9,0 0.3,0"), unit)
   expect found.islands.size == 1 and found.junctions.is_empty() and found.openings.is_empty()
 }
 
 test "two strokes that overshoot onto one pixel make a bend" {
-  found = measure(sketch("a -20,20 0,0 1,0; b 0,-20 0,0 1,0"), 4 * snap)
+  found = measure(sketch("a -20,20 0,0 1,0; b 0,-20 0,0 1,0"), 4 * unit)
   expect found.junctions.is_empty() and found.openings.is_empty() and found.join_count == 1
 }
 
 test "an outline that overshoots its own start, or a pixel that it shares with itself, is reported" {
   strokes = each("a 0,0 20,0 20,20 0,20 0,0 -1,-1", "a 0,-20 0,20 20,20 20,-1 0,-1 0,0 -1,1")
-  expect measure(sketch(strokes), 4 * snap).openings.map(opening => opening.reason) == [:too_short]
+  expect measure(sketch(strokes), 4 * unit).openings.map(opening => opening.reason) == [:too_short]
 }
 
-test "so is such a pixel, though the stroke has a spur somewhere else" {
-  found = measure(sketch("a 0,-20 0,20 20,20 21,21 20,20 20,-1 0,-1 0,0 -1,1"), 4 * snap)
+test "an overshoot of a shared pixel is reported, though the stroke has a spur somewhere else" {
+  found = measure(sketch("a 0,-20 0,20 20,20 21,21 20,20 20,-1 0,-1 0,0 -1,1"), 4 * unit)
   expect found.openings.map(opening => opening.ends[0].tip) == [at(-1, 1)]
 }
 
 test "a small flake is closed, whether its stroke stops short or runs past its start" {
-  found = measure(sketch(each("a 0.1,0 2,0 2,2 0,2 0,0.1", "a -0.3,0 2,0 2,2 0,2 0,-0.3")), snap)
+  found = measure(sketch(each("a 0.1,0 2,0 2,2 0,2 0,0.1", "a -0.3,0 2,0 2,2 0,2 0,-0.3")), unit)
   expect areas(found) == [4.0] and found.junctions.is_empty() and found.openings.is_empty()
 }
 
@@ -58,23 +56,23 @@ test "a loop that's too small to close is reported" {
     "a -9,0 0.6,0 0.6,0.6 0,0.6 0,0.02",
     "u -9,0 9,0; a 0.5,0 0.5,0.5 0,0.5 0,0.02",
   )
-  found = measure(sketch(strokes), snap)
+  found = measure(sketch(strokes), unit)
   expect found.openings.any(opening => opening.ends.any(end => end.tip == at(0, 0.02)))
 }
 
 test "three ends that overshoot each other make one junction, and no island" {
   tangle = sketch("a -9,0.1 0.4,0.1; b 5.1,9 -0.1,-0.35; c 5,-9 -0.25,0.35")
   expect areas(measure(tangle, 0)).size == 1
-  expect areas(measure(tangle, snap)).is_empty() and branches(measure(tangle, snap)) == [3]
+  expect areas(measure(tangle, unit)).is_empty() and branches(measure(tangle, unit)) == [3]
 }
 
 test "a dead end adds its length, and no island" {
-  found = measure(sketch("a 0,0 10,0 10,10 0,10 0,0; b 0,5 4,5; c 7,2 7,4; d 10,5 10.5,5"), snap)
+  found = measure(sketch("a 0,0 10,0 10,10 0,10 0,0; b 0,5 4,5; c 7,2 7,4; d 10,5 10.5,5"), unit)
   expect found.length == 46_500_000.0 and areas(found) == [100.0]
 }
 
 test "a dashed line is closed gap by gap" {
-  found = measure(sketch("a 0,0 1.5,0; b 1.7,0 3.2,0; c 3.4,0 4.9,0"), snap)
+  found = measure(sketch("a 0,0 1.5,0; b 1.7,0 3.2,0; c 3.4,0 4.9,0"), unit)
   expect found.length == 4_900_000.0 and found.join_count == 2
 }
 
@@ -83,7 +81,7 @@ data Scribble { stroke: Bool, line: SmallSegment }
 
 fn Scribble.traced(self) -> Traced {
   SmallSegment { x1, y1, x2, y2 } = @line
-  scale = snap / 2
+  scale = unit / 2
   Traced { stroke: "{@stroke}", segment: segment(x1 * scale, y1 * scale, x2 * scale, y2 * scale) }
 }
 
@@ -95,7 +93,7 @@ test "shuffling and reversing change nothing" (scribbles: List<Scribble>, seed: 
     if rng.below(2) == 0 { item.segment = item.segment.reversed() }
   }
 
-  expect measure(Tracing(mixed), snap) == measure(Tracing(traced), snap)
+  expect measure(Tracing(mixed), unit) == measure(Tracing(traced), unit)
 }
 
 test "any tracing can be measured, at any size" (
@@ -157,7 +155,7 @@ test "a shakily traced grid has all its junctions and islands" (seed: u64) {
     }
   }
 
-  found = measure(Tracing(pen.traced), snap)
+  found = measure(Tracing(pen.traced), unit)
   expect found.openings.map(opening => opening.reason) == []
   expect branches(found) == List.filled(8, 3) + List.filled(4, 4)
   expect areas(found).size == 9 and areas(found).all(area => 86.0 < area < 114.0)
@@ -177,7 +175,7 @@ fn Pen.flake(edit self, width: F64, gap: F64) {
 test "a flake with a small gap is an island, at any width from 1.5 snapping distances" (seed: u64) {
   var pen = Pen(seed)
   pen.flake(pen.between(1.5, 7), pen.between(-0.2, 0.3))
-  found = measure(Tracing(pen.traced), snap)
+  found = measure(Tracing(pen.traced), unit)
   expect found.islands.size == 1 and found.junctions.is_empty() and found.openings.is_empty()
 }
 
@@ -191,7 +189,7 @@ test "an outline that's nearly closed is an island or is reported, however small
   (has_stem, has_crack) = (each(false, true), each(false, true))
   if has_stem { pen.line("flake", start, 0, start, -9) }
   if has_crack { pen.line("u", start, 0, start + 9.0, 0) }
-  found = measure(Tracing(pen.traced), snap)
+  found = measure(Tracing(pen.traced), unit)
 
   // With both, the stroke runs past the other crack, so its curl may be trimmed as an overshoot.
   is_trimmed = has_stem and has_crack and found.join_count == 1 and found.junctions.is_empty()
@@ -206,7 +204,7 @@ test "two ends that cross and overshoot make a bend, whether they're one stroke 
   (x, y) = (angle.cos(), angle.sin())
   pen.line("a", -9, 0, pen.between(0.05, 0.9), 0)
   pen.line(each("a", "b"), 9.0 * x, 9.0 * y, -past * x, -past * y)
-  found = measure(Tracing(pen.traced), snap)
+  found = measure(Tracing(pen.traced), unit)
   expect found.junctions.is_empty() and found.openings.is_empty()
   expect (found.length - 18e6).abs() < 1000.0
 }
@@ -222,13 +220,13 @@ test "parallel cracks never touch, wherever they start, break or stop" (seed: u6
   }
 
   traced = Network(Tracing(pen.traced))
-  plan = snapping.plan(traced, snap)
+  plan = snapping.plan(traced, unit)
   for join in plan.joins {
     expect join.hub.edge is none
     expect Set.of(join.meeting.tails.map(tail => traced.edges[tail.edges[0]].strokes)).size == 1
   }
 
-  found = measure(Tracing(pen.traced), snap)
+  found = measure(Tracing(pen.traced), unit)
   expect found.junctions.is_empty() and found.islands.is_empty()
 }
 
@@ -253,7 +251,7 @@ fn staggered_cracks(seed: u64) -> Tracing {
 
 test "straight, parallel cracks make no junction or island, however they're staggered" (seed: u64) {
   merged = List.filled_by(20, i => staggered_cracks(seed +% u64(i))).filter(tracing => {
-    found = measure(tracing, snap)
+    found = measure(tracing, unit)
     not found.junctions.is_empty() or not found.islands.is_empty()
   })
 
@@ -269,7 +267,7 @@ test "an end doesn't turn aside into a parallel crack that it overlaps only a li
         "a -1.2,0 0,0; b -0.8,0.8 9,0.8",
       )
     ),
-    snap,
+    unit,
   )
   expect found.junctions.is_empty() and found.join_count == 0
   expect found.openings.any(opening => opening.reason is :side_by_side and opening.ends.size == 1)
@@ -332,24 +330,24 @@ fn do_strokes_meet(traced: [Traced], distance: Distance) -> Bool {
 }
 
 test "a hook of one pixel doesn't join a crack to the one that it runs beside" {
-  found = measure(sketch("u 0,0 100,0; a 20,2 21,3 69,3 70,2"), 2 * snap)
+  found = measure(sketch("u 0,0 100,0; a 20,2 21,3 69,3 70,2"), 2 * unit)
   expect found.islands.is_empty() and found.join_count == 0
   expect found.openings.map(opening => opening.reason) == [:side_by_side, :side_by_side]
 }
 
-test "nor do hooks join the ends of two such cracks" {
-  found = measure(sketch("a 20,1 21,0 69,0 70,1; b 20,2 21,3 69,3 70,2"), 2 * snap)
+test "hooks of one pixel don't join the ends of two parallel cracks" {
+  found = measure(sketch("a 20,1 21,0 69,0 70,1; b 20,2 21,3 69,3 70,2"), 2 * unit)
   expect found.islands.is_empty() and found.join_count == 0
   expect found.openings.map(opening => opening.reason) == [:side_by_side, :side_by_side]
 }
 
-test "nor the ends of a hairpin, once it's long enough to show its course" {
-  found = measure(sketch("a 0,0.3 0.5,0 3.2,0 3.2,1 0.5,1 0,0.7"), snap)
+test "hooks don't join the ends of a hairpin that's long enough to show its course" {
+  found = measure(sketch("a 0,0.3 0.5,0 3.2,0 3.2,1 0.5,1 0,0.7"), unit)
   expect found.openings.map(opening => opening.reason) == [:side_by_side]
 }
 
 test "400 pairs of parallel cracks in whole pixels stay apart" {
-  distance = each(2, 3, 4, 6) * steps_per_unit
+  distance = each(2, 3, 4, 6) * unit
   for seed in 0..400 {
     var pen = Pen(u64(seed))
     inset = if seed % 2 == 0 { pen.between(-2, 2) } else { pen.between(5, 10) }
@@ -365,16 +363,18 @@ test "parallel cracks stay apart if they stray less than a third of the snapping
   var pen = Pen(seed)
   pen.jagged_line("u", 0, 14, 0)
   pen.jagged_line("a", pen.between(-2, 3), pen.between(11, 16), pen.between(0.67, 1.7))
-  expect not do_strokes_meet(pen.traced, snap)
-  expect measure(Tracing(pen.traced), snap).islands.is_empty()
+  expect not do_strokes_meet(pen.traced, unit)
+  expect measure(Tracing(pen.traced), unit).islands.is_empty()
 }
 
-test "they stay apart whatever branches they have, and however those are labeled" (seed: u64) {
+test "parallel cracks stay apart whatever branches they have, and however those are labeled" (
+  seed: u64,
+) {
   for i in 0..20 {
     var pen = Pen(seed +% u64(i))
     pen.branching_line("u", 0, 14, 0, -1)
     pen.branching_line("a", pen.between(-2, 3), pen.between(11, 16), pen.between(0.67, 1.7), 1)
-    expect not do_strokes_meet(pen.traced, snap)
+    expect not do_strokes_meet(pen.traced, unit)
   }
 }
 
@@ -384,7 +384,7 @@ test "shaky, parallel cracks stay apart where a new stroke starts at a junction"
     "u -9,0 9,0; a -9,1 -1.1,1.3; b -1.1,1.3 0,0.7; w -1.1,1.3 -1.1,9",
     "u -9,0 -1,-0.2 0,0.3; a -9,1.2 -1.1,1.5; b -1.1,1.5 0,0.9; w -1.1,1.5 -1.1,9",
   )
-  found = measure(sketch(strokes), snap)
+  found = measure(sketch(strokes), unit)
   expect found.join_count == 0
   expect found.openings.any(opening => opening.reason is :side_by_side)
 }
@@ -400,7 +400,7 @@ fn arc(stroke: Str, radius: F64, degrees: Int) -> Text {
 }
 
 test "parallel cracks stay apart on a tight curve" {
-  found = measure(sketch("{arc("a", 1.5, 80)}; {arc("b", 1.75, 110)}; f 1.5,-3 1.75,-3"), snap)
+  found = measure(sketch("{arc("a", 1.5, 80)}; {arc("b", 1.75, 110)}; f 1.5,-3 1.75,-3"), unit)
   expect found.join_count == 0 and found.islands.is_empty()
   expect found.openings.map(opening => (opening.reason, opening.ends.size)) == [(:side_by_side, 2)]
 }
@@ -461,7 +461,7 @@ test "parallel cracks stay apart wherever they stop, on a curve or a turn of up 
 ) {
   set_time_limit(120s)
   merged = List.filled_by(100, i => turning_pair(seed +% u64(i))).filter(tracing => {
-    found = measure(tracing, snap)
+    found = measure(tracing, unit)
     found.join_count > 0 or not found.islands.is_empty()
   })
 
@@ -485,7 +485,7 @@ test "an end stays off a shaky crack beside it, whatever branch of that passes i
     pen.polyline("x", [fork, bend, pen.place(pen.between(-12, 5), -9)])
 
     network = Network(Tracing(pen.traced))
-    for join in snapping.plan(network, snap).joins {
+    for join in snapping.plan(network, unit).joins {
       near = searching.edges_in_reach(network, join.hub.point, geometry.rounding_slack)
       expect not near.any(edge => network.edges[edge].strokes.has("u"))
     }
@@ -513,19 +513,19 @@ test "a gap at a T, a Y or a triangle's corner is closed" (seed: u64) {
     outline = [(60.0 + pen.between(0.05, 0.8), 0.0), (60.0 + base, 0.0), apex, (60.0, 0.0)]
     pen.polyline("flake", outline.map(((px, py)) => pen.place(px, py)))
 
-    found = measure(Tracing(pen.traced), snap)
+    found = measure(Tracing(pen.traced), unit)
     expect found.openings.map(opening => opening.ends[0].strokes) == []
     expect branches(found) == [3, 3] and found.islands.size == 1
   }
 }
 
 test "a gap is closed beside a parallel crack, though that's connected to one side of it" {
-  found = measure(sketch("a -9,0 -0.2,0; b 0.2,0 2,0; c -19,0.5 2,0.5; u 2,-9 2,9"), snap)
+  found = measure(sketch("a -9,0 -0.2,0; b 0.2,0 2,0; c -19,0.5 2,0.5; u 2,-9 2,9"), unit)
   expect found.join_count == 1 and found.junctions.size == 2
 }
 
 test "an end joins a crack, though another joins it just out of reach" {
-  expect branches(measure(sketch("u -9,0 9,0; a 0,9 0,0.3; b 1.01,9 1.01,0"), snap)) == [3, 3]
+  expect branches(measure(sketch("u -9,0 9,0; a 0,9 0,0.3; b 1.01,9 1.01,0"), unit)) == [3, 3]
 }
 
 // The stroke crosses at a shallow angle and runs on beside the crack, and then hooks back toward
@@ -538,7 +538,7 @@ test "an end that runs beside a crack stays off it, wherever it last crossed it"
     tip = pen.place(0, pen.between(0.02, 0.15))
     pen.line("u", -19, 0, 9, 0)
     pen.polyline("a", [start, pen.place(crossing, -0.001), pen.place(hook, rise), tip])
-    found = measure(Tracing(pen.traced), snap)
+    found = measure(Tracing(pen.traced), unit)
     expect found.join_count == 0 and found.islands.is_empty()
     expect found.openings.any(
       opening => opening.reason is :side_by_side and opening.ends[0].tip == tip
@@ -559,7 +559,7 @@ test "two ends that are drawing apart are left open, wherever their strokes came
       pen.polyline(stroke, [start, pen.place(0, side * gap), tip])
     }
 
-    found = measure(Tracing(pen.traced), snap)
+    found = measure(Tracing(pen.traced), unit)
     expect found.join_count == 0 and found.islands.is_empty()
     expect found.openings.map(opening => (opening.reason, opening.ends.size))
       == [(:side_by_side, 2)]
@@ -572,7 +572,7 @@ test "400 cracks in whole pixels still join the crack that they stop short of" {
     pen.pixel_line("u", -30, 30, 0)
     pen.angle += pen.between(60, 120).to_radians()
     pen.pixel_line("a", 2.5, 30, 0)
-    expect branches(measure(Tracing(pen.traced), 5 * snap)) == [3]
+    expect branches(measure(Tracing(pen.traced), 5 * unit)) == [3]
   }
 }
 
@@ -580,7 +580,7 @@ test "400 cracks in whole pixels still join the crack that they stop short of" {
 fn Pen.pixels(self, x1: F64, y1: F64, x2: F64, y2: F64) -> List<Point> {
   (from, to) = (@place(x1, y1), @place(x2, y2))
   run = from.offset_to(to)
-  count = max(run.x.abs(), run.y.abs()).ceil_div(steps_per_unit)
+  count = max(run.x.abs(), run.y.abs()).ceil_div(unit)
   List.filled_by(count, i => {
     (x, y) = (from.x + run.x * i / count, from.y + run.y * i / count)
     at((F64(x) / 1e6).round(), (F64(y) / 1e6).round())
@@ -608,11 +608,11 @@ test "a loop in pixels that overshoots itself is trimmed or reported" (seed: u64
     points = overshot_loop(seed +% u64(i))
     pen.polyline("a", points)
     (network, tip) = (Network(Tracing(pen.traced)), points[points.size - 1])
-    plan = snapping.plan(network, 4 * snap)
+    plan = snapping.plan(network, 4 * unit)
     is_loose = network.nodes.any(node => node.point == tip and node.edges.size == 1)
     is_joined = plan.joins.any(join => join.meeting.tails.any(tail => tail.tip == tip))
     is_listed = plan.openings.any(opening => opening.ends.any(end => end.tip == tip))
-    if is_loose and tip.is_within(4 * snap, at(0, 0)) { expect is_joined or is_listed }
+    if is_loose and tip.is_within(4 * unit, at(0, 0)) { expect is_joined or is_listed }
   }
 }
 
@@ -632,23 +632,23 @@ test "a stroke that crosses itself is trimmed as two would be, whichever way it 
     tip,
   ]
   pen.polyline("a", outline.map(((x, y)) => pen.place(x, y)))
-  found = measure(Tracing(pen.traced), snap)
+  found = measure(Tracing(pen.traced), unit)
   expect branches(found) == [3] and found.join_count == 1 and found.openings.is_empty()
 }
 
 test "a spur is left alone, though it has the label of the crack that it starts on" {
   crack = each("a -9,0 9,0", "a -9,0 0,0 0,-9", "f -9,-9 -9,9 9,9 9,-9; a -9,0 9,0")
-  found = measure(sketch("{crack}; a 0,0 " + each("0.4,0.4", "0.3,0.5", "0.6,0.9")), snap)
+  found = measure(sketch("{crack}; a 0,0 " + each("0.4,0.4", "0.3,0.5", "0.6,0.9")), unit)
   expect found.length == found.traced_length and found.openings.is_empty()
 }
 
 test "a crack that runs beside another and then turns squarely into it is joined" {
-  found = measure(sketch("u -9,0 9,0; a -9,2 0,2 0,0.5"), snap)
+  found = measure(sketch("u -9,0 9,0; a -9,2 0,2 0,0.5"), unit)
   expect found.junctions.map(junction => junction.point) == [at(0, 0)]
 }
 
 test "a crack isn't its own neighbor where it closes a small loop" {
-  expect areas(measure(sketch("a -9,0 1.5,0 1.5,1.2 -0.5,1.2 0,0.5"), snap)).size == 1
+  expect areas(measure(sketch("a -9,0 1.5,0 1.5,1.2 -0.5,1.2 0,0.5"), unit)).size == 1
 }
 
 test "a chain of ends is reported whole, and nothing moves" (seed: u64) {
@@ -659,26 +659,26 @@ test "a chain of ends is reported whole, and nothing moves" (seed: u64) {
     pen.line("s{i}", x, 0, 5.0 * x, if i % 2 == 0 { 90.0 } else { -90.0 })
   }
 
-  found = measure(Tracing(pen.traced), snap)
+  found = measure(Tracing(pen.traced), unit)
   expect found.join_count == 0 and found.length == found.traced_length
   expect found.openings.map(opening => (opening.reason, opening.ends.size)) == [(:chain, count)]
 }
 
 test "a crack that stops exactly on another's tail is where they all meet" {
-  found = measure(sketch("a -9,0 0,0; b 0,-0.4 0,9; c -0.5,0.2 4,-9"), snap)
+  found = measure(sketch("a -9,0 0,0; b 0,-0.4 0,9; c -0.5,0.2 4,-9"), unit)
   expect branches(found) == [3] and found.junctions[0].point == at(0, 0)
 }
 
 test "a crack doesn't block its own join when it has a point just past the cut" {
-  found = measure(sketch("a -5,0 -1.000001,0 0,0; b 0.5,0 5,0"), snap)
+  found = measure(sketch("a -5,0 -1.000001,0 0,0; b 0.5,0 5,0"), unit)
   expect found.join_count == 1 and found.openings.is_empty()
 }
 
 test "closing a gap doesn't change a junction or an island that's far away" {
   star = "a -6.895658,-3.793745 8.194908,4.866385; b -5.339298,-3.973123 7.692959,5.814633;"
     + "c -5.316321,-4.881667 5.933641,5.294472"
-  alone = measure(sketch(star), snap)
-  found = measure(sketch("{star}; x 50,0 60,0; x 60.5,0 70,0"), snap)
+  alone = measure(sketch(star), unit)
+  found = measure(sketch("{star}; x 50,0 60,0; x 60.5,0 70,0"), unit)
   expect found.join_count == 1
   expect found.junctions == alone.junctions and found.islands == alone.islands
 }
@@ -700,7 +700,7 @@ fn without_labels(found: Measurements) -> Text {
 test "in a crowd, the names of the strokes change no measurement and no open place" (seed: u64) {
   set_time_limit(120s)
   changed = crowds(seed).filter(crowd => {
-    without_labels(measure(renamed(crowd), snap)) != without_labels(measure(crowd, snap))
+    without_labels(measure(renamed(crowd), unit)) != without_labels(measure(crowd, unit))
   })
 
   expect changed.map(as_sketch) == []

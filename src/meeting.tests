@@ -1,13 +1,12 @@
 import ./ends
-import ./geometry { steps_per_unit }
 import ./network { Network }
-import ./sketches { at, sketch }
+import ./sketches { at, sketch, unit }
 
 // Tries to bring together all the ends near the origin, with a snapping distance of 1.
 fn meet(strokes: Str) -> Meeting {
-  found = ends.find(Network(sketch(strokes)), steps_per_unit)
-  near = found.filter(end => end.tip.is_within(2 * steps_per_unit, at(0, 0)))
-  Meeting(near.filter_map(end => end.tail), steps_per_unit)
+  found = ends.find(Network(sketch(strokes)), unit)
+  near = found.filter(end => end.tip.is_within(2 * unit, at(0, 0)))
+  Meeting(near.filter_map(end => end.tail), unit)
 }
 
 test "two ends may meet head on, at a corner, overlapping or crossed" {

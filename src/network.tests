@@ -1,4 +1,4 @@
-import ./sketches { SmallSegment, at, separate_strokes, sketch }
+import ./sketches { SmallSegment, at, drawing, separate_strokes, sketch }
 
 fn junctions_of(strokes: Str) -> List<Junction> { Network(sketch(strokes)).junctions() }
 
@@ -44,10 +44,6 @@ test "a network's own edges give the same network" (smalls: List<SmallSegment>) 
   network = Network(separate_strokes(smalls.map(small => small.segment())))
   expect Network(separate_strokes(network.segments())).segments().sorted()
     == network.segments().sorted()
-}
-
-fn drawing(network: Network) -> List<(Segment, List<Text>)> {
-  List.filled_by(network.edges.size, id => (network.segment(id), network.edges[id].strokes))
 }
 
 test "redrawing part of a network gives what building it anew would" (

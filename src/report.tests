@@ -3,16 +3,14 @@
 import graph
 import math { pi }
 import random
-import ./crowds { as_sketch, circles_apart, circles_near_ends, crowds }
+import ./crowds { as_sketch, circles_near_ends, crowds, separate_circles }
 import ./geometry { Distance, Segment }
 import ./network { Network, Node }
 import ./rulings
-import ./sketches { SmallSegment, at, segment, separate_strokes, sketch }
+import ./sketches { SmallSegment, at, segment, separate_strokes, sketch, unit }
 import ./snapping
 import ./stopping { RuledPlan }
 import ./tracing { Traced, Tracing }
-
-const unit = steps_per_unit
 
 fn report_on(tracing: Tracing, snap: Distance, aparts: [Circle] = []) -> Text {
   text(measure.measure(tracing, snap, Rulings([], [], aparts)), 1.0)
@@ -130,7 +128,9 @@ test "in a crowd, each corner that's close to another crack is listed once, and 
   expect wrong.map(as_sketch) == []
 }
 
-test "so it is when some ends are ruled apart" (seed: u64) {
+test "in a crowd with ends ruled apart, each close corner is listed once, and no other" (
+  seed: u64,
+) {
   set_time_limit(120s)
   var rng = random.new(seed)
   wrong = crowds_with_corners(seed).filter(crowd => {
@@ -162,7 +162,9 @@ fn honeycomb(edit rng: random.Rng, step: Int) -> Tracing {
   separate_strokes(walls)
 }
 
-test "so it is in a honeycomb, at any snapping distance, and down to the finest steps" (seed: u64) {
+test "in a honeycomb, just the close corners are listed, at any snapping distance and any size" (
+  seed: u64,
+) {
   set_time_limit(120s)
   var rng = random.new(seed)
   step = each(1, 3, unit)
@@ -180,7 +182,9 @@ test "strokes that stop short of a crack never lose an island without a word" (s
   expect report.contains("Islands: 3 ") or not report.contains("Places left open: 0\n")
 }
 
-test "nor do they where that crack has a gap, a spur, or an end that's ruled apart" (seed: u64) {
+test "no island is lost without a word where strokes stop short of a gap, a spur or an apart" (
+  seed: u64,
+) {
   var rng = random.new(seed)
   (x, gap, y) = (9.0 + 2.0 * rng.float(), 0.01 + 0.3 * rng.float(), 0.01 + 0.9 * rng.float())
   frame = each(
@@ -336,12 +340,12 @@ fn row(ruling: Str, circle: Circle) -> Text {
 
 // Draws some meets that the tracing allows, and some accepts. Half the time it adds aparts.
 fn some_rulings(edit rng: random.Rng, tracing: Tracing) -> List<Text> {
-  var rows = circles_apart(edit rng).map(circle => row("accept", circle))
+  var rows = separate_circles(edit rng).map(circle => row("accept", circle))
   if rng.chance(0.5) {
     rows.append(circles_near_ends(edit rng, tracing).map(circle => row("apart", circle)))
   }
 
-  for circle in circles_apart(edit rng) {
+  for circle in separate_circles(edit rng) {
     _ = ruled(tracing, [row("meet", circle)], 0) catch _ { continue }
     rows.push(row("meet", circle))
   }
@@ -391,7 +395,9 @@ test "in a crowd, accepting a worksheet settles and counts every place, and chan
   expect wrong.map(as_sketch) == []
 }
 
-test "so it does at the finest steps" (smalls: List<SmallSegment>) {
+test "at the finest steps, accepting a worksheet settles and counts every place" (
+  smalls: List<SmallSegment>,
+) {
   tracing = separate_strokes(smalls.map(small => small.segment()))
   expect is_settled_by_its_worksheet(tracing, [], each(0, 1, 3))
 }

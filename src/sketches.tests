@@ -1,6 +1,10 @@
 // Helpers for writing shapes in tests.
-import ./geometry { Point, Segment }
+import ./geometry { Point, Segment, steps_per_unit }
+import ./network { Network }
 import ./tracing { Traced, Tracing, to_steps }
+
+// One unit of a sketch, in steps. Most tests take it for the snapping distance.
+pub const unit = steps_per_unit
 
 // Generated points are this close together, so that they often coincide, line up and round.
 pub type Small = Int where -6 <= it <= 6
@@ -53,4 +57,9 @@ pub fn as_csv(strokes: Str) -> Text { header + as_rows(strokes) }
 // Makes each segment a stroke of its own.
 pub fn separate_strokes(segments: [Segment]) -> Tracing {
   Tracing(List.filled_by(segments.size, i => Traced { stroke: "s{i}", segment: segments[i] }))
+}
+
+// Returns each edge with its labels, so that two networks can be compared.
+pub fn drawing(network: Network) -> List<(Segment, List<Text>)> {
+  List.filled_by(network.edges.size, id => (network.segment(id), network.edges[id].strokes))
 }

@@ -1,10 +1,9 @@
 import ./crowds { as_sketch, crowds }
-import ./geometry { steps_per_unit }
-import ./sketches { at, sketch }
+import ./sketches { at, sketch, unit }
 import ./tracing { Traced, Tracing }
 
 // The snapping distance is 1 in all of these.
-fn plan_for(strokes: Str) -> Plan { plan(Network(sketch(strokes)), steps_per_unit) }
+fn plan_for(strokes: Str) -> Plan { plan(Network(sketch(strokes)), unit) }
 
 // Returns the hub of each join, and expects that nothing was left open.
 fn hubs(strokes: Str) -> List<Point> {
@@ -109,7 +108,7 @@ test "ends that aren't neighbors don't meet by way of one junction" {
   expect tips.has(at(-0.9, 0.2)) and tips.has(at(0.9, 0.2))
 }
 
-test "nor do they by way of one point of a crack" {
+test "ends that aren't neighbors don't meet by way of one point of a crack" {
   expect reasons("{upright}; a -9,0 -0.9,0; b 9,0 0.9,0") == [:chain]
 }
 
@@ -121,12 +120,11 @@ test "parallel cracks don't meet by way of one junction" {
 // or point the same way. It goes by the joins' hubs, and not by which join an end is in.
 fn with_a_bad_meeting(tracing: Tracing) -> Text? {
   network = Network(tracing)
-  drawn = plan(network, steps_per_unit).joins
+  drawn = plan(network, unit).joins
     .flat_map(join => join.meeting.tails.map(tail => (tail, join.hub.point)))
   for i, (a, hub) in drawn {
     for (b, _) in drawn[..i].filter(((_, other)) => other == hub) {
-      are_neighbors =
-        a.tip.is_within(steps_per_unit, b.tip) or a.nodes.any(node => b.nodes.has(node))
+      are_neighbors = a.tip.is_within(unit, b.tip) or a.nodes.any(node => b.nodes.has(node))
       was_there = (a.nodes + b.nodes).any(node => network.point(node) == hub)
       (u, v) = (a.heading(), b.heading())
       turn = F64(u.cross(v)).atan2(F64(u.dot(v))).abs()
@@ -148,7 +146,7 @@ test "an end that has crossed a crack too far back to trim is reported, if it's 
   expect reasons("u -9,0 9,0; {overshoot}") == [:heading_away]
 }
 
-test "so is an end that has turned away from a crack, or a short crack that lies across one" {
+test "an end that has turned away from a crack is reported, as is a short crack across one" {
   expect reasons("u -9,0 9,0; a -5,5 -0.8,0.1 0,0.9") == [:heading_away]
   expect reasons("u -9,0 9,0; a 0,-0.8 0,0.7") == [:heading_away, :heading_away]
   expect reasons("u -9,0 9,0; a 0,-0.3 0,0.3") == [:too_short]
@@ -186,7 +184,7 @@ test "a place that's refused late, for its shared hub, is still listed in order"
 }
 
 fn joined_tips(tracing: Tracing) -> List<(Point, Point)> {
-  plan(Network(tracing), steps_per_unit).joins
+  plan(Network(tracing), unit).joins
     .flat_map(join => join.meeting.tails.map(tail => (tail.tip, join.hub.point)))
     .sorted()
 }

@@ -1,15 +1,12 @@
 import random
 import ./closing
 import ./crowds { as_sketch, circles_near_ends, crowds }
-import ./geometry { steps_per_unit }
 import ./measure { measure }
 import ./meeting { Reason }
 import ./network { Node }
 import ./rulings { Rulings }
-import ./sketches { at, segment, separate_strokes, sketch }
+import ./sketches { at, segment, separate_strokes, sketch, unit }
 import ./tracing { Tracing }
-
-const unit = steps_per_unit
 
 // The snapping distance is 1 in all of these.
 fn plan_for(strokes: Str, apart: [Point]) -> RuledPlan {
@@ -132,7 +129,9 @@ test "in a crowd, an end that's ruled apart stays loose, just where it was" (see
   expect crowds(seed)[..20].flat_map(crowd => caught_ends(crowd, unit)) == []
 }
 
-test "so it does at the finest steps, where rounding shifts the cracks around it" (seed: u64) {
+test "an end that's ruled apart stays loose at the finest steps, where rounding shifts the cracks" (
+  seed: u64,
+) {
   set_time_limit(120s)
   var rng = random.new(seed)
   for _ in 0..20 {
@@ -145,7 +144,7 @@ test "so it does at the finest steps, where rounding shifts the cracks around it
   }
 }
 
-// That test found the first of these.
+// The test at the finest steps found the first of these.
 test "a crack that another join shifts by rounding doesn't catch an end that's ruled apart" {
   lines = [
     segment(3, 9, 4, 1),
