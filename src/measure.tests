@@ -3,6 +3,7 @@ import math { tau }
 import random
 import ./crowds { as_sketch, crowds }
 import ./geometry { Point, Segment }
+import ./pens { Pen, arc, overshot_loop, staggered_cracks, turning_pair }
 import ./searching
 import ./sketches { SmallSegment, at, segment, sketch, unit }
 import ./tracing { Traced }
@@ -105,43 +106,6 @@ test "any tracing can be measured, at any size" (
   expect found.islands.all(island => island.twice_area > 0)
 }
 
-// Draws on a sheet that's turned to a random angle. The coordinates are in units.
-type Pen { rng: random.Rng, angle: F64, traced: List<Traced> = [] }
-
-fn Pen.new(seed: u64) -> Pen {
-  var rng = random.new(seed)
-  angle = rng.float() * 6.28
-  Pen { rng, angle }
-}
-
-fn Pen.between(edit self, low: F64, high: F64) -> F64 { low + (high - low) * @rng.float() }
-
-fn Pen.place(self, x: F64, y: F64) -> Point {
-  at(x * @angle.cos() - y * @angle.sin(), x * @angle.sin() + y * @angle.cos())
-}
-
-// Draws a straight line, in any number of pieces.
-fn Pen.line(edit self, stroke: Str, x1: F64, y1: F64, x2: F64, y2: F64) {
-  pieces = 1 + @rng.below(3) * @rng.below(15)
-  points = List.filled_by(pieces + 1, i => {
-    @place(x1 + (x2 - x1) * F64(i) / F64(pieces), y1 + (y2 - y1) * F64(i) / F64(pieces))
-  })
-
-  @polyline(stroke, points)
-}
-
-fn Pen.polyline(edit self, stroke: Str, points: [Point]) {
-  for i in 1..points.size {
-    @traced.push(Traced { stroke, segment: Segment { from: points[i - 1], to: points[i] } })
-  }
-}
-
-// Each end misses by up to a third of the snapping distance on each axis.
-fn Pen.shaky_line(edit self, x1: F64, y1: F64, x2: F64, y2: F64) {
-  misses = List.filled_by(4, _ => @between(-0.33, 0.33))
-  @line("s{@traced.size}", x1 + misses[0], y1 + misses[1], x2 + misses[2], y2 + misses[3])
-}
-
 test "a shakily traced grid has all its junctions and islands" (seed: u64) {
   var pen = Pen(seed)
   for across in 0..4 {
@@ -159,17 +123,6 @@ test "a shakily traced grid has all its junctions and islands" (seed: u64) {
   expect found.openings.map(opening => opening.reason) == []
   expect branches(found) == List.filled(8, 3) + List.filled(4, 4)
   expect areas(found).size == 9 and areas(found).all(area => 86.0 < area < 114.0)
-}
-
-// Outlines a round flake in one stroke, which misses its start by `gap`, or runs past it.
-fn Pen.flake(edit self, width: F64, gap: F64) {
-  (sides, sweep) = (@rng.between(5, 20), tau - 2.0 * gap / width)
-  points = List.filled_by(sides + 1, i => {
-    angle = sweep * F64(i) / F64(sides)
-    @place(width / 2.0 * angle.cos(), width / 2.0 * angle.sin())
-  })
-
-  @polyline("flake", points)
 }
 
 test "a flake with a small gap is an island, at any width from 1.5 snapping distances" (seed: u64) {
@@ -230,25 +183,6 @@ test "parallel cracks never touch, wherever they start, break or stop" (seed: u6
   expect found.junctions.is_empty() and found.islands.is_empty()
 }
 
-// Draws a few straight, parallel cracks of any length, which overlap by any amount.
-fn staggered_cracks(seed: u64) -> Tracing {
-  var pen = Pen(seed), y = 0.0
-  for crack in 0..pen.rng.between(2, 5) {
-    y += pen.between(0.01, 1.1)
-    (start, length) =
-      (pen.between(-2, 2), pen.between(0.2, if pen.rng.chance(0.5) { 3 } else { 9 }))
-    pen.line(
-      "c{crack}",
-      start,
-      y,
-      if pen.rng.chance(0.5) { start + length } else { start - length },
-      y,
-    )
-  }
-
-  Tracing(pen.traced)
-}
-
 test "straight, parallel cracks make no junction or island, however they're staggered" (seed: u64) {
   merged = List.filled_by(20, i => staggered_cracks(seed +% u64(i))).filter(tracing => {
     found = measure(tracing, unit)
@@ -271,51 +205,6 @@ test "an end doesn't turn aside into a parallel crack that it overlaps only a li
   )
   expect found.junctions.is_empty() and found.join_count == 0
   expect found.openings.any(opening => opening.reason is :side_by_side and opening.ends.size == 1)
-}
-
-// Draws a line along y, in whole pixels. Before rounding, each point misses by up to 0.4 each way.
-fn Pen.pixel_line(edit self, stroke: Str, x1: F64, x2: F64, y: F64) {
-  spacing = @between(1, 4)
-  var points = List<Point>(), x = x1
-  while x < x2 {
-    point = @place(x + @between(-0.4, 0.4), y + @between(-0.4, 0.4))
-    points.push(at((F64(point.x) / 1e6).round(), (F64(point.y) / 1e6).round()))
-    x += spacing
-  }
-
-  @polyline(stroke, points)
-}
-
-// Draws a line along y that strays as badly as README.md allows at a snapping distance of 1.
-fn Pen.jagged_line(edit self, stroke: Str, x1: F64, x2: F64, y: F64) {
-  @polyline(stroke, @jagged_points(x1, x2, y))
-}
-
-fn Pen.jagged_points(edit self, x1: F64, x2: F64, y: F64) -> List<Point> {
-  var points = List<Point>(), x = x1
-  while x < x2 {
-    points.push(@place(x, y + if @rng.chance(0.5) { 0.33 } else { -0.33 }))
-    x += @between(0.3, 1.5)
-  }
-
-  points
-}
-
-// Draws such a line with branches, on the side that `side` gives the sign of. At each junction the
-// stroke may stop, go on, or turn into the branch. Every label starts with the crack's letter.
-fn Pen.branching_line(edit self, letter: Str, x1: F64, x2: F64, y: F64, side: F64) {
-  points = @jagged_points(x1, x2, y)
-  var stroke = "{letter}0"
-  for i in 1..points.size {
-    @polyline(stroke, points[i - 1..=i])
-    if not @rng.chance(0.3) { continue }
-
-    angle = @between(25, 155).to_radians()
-    branch = @place(9.0 * angle.cos(), side * 9.0 * angle.sin())
-    tip = Point { x: points[i].x + branch.x, y: points[i].y + branch.y }
-    @polyline("{letter}{@rng.below(3)}", [points[i], tip])
-    stroke = "{letter}{@rng.below(3)}"
-  }
 }
 
 // Returns true if closing the gaps made two strokes touch whose labels start with different
@@ -389,71 +278,10 @@ test "shaky, parallel cracks stay apart where a new stroke starts at a junction"
   expect found.openings.any(opening => opening.reason is :side_by_side)
 }
 
-// Draws a straight lead-in, and then an arc about the origin in steps of 5°.
-fn arc(stroke: Str, radius: F64, degrees: Int) -> Text {
-  points = List.filled_by(degrees / 5 + 1, i => {
-    angle = F64(5 * i).to_radians()
-    "{radius * angle.cos()},{radius * angle.sin()}"
-  })
-
-  "{stroke} {radius},-3 {points.join(" ")}"
-}
-
 test "parallel cracks stay apart on a tight curve" {
   found = measure(sketch("{arc("a", 1.5, 80)}; {arc("b", 1.75, 110)}; f 1.5,-3 1.75,-3"), unit)
   expect found.join_count == 0 and found.islands.is_empty()
   expect found.openings.map(opening => (opening.reason, opening.ends.size)) == [(:side_by_side, 2)]
-}
-
-// A straight stretch, and the turn to the left that comes after it.
-data Leg { length: F64, turn: F64 = 0 }
-
-// Returns the first `length` of the line that runs `gap` to the left of some legs.
-fn Pen.parallel_to(self, legs: [Leg], gap: F64, length: F64) -> List<Point> {
-  var x = 0.0, y = gap, heading = 0.0, last_shortcut = 0.0, rest = length
-  var points: List<Point> = [@place(x, y)]
-  for leg in legs {
-    shortcut = gap * (leg.turn / 2.0).tan()
-    step = min(leg.length - last_shortcut - shortcut, rest)
-    (x, y) = (x + step * heading.cos(), y + step * heading.sin())
-    points.push(@place(x, y))
-    (heading, last_shortcut, rest) = (heading + leg.turn, shortcut, rest - step)
-    if rest <= 0.0 { break }
-  }
-
-  points
-}
-
-// Draws two cracks that run side by side from a floor, and then round a corner or a curve. One
-// stops near the turn, and the other may too. Either may be the inner one, and they may be one
-// stroke.
-fn turning_pair(seed: u64) -> Tracing {
-  var pen = Pen(seed)
-  (turn, gap) = (pen.between(30, 135).to_radians(), pen.between(0.05, 0.99))
-  var legs: List<Leg> = [Leg { length: 9, turn }]
-  if pen.rng.chance(0.4) {
-    piece = Leg { length: pen.between(1.05, 3) * turn / 20.0, turn: turn / 20.0 }
-    legs = [Leg { ..piece, length: 9 }] + List.filled(19, piece)
-  }
-
-  legs.push(Leg { length: 30 })
-  a = pen.parallel_to(legs, 0, pen.between(8, 13))
-  side = if pen.rng.chance(0.5) { 1.0 } else { -1.0 }
-  b = pen.parallel_to(legs, side * gap, if pen.rng.chance(0.5) { pen.between(8, 14) } else { 25 })
-  other = if pen.rng.chance(0.3) { "a" } else { "b" }
-  pen.polyline(other, b)
-  pen.polyline("floor", [a[0], b[0]])
-
-  // A branch may lead away just before the turn, and a new stroke then takes the crack on.
-  if pen.rng.chance(0.3) {
-    fork = pen.place(pen.between(5, 6.5), 0)
-    pen.polyline("lead", [a[0], fork, pen.place(-9, -side * 9.0)])
-    pen.polyline("a", [fork] + a[1..])
-  } else {
-    pen.polyline("a", a)
-  }
-
-  Tracing(pen.traced)
 }
 
 test "parallel cracks stay apart wherever they stop, on a curve or a turn of up to 135°" (
@@ -574,31 +402,6 @@ test "400 cracks in whole pixels still join the crack that they stop short of" {
     pen.pixel_line("a", 2.5, 30, 0)
     expect branches(measure(Tracing(pen.traced), 5 * unit)) == [3]
   }
-}
-
-// Returns the pixels that a straight line passes, up to the last but not including it.
-fn Pen.pixels(self, x1: F64, y1: F64, x2: F64, y2: F64) -> List<Point> {
-  (from, to) = (@place(x1, y1), @place(x2, y2))
-  run = from.offset_to(to)
-  count = max(run.x.abs(), run.y.abs()).ceil_div(unit)
-  List.filled_by(count, i => {
-    (x, y) = (from.x + run.x * i / count, from.y + run.y * i / count)
-    at((F64(x) / 1e6).round(), (F64(y) / 1e6).round())
-  })
-}
-
-// Draws a P in one stroke, pixel by pixel, which may have no stem. It runs on past its own line.
-fn overshot_loop(seed: u64) -> List<Point> {
-  var pen = Pen(seed)
-  (stem, slant) = (if pen.rng.chance(0.3) { 0.0 } else { -20.0 }, pen.between(-0.6, 0.6))
-  past = pen.between(2, 4)
-  var points = pen.pixels(0, stem, 0, 30)
-    + pen.pixels(0, 30, 20, 30)
-    + pen.pixels(20, 30, 20, 20.0 * slant)
-    + pen.pixels(20, 20.0 * slant, 0, 0)
-    + pen.pixels(0, 0, -past, -past * slant)
-  points.dedup()
-  points
 }
 
 test "a loop in pixels that overshoots itself is trimmed or reported" (seed: u64) {
