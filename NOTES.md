@@ -23,8 +23,9 @@ meet anything.
 10. A `meet` redraws nothing outside its circle, beyond rounding.
 11. An `accept` changes no measurement or join, and no place is dropped without being counted as accepted.
     Adding a worksheet's rows to the rulings, each marked `accept`, leaves no place open.
-12. A loose end in an `apart` circle stays loose, exactly where it was before the snapping. Just the joins
-    that would move or trim such an end are stopped, and no new one is made.
+12. A loose end in an `apart` circle stays loose, exactly where it was before the snapping, and no join
+    bends a crack through it. Just the joins that would move or trim such an end are stopped. Every other
+    join is made as it would be without the circle, and no new one is.
 
 ## Other rules
 
@@ -43,6 +44,11 @@ meet anything.
 - A distance that equals the snapping distance is within it.
 - Every join is decided on the tracing as it was before any snapping, so one join never makes another
   possible.
+- An end's tail gives its direction, and its *course* is its direction over three snapping distances. Past a
+  junction, both its own stroke and any branch that goes straight on give it a course.
+- The rules on chains and on ends side by side also cover separate groups that pick one meeting point. An
+  end that has overshot that point is there already, and needn't be a neighbor.
+- In an average, an end that overshoots counts as being where it crossed.
 - An end that already touches a crack isn't loose. One that's left open stays as it was traced, so an
   overshoot there counts as a branch.
 - On a crack up to twice the snapping distance long, with both ends loose, each tail is a third of it.
@@ -55,6 +61,12 @@ meet anything.
   they pick the very same point of it. If their points are more than rounding apart, each is joined.
 
 ### Cracks side by side
+- Either the tails or the courses can show that two cracks are side by side, so a hook of a pixel or two
+  doesn't join them.
+- Two cracks *stay close* if they're still within the snapping distance of each other both two and three
+  times that distance from the end, along any of their branches. The end is then left open, whatever their
+  directions. That doesn't apply to two ends that face each other, or to cracks that are connected within
+  four snapping distances of the end, as around a flake.
 - An end that runs beside a crack stays off it, even if it crossed that crack a little way back. Nor does it
   join a branch in front of it, if that leads to a crack that it stays close to.
 - An end that has gone past the tip or the corner of a parallel crack is side by side with it once that tip
@@ -93,21 +105,28 @@ meet anything.
   judged by the straight pieces that meet at that point, however short they are.
 - Cracks that are connected within a corner's reach are one crack, so a loose end that excuses any of them
   excuses them all. One that's connected only farther off is another crack, even if it's one of the
-  corner's own strokes.
+  corner's own strokes. An end that's ruled `apart` excuses nothing.
 - An end is joined to a corner's own crack also if the meeting point is just out of the corner's reach, so
   long as the crack gets there with no junction on the way, within twice the snapping distance of the end.
-- A corner's strokes are sorted by their characters' codes, with capitals taken as small letters.
+- A corner is listed with the strokes that stop there, sorted by their characters' codes, with capitals taken
+  as small letters.
 
 ### Rulings
 - A ruling is written in small letters. A row whose ruling is blank is ignored whatever its numbers are. If
   the rulings have several faults, just one is reported.
 - The rulings may come from standard input, as `--rulings -`, unless the tracing does. That exits with 2.
+- An `accept` or an `apart` may overlap any circle, or hold nothing.
+- With `--rulings`, the summary also has "Meetings ruled", which counts the `meet` rows, and "Places
+  accepted". With an `apart` row it has "Joins stopped". "Joins made" counts only the snapping's other joins.
 - A `meet` counts the points on its rim once they're rounded. Cracks that touch it at one point count once,
-  and share one line to the center. A crack that only grazes the rim touches it at one point.
+  and share one line to the center, which has their labels. A crack that only grazes the rim touches it at
+  one point.
 - A point on the rim is worked out from the segment as it was traced. Outside the circle, that segment still
   goes through every junction that it did.
 - For a small island, the points that an `accept` has to hold are the two corners that the report shows.
-- A worksheet's center is rounded as a crossing is, with halves going up.
-- An `apart` goes by an end's tip alone, and not by its tail or by where it would be joined.
+- A worksheet's rows are in the report's order. A row's center is the middle of the bounding box of the
+  points that the report shows, with halves going up. Its radius is the distance to the farthest of them,
+  rounded up to a millionth, plus the snapping distance.
+- An `apart` leaves the other ends of an open place listed. If there are none, the place counts as accepted.
 - Separate joins that pick one meeting point are stopped, and counted, separately. A join that would be left
   open anyway isn't counted as stopped, and still crowds out its neighbors.

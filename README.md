@@ -1,8 +1,14 @@
 # craquelure
 
-Measures a tracing of the cracks in a painting: their total length, the branches at each junction,
-and the area of every island of paint. It closes small gaps left by the tracer's hand, keeps
-neighboring cracks apart, and lists the places where it wasn't sure.
+Craquelure is the web of fine cracks in old paint. This command measures a tracing of those cracks, so that
+you can compare paintings or follow damage over time. It reports their total length, the branches at each
+junction, and the area of every *island*, a patch of paint that cracks surround. It closes small gaps left
+by the tracer's hand, keeps neighboring cracks apart, and lists the places where it wasn't sure.
+
+## The usual job
+**1. Measure the tracing.** `--scale` is the millimeters of painting to one unit of the tracing. `--snap` is
+the *snapping distance*, which is how many units a loose end may move. Make it a little more than the widest
+gap that should close. With 0, nothing is snapped.
 
     stet build
     tmp/main examples/panel.csv --scale 0.5 --snap 1
@@ -32,237 +38,168 @@ Left open
     (35, 10.4): end of twin-2
 ```
 
-- `--scale` is the millimeters of painting to one unit of the tracing.
-- `--snap` is how far a loose end may move, in units of the tracing. Make it a little more than the
-  widest gap that should close. With 0, nothing is snapped.
-- `--rulings` names a file of your own decisions about open places and joins, and `--worksheet` prints one
-  to fill in. See [Rulings](#rulings).
+Places are in the tracing's units. An island is shown by its bounding box, and its area leaves out any
+islands inside it.
 
+**2. Print a worksheet,** which has a circle around each open place.
+
+    tmp/main examples/panel.csv --scale 0.5 --snap 1 --worksheet > rulings.csv
+
+**3. Rule on each place.** Look at the photograph, and fill in the first column. Write `meet` if the cracks
+meet there, `apart` if they really stop there, or `accept` if the place is right as measured.
+examples/panel-rulings.csv is this worksheet, filled in:
+
+```
+ruling,x,y,radius,reason
+accept,25,10.2,1.2,cracks run side by side
+meet,35,10.2,1.2,cracks run side by side
+```
+
+**4. Measure again,** with your rulings.
+
+    tmp/main examples/panel.csv --scale 0.5 --snap 1 --rulings examples/panel-rulings.csv
+
+The report now begins like this:
+
+```
+Crack length: 96.197 mm (95.880 mm as traced)
+Junctions: 2 (2 with 3 branches)
+Islands: 3 (200.000000 mm² in all)
+Joins made: 3
+Meetings ruled: 1
+Places left open: 0
+Places accepted: 1
+```
+
+The exit code is 0 even if places are left open. It's 1 for a bad tracing or bad rulings, 2 for an unreadable
+file or a bad option, 3 if the report couldn't be written, and 141, with no message, if its pipe closes early.
 An option that takes a value is refused if it's given twice.
 
-Places are given in the tracing's units, and an island by the corners of its bounding box. An island's
-area leaves out any islands inside it. The exit code is 0 even if places were left open, 1 for a bad
-tracing or bad rulings, 2 for a bad option or an unreadable file, and 3 if the report couldn't be written.
-If its reader closes the pipe early, it stops quietly with 141.
-
 ## The tracing
-A tracing is a CSV file, or `-` for standard input, with a header and then one row for each segment:
+A tracing is a CSV file, or `-` for standard input. Each row is a straight segment, labeled with its stroke:
 
     stroke,x1,y1,x2,y2
     border,0.3,0,40,0
     border,40,0,40,20
 
-The rows may come in any order, and other columns are ignored, though no two may have the same name.
-Cracks that cross or touch are connected there, and a stretch that's traced twice counts once. That
-takes both tracings of it to agree to within rounding: if they don't, they're two cracks side by side.
+The rows may come in any order. Other columns are ignored, though no two may have the same name. Cracks that
+cross or touch are connected there. A stretch that's traced twice counts once only if the two agree to within
+rounding, and is otherwise two cracks side by side.
 
-**Rounding.** Coordinates run from -1,000,000 to 1,000,000. They, and the points where cracks cross, are
-rounded to a millionth of a unit, and a crack that passes within that rounding of such a point goes
-through it. From there, what touches what is worked out exactly, in whole numbers. A join or a `meet`
-shifts the straight piece that it cuts or lands on by that rounding, so that piece may then touch a crack
-that was a millionth away, though a join never bends it through an end that's ruled `apart`. Nothing else
-is shifted.
+Coordinates run from -1,000,000 to 1,000,000. They, and the points where cracks cross, are rounded to a
+millionth of a unit, and a crack that passes within that rounding of such a point goes through it. From there,
+what touches what is exact. A join or a `meet` shifts just the straight piece that it cuts or lands on, by
+that rounding, so the piece may then touch a crack that was a millionth away.
 
-## The snapping rule
-Only loose ends move. An end's *tail* is its last stretch, as long as the snapping distance, and
-gives its direction. Its *course* is its direction over three times that distance. Past a junction,
-both its own stroke and any branch that goes straight on give it a course. A join redraws the tail
-straight to the meeting point, and changes nothing else.
+## How gaps are closed
+Only loose ends move. An end's *tail* is its last stretch, as long as the snapping distance, and a join
+redraws just that, straight to the meeting point. Anything within that distance is *in reach*.
 
-1. Ends are *neighbors* if they're within the snapping distance, or their tails cross. A group meets
-   only if every two of its ends are neighbors. Otherwise it's a chain, and is left open. This rule
-   and the next also cover separate groups that pick the same meeting point, though an end that has
-   overshot that point is there already, and needn't be a neighbor.
-2. Ends that point the same way, to within about 27°, or that are drawing apart, are side by side,
-   and are left open. So is an end that only runs along another crack, or is heading away from it,
-   unless it's a spur that starts on that crack. Either the tails or the courses can show that two
-   cracks are side by side, so a hook of a pixel or two doesn't join them. Whatever their directions,
-   an end is also side by side with a crack that its own *stays close* to, as described below.
-3. Ends that stop short of another crack, or overshoot it, join it: at its junction if one is in
-   reach, and otherwise at its nearest point to their average. If two cracks or junctions compete,
-   they're left open. In an average, an end that overshoots counts as being where it crossed. A stroke
-   may overshoot itself too. Where that can't be told from a spur, the end is left open, so give a spur a
-   label of its own.
-4. With no crack to join, two ends at an angle meet at the corner that they're heading for, if it's
-   in reach. Any others meet at their average.
-5. A join is left open if it would move an end farther than the snapping distance, or run into or
-   along another crack or another join.
-6. In a group that's left open, two neighboring ends with the same stroke label are still joined to
-   each other, if rules 2 and 5 allow it and no third end of that stroke competes.
+1. Ends are *neighbors* if they're in reach of each other, or their tails cross. A group meets only if every
+   two of its ends are neighbors. Otherwise it's a chain, and is left open.
+2. Ends that point the same way, to within about 27°, or that are drawing apart, are side by side, and are
+   left open. So is an end that runs along another crack, or one whose crack stays close to the other through
+   a turn. An end that's heading away from a crack is left open too, unless it's a spur of that crack.
+3. Ends that stop short of a crack, or overshoot it, join it at its junction if one is in reach, and otherwise
+   at its nearest point to their average. If two cracks or junctions compete, they're left open.
+4. With no crack to join, two ends at an angle meet at the corner that they're heading for, if it's in reach.
+   Any others meet at their average.
+5. A join is left open if it would move an end farther than the snapping distance, or run into or along
+   another crack or join.
+6. In a group that's left open, two neighbors with the same label are still joined, if rules 2 and 5 allow it
+   and no third end of that stroke competes.
 
-**Cracks that turn or branch.** Two cracks *stay close* if they're still within the snapping distance of
-each other both two and three times that distance from the end, along any of their branches. The tracing
-can't show whether such cracks meet, so the end is left open. That doesn't apply to two ends that face
-each other, or to cracks that are connected within four snapping distances of the end, as around a flake.
+[NOTES.md](NOTES.md) has the finer points.
 
-So **parallel cracks stay apart through a turn of up to 135°, on a curve or at a corner, if they're no more
-than the snapping distance apart, and run together, unconnected, until they're four times that distance
-from the end.** Past that limit they may be joined without a report, though most aren't. That takes in a
-sharper turn, a zigzag of several corners, a crack that crosses both near the end, and a wider pair that
-comes within reach only by a shake.
+## Limits
+**Parallel cracks stay apart only within these two limits.** Past them, they may be joined without a report,
+though most aren't.
 
-**Shaky and pixel tracings.** Two parallel cracks stay apart, whatever branches they have, if they run side
-by side for three times the snapping distance, don't touch as traced, and each strays less than a third of
-that distance from a straight line. Rounding to whole pixels strays by up to 0.7, so for a tracing in
-pixels, with a shake of 0.4, that takes `--snap 4`. Below that, a shake can look just like a crack that turns
-to meet its neighbor, and may be joined without a report. It's rare: of 8,000 such pairs, 2.6 pixels
-apart, none met at `--snap 2.5` or `3`, and one did at `--snap 2`.
+- They may turn by up to 135°, on a curve or at a corner, if they're no more than the snapping distance apart
+  and run together, unconnected, until four times that distance from the end. That leaves out a sharper turn,
+  a zigzag, a crack that crosses both near the end, and a wider pair that only shakes into reach.
+- They may shake and branch, if they run side by side for three snapping distances, don't touch as traced, and
+  each strays less than a third of that distance from a straight line. Whole pixels stray by up to 0.7, so a
+  tracing in pixels, with a shake of 0.4, needs `--snap 4`. Of 8,000 such pairs, 2.6 pixels apart, none met at
+  `--snap 2.5` or `3`, and one did at `--snap 2`.
 
-## Near misses
-Some slips leave no loose end. The tracing can't settle them, so nothing is moved, and they're listed
-among the places left open. With `--snap 0`, none is listed.
+Where two cracks reach a third from opposite sides, about the snapping distance apart, one end may be listed
+as side by side.
 
-**A corner is close to another crack.** A *corner* is a point, other than a loose end, where two or more
-strokes stop and no crack goes straight on to within about 27°. It's listed, with those strokes, if
-another crack is within the snapping distance and isn't connected to it within that distance. All this
-is judged before the snapping. A loose end in that reach excuses its crack, but only if the snapping joins
-that end to the corner's own crack, or the end is listed as open. An end that's ruled `apart` is neither.
-A bend within one stroke is taken as drawn, so one that stops just short of a crack isn't reported, and
-two islands may then be measured as one.
+**Give a spur a label of its own.** A stroke may overshoot itself, and an end that could be either an
+overshoot or a spur is left open. If one label is used for everything, a short spur at a junction may be
+trimmed.
 
-**An island is so small that it may be a slip.** Three cracks that just miss one crossing fence off a
-sliver, and so does a corner that pokes past a crack. It's measured like any island, and also listed if its
-area, in the tracing's units, is at most the square of the snapping distance. Traced junctions are never
-merged, so one crossing may show as several junctions, with no report.
+**Some slips leave no loose end.** Nothing is moved for them, but two kinds of *near miss* are listed as open
+places, unless `--snap` is 0.
+
+- A *corner* is a point, other than a loose end, where two or more strokes stop and no crack goes straight on
+  to within about 27°. It's listed if, before the snapping, another crack is in reach and isn't connected to
+  it within that reach. A loose end in reach excuses its crack if that end is listed itself, or is joined to
+  the corner's own crack. A bend within one stroke is never listed, so if it stops just short of a crack, two
+  islands may be measured as one.
+- An island is listed as small, and still measured, if its area in the tracing's units is at most the square
+  of the snapping distance. Three cracks that just miss one crossing make such a sliver. Traced junctions are
+  never merged, so one crossing may also show as several junctions, with no report.
+
+**Size.** A million short segments take about 15 seconds and 1.2 GB. Thousands of long, slanted segments that
+lie close together are slower, as are thousands of flakes that each have thousands of dead ends to their left.
+If the snapping distance spans many cracks, a million segments can take minutes: 90,000 corners took 6 seconds
+at 10 times their spacing, and 35 at 100 times. On a million segments, 10,000 meets add 15% to 35% to the time,
+or about 70% on a grid with nothing to snap. Aparts add next to nothing, though 10,000 huge ones that just
+missed the tracing added about 65%.
 
 ## Rulings
-Where the photograph shows what's true, say so in a rulings file, and leave the tracing as it is.
+A rulings file has the columns `ruling,x,y,radius`, and is read as a tracing is. Each row is a circle in the
+tracing's units, and its rim belongs to it. The radius is above 0, once rounded, and at most 3,000,000. Every
+row needs as many cells as the header, so keep the `reason` column in a file that you add a worksheet's rows
+to. A worksheet lists only the places that are still open after any rulings.
 
-    tmp/main examples/panel.csv --scale 0.5 --snap 1 --worksheet > rulings.csv
-    (fill in the first column)
-    tmp/main examples/panel.csv --scale 0.5 --snap 1 --rulings rulings.csv
+**`meet`** erases everything in the circle, and draws a straight line to its center from each point where
+what's left touches the rim. Everything but the length "as traced" then goes by this corrected tracing, even
+at `--snap 0`. A `meet` isn't held to the snapping rules, so **it may gather a chain or parallel cracks, move
+an end beyond the snapping distance, or erase an island.**
 
-It's a CSV file with the columns `ruling,x,y,radius`, read as a tracing is. Each row is a circle in the
-tracing's units, and its rim belongs to it. The radius is above 0, once rounded, and at most 3,000,000.
-A row with a blank ruling is ignored.
+**`accept`** takes a place off the list if that one circle holds every point that the report shows for it.
+A listed end stands for any close corner in its reach, even once it's accepted, so **look at everything within
+the snapping distance of a place before you accept it.**
 
-    ruling,x,y,radius,reason
-    accept,25,10.2,1.2,cracks run side by side
-    meet,35,10.2,1.2,cracks run side by side
+**`apart`** stops each join that would move or trim an end whose tip is in the circle, and those ends aren't
+listed. If a stopped join has ends outside every `apart`, they're listed as one place, so widen the circle or
+accept them. Corners and small islands are still listed.
 
-**`meet`: the cracks here meet at the center.** Everything in the circle is erased. From each point where
-what's left touches the rim, rounded as a crossing is, a straight line is drawn to the center, with that
-crack's labels. Snapping, near misses and all the figures then go by this corrected tracing, also at
-`--snap 0`. Only the length "as traced" is still the original's, and "Joins made" counts only the snapping.
+The rulings are refused, with the line at fault, if the file is malformed, a number is out of range, a ruling
+is unknown, two `meet` circles overlap or touch, or a `meet` has fewer than two points on its rim to draw from.
 
-A `meet` is your correction, so it isn't held to the snapping rule: **it may gather a chain or parallel
-cracks, move an end beyond the snapping distance, or erase an island.** The rules above hold for the
-corrected tracing, with an accepted place counting as reported.
+## What's proved, and what's only tested
+**No length, count of branches or area is proved.** These rules are, for every tracing and snapping distance.
+With rulings, those on ends, joins and islands apply after your meets and before your accepts.
 
-**`accept`: I've looked, and it's right as measured.** After the snapping, a place isn't listed or counted
-as open if one `accept` circle holds every point that the report would show for it. It changes no
-measurement. It may overlap any circle, or hold nothing. An end that's listed stands for any close corner
-in its reach, even once it's accepted. So **look at everything within the snapping distance of a place
-before you accept it.**
+| This is proved | This is only tested |
+|-|-|
+| Shuffling or reversing the segments changes no measurement, and no segment is lost or made up. | The order of the rulings doesn't matter. |
+| No end moves farther than the snapping distance. Loose ends that are drawn to one point are neighbors, unless one had overshot it. They don't point the same way, and aren't drawing apart unless their tails cross. These rules are checked on every run, and the proof is that no join skips the checks. | Each end's tail, direction and crossings are found rightly. Cracks that turn together stay apart, and an end stays off a crack that it runs beside. |
+| Each loose end is joined, left open, ruled `apart`, or judged to be a dead end. | A dead end has nothing in reach but its own crack and the one that it's a spur of. |
+| An island is listed as small just when its area is at most the square of the snapping distance. Every open end, close corner and small island that was found is among the open places. | The right corners are found. |
+| A line runs from each joined tail to its meeting point, with its labels, and no other line is new. A straight piece is kept as it was, unless a joined tail lies on it or an end joins it. | The figures are measured with those lines in place, and they make no other junction or island. The rest of a cut or joined piece is kept. |
+| An end that's found in an `apart` circle is neither joined nor listed, and no end outside is taken to be in one. Other joins are made as before, no new one is, and each stopped join is counted. | Every end in the circle is found, and is still loose once the other joins are drawn. |
+| An `accept` takes out a place only if it holds all its points. The count of accepted places is those, plus the places whose ends are all ruled `apart`. | A place has the right points, and an `accept` takes out every place that it holds. |
+| A worksheet's circle holds the points that it's drawn around. | The circle is no larger than it should be, and reads back as a ruling. |
+| The division that rounds a crossing or a meeting point gives the nearest millionth. | A point on a circle's rim is rounded in the same way. |
 
-**`apart`: the loose ends in this circle are where the cracks really stop.** A join isn't made if it would
-move or trim an end whose tip is in the circle. Every other join is made as before, and no new one is. It
-goes by the tracing as any `meet` rows have corrected it, and may overlap any circle, or hold nothing.
+A program that joined nothing, and listed every end, would keep all of those rules. So it matters that the rest
+is tested too:
 
-The ends in the circle aren't listed as open, or on the worksheet. Corners and small islands are listed by
-the usual rules, and so are the other ends of an open place. If it has no others, it counts as accepted.
-If a stopped join has ends outside every `apart` circle, they're listed as one place, under "its join was
-stopped by an apart ruling". To settle that, widen the circle or `accept` the place.
+- Gaps close at Ts, Ys and corners, in shaky grids and in whole pixels. A round flake in one stroke closes if
+  it's at least 1.5 snapping distances across, and a smaller one is closed or listed.
+- A loop that crosses itself is trimmed, even if it turns by 70° there. One in pixels is trimmed or listed.
+- Thousands of crowded tracings are compared with plain models of the joins, dead ends, near misses and
+  rulings, and are measured again with other labels. Some comparisons are skipped where two cracks come within
+  rounding of each other.
+- Islands are compared with a flood fill, and counted by Euler's formula. A dead end adds no island, and no
+  paint is counted twice.
+- Reading the files, finding where cracks touch, drawing a `meet`, and printing the report and the worksheet
+  are only tested. Every test tracing is made up, and none is from a painting.
 
-With `--rulings`, the summary also has "Meetings ruled", which counts the `meet` rows, and "Places accepted".
-With an `apart` row it has "Joins stopped", which counts each such join once. "Joins made" leaves those out.
-
-The rulings are refused, with exit code 1 and the line at fault, if the file is malformed, a number is out
-of range or a ruling is none of those three. So they are if two `meet` circles overlap or touch, or if a
-`meet` has fewer than two points on its rim to draw from.
-
-**The worksheet.** `--worksheet` prints, in place of the report, a row for each place that's still open
-after any rulings, in the report's order. Its center is the middle of the bounding box of the points that
-the report shows. Its radius is the distance to the farthest of them, rounded up to a millionth, plus the
-snapping distance. Adding those rows to your rulings, each marked `accept`, leaves no place open. Rows need
-as many cells as their header, so keep the `reason` column in a file that you add them to.
-
-## What's proved, and what's tested
-The rules in this first list are proved for every tracing and snapping distance. They're about which ends
-are joined and which places are listed. **No length, count of branches or area is proved.** Those are only
-tested, as are reading the files, finding where cracks touch, and printing the report and the worksheet.
-With rulings, the rules on ends, joins and islands apply after your meets, and before your accepts.
-
-- **The order of the segments doesn't matter.** Shuffling or reversing them gives the same measurements,
-  and no segment is lost or made up. That the order of the rulings doesn't matter is only tested.
-- **No end moves too far.** A join moves an end by at most the snapping distance.
-- **No chain collapses, and no two parallel loose ends meet.** Any two loose ends that are drawn to one
-  point are neighbors, unless one had overshot that point. They don't point the same way, by their tails or
-  their courses, and they aren't drawing apart unless their tails cross. The program checks this rule and
-  the one above on every run, and leaves open a join that breaks one. What's proved is that no join can
-  skip the checks. Finding each end's tail, course and crossings is only tested.
-
-  Keeping apart two cracks that turn together, and keeping an end off a crack that it runs beside, are only
-  tested, and hold within the limits under [The snapping rule](#the-snapping-rule).
-- **No loose end is forgotten.** Each is joined, left open, ruled `apart`, or judged to be a dead end.
-  That a dead end really has nothing in reach, but its own crack and the one that it's a spur of, is only
-  tested.
-- **No small island is passed over.** A measured island is listed as small just when its area is at most
-  the square of the snapping distance.
-- **No place hides another.** Every open end, close corner and small island that was found is among the
-  places left open. Finding the corners is only tested.
-- **Each join is drawn.** A line runs from each joined tail to its meeting point, with the end's labels.
-  That the figures are measured with those lines in place is only tested.
-- **The joins leave the rest alone.** A straight piece of crack is kept as it was, with its labels, unless
-  a joined tail lies on it or an end joins it. The only new lines run from joined tails to their meeting
-  points. What's left of a piece that's cut or joined is only tested, and so is that the new lines make no
-  other junction or island.
-- **An `apart` stops just its own joins.** An end that's found in its circle is neither joined nor listed.
-  Joins with no such end are made as before, no new one is, and each stopped join is counted. No end outside
-  the circles is taken to be in one. That every end inside is found is only tested, and so is that it's
-  still loose once the other joins are drawn.
-- **No place is dropped uncounted.** An `accept` takes a place out only if its circle holds all the place's
-  points, and each that it takes out is counted. So is a place whose ends are all ruled `apart`. Picking a
-  place's points is only tested, as are adding up the two counts, and that an `accept` takes out every place
-  that it holds.
-- **A worksheet's circle holds the points that it's drawn around.** That it's no larger than it should be,
-  and that it reads back as a ruling, are only tested.
-- **Rounding.** The division that rounds a crossing or a meeting point gives the nearest millionth. Rounding
-  a point on a circle's rim is only tested.
-
-A program that joined nothing, and reported every end, would keep all of those. So the tests matter:
-
-- **Gaps are closed.** Shakily drawn grids get all their junctions and islands, and 400 cracks in whole
-  pixels each join the crack that they stop short of. Gaps at Ts, Ys and the corners of triangles are closed.
-  A round flake that's outlined in one stroke is closed if it's 1.5 snapping distances across or more, and a
-  smaller one is closed or reported.
-- **Overshoots aren't taken for spurs.** A loop that crosses itself is trimmed, even if it turns by 70° as it
-  does so. One that's drawn pixel by pixel is trimmed or reported.
-- **Parallel cracks stay apart,** whether they're straight and staggered, in whole pixels, or as jagged
-  as the limit above allows, with any labels, and with side branches that lead away from the other crack
-  or bend in front of its end. So they do wherever they stop near a turn of up to 135°.
-  An end also stays off a crack that it runs beside after crossing it.
-- **Crowded tracings** are drawn by the thousand, and compared with two plain models. By one, each loose
-  end with anything in reach is joined once, reported once, or a dead end by the rules in NOTES.md. By
-  the other, the joins change only their tails, cut off no crack and leave no new loose end, and the
-  length, junctions and number of islands are just what the joins call for. That last comparison is
-  skipped where a piece that a join has shifted passes within rounding of another crack.
-- **Near misses.** In those crowds the printed corners and small islands are just those of a plain model,
-  each once and in order. So are the corners in honeycombs, and in crowds with aparts. A gap, a spur or an
-  `apart` in the crack that a corner stops short of never leaves an island lost with no place open. That
-  listing them changes no length, junction, join or count of islands is tested by the models above.
-- **Meets.** What a `meet` draws is only tested. In those crowds its lines, and when it's refused for too
-  few points, are those of a plain model. Every end, bend and junction outside the circles stays as it was,
-  unless two cracks ran within rounding of each other. Overlaps are compared with a check of every pair.
-- **Aparts.** In those crowds, the joins and open ends are those of a plain model that looks at every circle.
-  Each loose end in turn is ruled apart, and stays loose just where it was. So it does in tracings a few
-  millionths across, where rounding shifts the cracks around it.
-- **Accepts and the worksheet.** In those crowds, accepting a worksheet leaves no place open, counts them
-  all, and changes nothing else in the report. Shuffling changes neither the report nor the worksheet.
-- **Labels.** In those crowds, renaming the strokes changes no measurement, and tracing segments again
-  under new labels changes no join.
-- **Lengths, junctions and areas.** Islands are compared with a flood fill, and counted by Euler's
-  formula. That a dead end adds no island, and that no paint is counted twice, are only tested.
-- **Reading the file, and writing the report.** Every test tracing is made up, and none is from a painting.
-
-Overflow, indexes and a few assumptions, such as that two joined tails never overlap, are checked at run
-time. A failed check would stop the program with no report, and the proofs speak only of runs that finish.
-
-A million short segments take about 15 seconds and 1.2 GB. Thousands of long, slanted segments that lie
-close together are slower, since each is compared with the rest. So are thousands of separate flakes
-that each have thousands of dead-end cracks to their left. Looking for near misses adds little,
-unless the snapping distance spans many cracks: 90,000 corners took 6 seconds at 10 times the distance
-between them, 35 seconds at 100 times, and 2 seconds once all were in reach. A million segments can then
-take minutes. On a million segments, 10,000 meets add 15% to 35% to the time. On a grid of long strokes
-with nothing to snap, which is otherwise quick, they add about 70%. Even 200,000 aparts add next to nothing,
-unless thousands of them are huge and just miss the tracing: 10,000 of those added about 65%.
+Overflow, indexes and a few assumptions are checked at run time. A failed check would stop the program with no
+report, and the proofs speak only of runs that finish.

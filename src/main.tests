@@ -7,6 +7,8 @@ pub const rulings_header = "ruling,x,y,radius\n"
 
 pub const panel: Str = embed "../examples/panel.csv"
 pub const panel_report: Str = embed "../examples/panel.txt"
+const panel_rulings: Str = embed "../examples/panel-rulings.csv"
+const panel_ruled_report: Str = embed "../examples/panel-ruled.txt"
 
 pub const frame = "f 0,0 20,0 20,10 0,10 0,0"
 
@@ -29,10 +31,17 @@ pub fn run_ruled(strokes: Str, rows: Str, options: Str = "--snap 1") -> CommandR
   run_on(strokes, "--rulings r.csv {options}")
 }
 
-test "the example in the README" with scenarios {
+test "the usual job runs as the README shows it" with scenarios {
+  command = "- --scale 0.5 --snap 1"
   with_tool(() => {
-    expect run_command("- --scale 0.5 --snap 1", input: panel)
-      == CommandResult { stdout: panel_report }
+    expect run_command(command, input: panel) == CommandResult { stdout: panel_report }
+
+    blank = panel_rulings.replace("accept,", ",").replace("meet,", ",")
+    expect run_command("{command} --worksheet", input: panel) == CommandResult { stdout: blank }
+
+    write_file("r.csv", panel_rulings)
+    expect run_command("{command} --rulings r.csv", input: panel)
+      == CommandResult { stdout: panel_ruled_report }
   })
 }
 
